@@ -1,0 +1,148 @@
+// Decides how far each motor may turn in one round. This is where the neck and the strings are kept
+// safe, so it counts in whole numbers, and always supposes the worst.
+
+pub type StringIndex = Int where 0 <= it < 6  // 0 is the lowest string.
+
+// A tension in millionths of a pound.
+pub type Load = Int where 0 <= it <= 1_000_000_000_000_000_000
+pub type LoadPerTick = Load where it > 0
+
+// A turn of a tuning key, in hundredths of a degree. A positive one tightens the string.
+pub const max_step = 4500
+pub type Step = Int where -max_step <= it <= max_step
+
+// The most that one round may add to the neck's load, and also the most that it may take off.
+pub const max_swing = 5_000_000
+
+// A neck flexes, so one string's change moves each other string the opposite way, by a tenth of it
+// at most. This is what a string can gain in a round in which the others are loosened.
+pub const max_spring_back = max_swing / 10
+
+pub data Limits {
+  min_total: Load,
+  max_total: Load,
+  breaking: [Load; 6],
+  per_tick: [LoadPerTick; 6],
+}
+
+// Each string's true tension is somewhere from `low` to `high`.
+pub data Reading { low: [Load; 6], high: [Load; 6] }
+
+pub type Danger = neck_too_slack | neck_too_tight | near_breaking(StringIndex)
+
+// Steps count in full against their own direction. A loosened string makes no room for a tightened
+// one until the next reading, since its motor may be slower, or not move at all.
+pub type Budget {
+  pub readonly limits: Limits,
+  pub readonly reading: Reading,
+  pub readonly rises: [Load; 6] = [0; 6],
+  pub readonly falls: [Load; 6] = [0; 6],
+}
+  claim @rises.sum() == 0 or @reading.high.sum() + @rises.sum() <= @limits.max_total
+  claim @falls.sum() == 0 or @reading.low.sum() - @falls.sum() >= @limits.min_total
+  claim @rises.sum() <= max_swing and @falls.sum() <= max_swing
+  claim every i in 0..6 {
+    @reading.high[i] + @rises[i] + max_spring_back <= @limits.breaking[i]
+  }
+
+// Opens a round's budget, or fails if it isn't safe to turn any peg.
+pub fn Budget.open(limits: Limits, reading: Reading) -> Budget {
+  claim succeeds
+    == (reading.high.sum() >= limits.min_total
+      and reading.low.sum() <= limits.max_total
+      and every i in 0..6 { reading.high[i] + max_spring_back <= limits.breaking[i] })
+  claim if succeeds {
+    result.limits == limits
+      and result.reading == reading
+      and result.rises.sum() == 0
+      and result.falls.sum() == 0
+  }
+
+  for i in 0..6 {
+    if reading.high[i] + max_spring_back > limits.breaking[i] { fail Danger.near_breaking(i) }
+  }
+
+  if reading.high.sum() < limits.min_total { fail Danger.neck_too_slack }
+  if reading.low.sum() > limits.max_total { fail Danger.neck_too_tight }
+  Budget { limits, reading }
+}
+
+// A reading that straddles an end of the safe range leaves no room toward that end.
+pub fn Budget.room_to_tighten(self) -> Load {
+  max(min(@limits.max_total - @reading.high.sum(), max_swing) - @rises.sum(), 0)
+}
+
+pub fn Budget.room_to_loosen(self) -> Load {
+  max(min(@reading.low.sum() - @limits.min_total, max_swing) - @falls.sum(), 0)
+}
+
+spec fn Budget.has_room_for(self, string: StringIndex, ticks: Int) -> Bool {
+  load = ticks * @limits.per_tick[string]
+  if ticks > 0 {
+    @reading.high.sum() + @rises.sum() + load <= @limits.max_total
+      and @rises.sum() + load <= max_swing
+      and @reading.high[string] + @rises[string] + load + max_spring_back
+        <= @limits.breaking[string]
+  } else {
+    @reading.low.sum() - @falls.sum() + load >= @limits.min_total
+      and @falls.sum() - load <= max_swing
+  }
+}
+
+// Returns as much of the wanted step as is safe, and charges it to the budget.
+pub fn Budget.take_share(edit self, string: StringIndex, wanted: Step) -> Step {
+  // It never turns farther than it was asked to, or the other way.
+  claim min(wanted, 0) <= result <= max(wanted, 0)
+
+  // It only holds a motor back if one more tick wouldn't fit.
+  claim result == wanted or not (old self).has_room_for(string, result + wanted.sign())
+
+  // The step is charged in full, to its own string, and nothing else changes.
+  claim every i in 0..6 {
+    load = if i == string { result * @limits.per_tick[i] } else { 0 }
+    @rises[i] == (old @rises)[i] + max(load, 0) and @falls[i] == (old @falls)[i] + max(-load, 0)
+  }
+
+  claim @limits == old @limits and @reading == old @reading
+
+  per_tick = @limits.per_tick[string]
+  if wanted > 0 {
+    string_room =
+      @limits.breaking[string] - max_spring_back - @reading.high[string] - @rises[string]
+    ticks = min(wanted, min(@room_to_tighten(), string_room) / per_tick)
+    @rises[string] += ticks * per_tick
+    ticks
+  } else {
+    ticks = min(-wanted, @room_to_loosen() / per_tick)
+    @falls[string] += ticks * per_tick
+    -ticks
+  }
+}
+
+// Whether these could be the true tensions when the round began.
+spec fn Budget.could_start_at(self, start: [Int; 6]) -> Bool {
+  every i in 0..6 { @reading.low[i] <= start[i] <= @reading.high[i] }
+}
+
+// Whether the motors could have changed the load by this much so far. Each may be anywhere in its
+// step, or not have begun.
+spec fn Budget.could_have_moved(self, moved: [Int; 6]) -> Bool {
+  every i in 0..6 { -@falls[i] <= moved[i] <= @rises[i] }
+}
+
+pub proof fn neck_stays_in_range(budget: Budget, start: [Int; 6], moved: [Int; 6]) {
+  require budget.could_start_at(start), budget.could_have_moved(moved)
+  require budget.limits.min_total <= start.sum() <= budget.limits.max_total
+
+  claim budget.limits.min_total <= start.sum() + moved.sum() <= budget.limits.max_total
+  claim -5_000_000 <= moved.sum() <= 5_000_000
+}
+
+pub proof fn no_string_breaks(budget: Budget, start: [Int; 6], moved: [Int; 6], spring_back: Int) {
+  require budget.could_start_at(start), budget.could_have_moved(moved)
+  require 10 * spring_back <= budget.falls.sum()
+
+  claim every i in 0..6 {
+    start[i] + moved[i] + spring_back <= budget.limits.breaking[i]
+  }
+}
