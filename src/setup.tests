@@ -1,0 +1,37 @@
+import ./guitars { electric, standard }
+
+test "a light set in standard tuning pulls what its maker says, to a pound" {
+  expect (electric().target().total() - 103.6).abs() < 1.0
+  expect electric().refusal() is none
+}
+
+test "a tuning outside the neck's range is refused" {
+  expect electric(max_total: 100.0).refusal()
+    == "this tuning would have 103.6 lb on the neck, above its safe maximum of 100 lb"
+  expect electric(min_total: 110.0).refusal()
+    == "this tuning would have 103.6 lb on the neck, below its safe minimum of 110 lb"
+}
+
+test "a tuning that would break a string is refused" {
+  expect electric("E2,A2,D3,G3,B3,A4").refusal()
+    == "this tuning would have 28.9 lb on string 1, which may break at 24.6 lb"
+}
+
+test "the budget allows for a pickup that's a cent out" {
+  setup = electric()
+  true_pitch = setup.tuning.pitches()
+  factor = F64(2.0).pow(each(-1.0, 1.0) / 1200.0)
+  reading = setup.open_budget(setup.tensions_at(arrays.map(true_pitch, hz => hz * factor))).reading
+  for i, pounds in setup.target().pounds {
+    expect F64(reading.low[i]) <= pounds * 1e6 <= F64(reading.high[i])
+  }
+}
+
+test "any guitar that can be entered is accepted or refused, without a panic" (setup: Setup) {
+  _ = setup.refusal()
+}
+
+test "a tuning is exactly six notes" {
+  expect Tuning.read("E2, A2, D3, G3, B3, E4")?.text() == standard
+  expect Tuning.read(each("", "E2,A2,D3,G3,B3", "E2,A2,D3,G3,B3,E4,", "E2,A2,D3,G3,B3,X4")) is none
+}
