@@ -1,0 +1,60 @@
+// A guitar with motors on its pegs, for trying the tuner without hardware.
+import tasks
+import ./budget { Step, StringIndex }
+import ./note { Hertz }
+import ./pegs { Pegs }
+import ./setup { Setup, Tuning }
+import ./tensions { Tensions }
+
+pub data Peg {
+  grip: F64 = 0.4,      // a degree's effect, as a fraction of the most that the tuner allows for
+  backlash: F64 = 2.0,  // how many degrees the gears turn freely when they change direction
+  play: F64 = 0.0,      // how much of that is left before they tighten the string
+}
+
+pub data Guitar {
+  setup: Setup,
+  tensions: Tensions,
+  pegs: [Peg; 6] = [Peg {}; 6],
+  flex: F64 = 0.01,  // the fraction of one string's gain that each other string loses
+}
+
+pub fn Guitar.new(setup: Setup, start: Tuning) -> Guitar {
+  Guitar { setup, tensions: setup.tensions_at(start.pitches()) }
+}
+
+fn Guitar.wind(edit self, string: StringIndex, degrees: F64) {
+  edit peg = @pegs[string]
+  play = (peg.play - degrees).clamp(0.0, peg.backlash)
+  wound = degrees - (peg.play - play)
+  peg.play = play
+
+  gain = wound * peg.grip * @setup.wire(string).max_tension_per_degree()
+  @tensions += Tensions.of(other => if other == string { gain } else { -@flex * gain })
+}
+
+fn Guitar.pitch(self, string: StringIndex) -> Hertz? {
+  Hertz.of((@tensions.pounds[string] / @setup.wire(string).tension_at(1.0)).sqrt())
+}
+
+fn Guitar.true_tensions(self) -> Tensions { @tensions }
+
+pub shared port Simulated = Guitar { wind, pitch, true_tensions }
+
+pub data Motors {}
+
+pub Motors is Pegs {
+  // A step takes time and comes in parts, so that the motors' movements interleave.
+  fn turn(self, string: StringIndex, step: Step) -> Pegs.turn {
+    for _ in 0..2 {
+      if tasks.sleep(10us * step.abs()) is not :woke { return :failed }
+      Simulated.wind(string, F64(step) / 200.0)
+    }
+
+    :done
+  }
+
+  fn listen(self, string: StringIndex) -> Pegs.listen {
+    if Simulated.pitch(string) is some(pitch) { :heard(pitch) } else { :silent }
+  }
+}
