@@ -1,0 +1,43 @@
+import ./budget { Limits, Reading }
+
+// Six strings at 15 lb, where 1,000 ticks make a pound.
+fn budget_between(min_pounds: Int, max_pounds: Int) -> Budget {
+  limits = Limits {
+    min_total: min_pounds * 1_000_000,
+    max_total: max_pounds * 1_000_000,
+    breaking: [100_000_000; 6],
+    per_tick: [1000; 6],
+  }
+
+  Budget.open(limits, Reading { low: [15_000_000; 6], high: [15_000_000; 6] })
+}
+
+test "strings share the room in proportion to how far they have to go" {
+  gaps = Tensions { pounds: [4.0, 2.0, 1.0, 1.0, 0.0, 0.0] }
+  expect propose_steps(budget_between(0, 92), gaps) == [1000, 500, 250, 250, 0, 0]
+}
+
+test "at the top of the range, the strings that come down go first" {
+  gaps = Tensions { pounds: [2.0, -2.0, 0.0, 0.0, 0.0, 0.0] }
+  expect propose_steps(budget_between(0, 90), gaps) == [0, -2000, 0, 0, 0, 0]
+}
+
+test "the others wait for a string that needs more than its motor's longest step" {
+  gaps = Tensions { pounds: [9.0, 0.5, 0.0, 0.0, 0.0, 0.0] }
+  expect propose_steps(budget_between(0, 200), gaps) == [4500, 250, 0, 0, 0, 0]
+}
+
+type Millipounds = Int where -20_000 <= it <= 20_000
+
+test "no step passes its note, and the budget grants them all" (
+  gaps: [Millipounds; 6],
+  below: u8,
+  above: u8,
+) {
+  var budget = budget_between(90 - Int(below) % 8, 90 + Int(above) % 8)
+  steps = propose_steps(budget, Tensions.of(string => F64(gaps[string]) / 1000.0))
+  for string, step in steps {
+    expect min(gaps[string], 0) <= step <= max(gaps[string], 0)
+    expect budget.take_share(string, step) == step
+  }
+}
