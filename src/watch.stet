@@ -1,0 +1,44 @@
+// Notices a string that doesn't follow its peg as it should.
+import ./budget { Budget, Step, StringIndex, max_step }
+import ./setup { reading_error }
+import ./tensions { Tensions, strings }
+
+// A peg is rested after this many steps, or one longest step's worth of turning, that brought its
+// string no nearer. That's enough to take up the backlash in worn gears.
+const max_wasted_steps = 25
+const min_gain_cents = 0.5
+
+// How one string is coming along. Its best distance only falls, so it can't hunt forever.
+pub type Progress { best_cents: F64, wasted_steps: Int = 0, wasted_ticks: Int = 0 }
+
+pub fn Progress.new(cents_off: F64) -> Progress { Progress { best_cents: cents_off.abs() } }
+
+pub fn Progress.record(edit self, step: Step, cents_off: F64) {
+  if cents_off.abs() <= @best_cents - min_gain_cents {
+    self = Progress.new(cents_off)
+  } else if step != 0 {
+    @wasted_steps += 1
+    @wasted_ticks += step.abs()
+  }
+}
+
+pub fn Progress.is_stalled(self) -> Bool {
+  @wasted_steps >= max_wasted_steps or @wasted_ticks >= max_step
+}
+
+// Two readings may each be a cent out, and a new string may creep by a few more.
+const max_drift = 5.0 * reading_error
+
+// Finds a string whose change the round's steps can't explain. Its motor may be on backward, or its
+// gauge may be wrong, and then the budget's idea of the worst case doesn't hold.
+pub fn find_surprise(spent: Budget, before: Tensions, after: Tensions) -> StringIndex? {
+  rises = Tensions.of(string => F64(spent.rises[string]) / 1e6)
+  falls = Tensions.of(string => F64(spent.falls[string]) / 1e6)
+  highest = before + rises + flex_from_others(falls) + before * max_drift
+  lowest = before - falls - flex_from_others(rises) - before * max_drift
+  strings.find_where(i => not (lowest.pounds[i] <= after.pounds[i] <= highest.pounds[i]))
+}
+
+fn flex_from_others(changes: Tensions) -> Tensions {
+  (Tensions.of(_ => changes.total()) - changes) / 10.0
+}

@@ -1,0 +1,52 @@
+import ./guitars { electric }
+
+test "a string that keeps getting nearer isn't stalled, however slowly" {
+  var progress = Progress.new(-100.0)
+  for step in 1..1000 {
+    progress.record(10, -100.0 + F64(step) / 10.0)
+    expect not progress.is_stalled()
+  }
+}
+
+test "a peg that turns 45 degrees for nothing is stalled" {
+  var progress = Progress.new(-100.0)
+  progress.record(4499, -100.0)
+  expect not progress.is_stalled()
+  progress.record(1, -100.0)
+  expect progress.is_stalled()
+}
+
+test "a string that hunts around its note is stalled" {
+  var progress = Progress.new(4.0)
+  for step in 0..25 {
+    progress.record(1, if step % 2 == 0 { -4.0 } else { 4.0 })
+  }
+
+  expect progress.is_stalled()
+}
+
+test "waiting for room doesn't count against a string" {
+  var progress = Progress.new(-100.0)
+  for _ in 0..100 { progress.record(0, -100.0) }
+  expect not progress.is_stalled()
+}
+
+// The lowest string is tightened by a step that could add 2 lb.
+fn surprise_after(changes: [F64; 6]) -> StringIndex? {
+  before = electric().target()
+  var budget = electric().open_budget(before)
+  _ = budget.take_share(0, 2_000_000 / budget.limits.per_tick[0])
+  find_surprise(budget, before, before + Tensions { pounds: changes })
+}
+
+test "a step may do anything from nothing to its worst case, and the neck may flex" {
+  expect surprise_after([0.0; 6]) is none
+  expect surprise_after([2.0, -0.2, -0.2, -0.2, -0.2, -0.2]) is none
+}
+
+test "a string that goes too far, backward or by itself is a surprise" {
+  expect surprise_after([2.2, 0.0, 0.0, 0.0, 0.0, 0.0]) == 0
+  expect surprise_after([-0.2, 0.0, 0.0, 0.0, 0.0, 0.0]) == 0
+  expect surprise_after([1.0, 0.0, 0.0, 0.2, 0.0, 0.0]) == 3
+  expect surprise_after([1.0, 0.0, 0.0, -0.4, 0.0, 0.0]) == 3
+}
