@@ -2,7 +2,7 @@ import sim
 import ./guitars { electric, tuning }
 import ./simulator { Guitar, Motors, Simulated }
 
-const flat = "D2,G2,C3,F3,A3,D4"  // 82.2 lb
+const flat = "D2,G2,C3,F3,A3,D4"  // 82.3 lb
 
 with Simulated = Guitar.new(electric(), tuning(flat))
 with Pegs = Motors {}

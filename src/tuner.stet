@@ -1,0 +1,92 @@
+// Brings a guitar to pitch in rounds: listen to every string, share out the budget, turn every peg.
+import arrays
+import tasks
+import ./budget { Budget, Danger, Step, StringIndex }
+import ./note { Hertz }
+import ./pace
+import ./round
+import ./setup { Setup }
+import ./tensions { Tensions, strings }
+import ./watch { Progress }
+
+// The other strings can drag one back as fast as its peg brings it on, so that it seems stalled. It
+// gets another pass once they're still.
+const max_passes = 3
+
+// Why every motor was stopped before the tuning was finished.
+pub type Halt =
+  | unsafe(Danger, Tensions)
+  | unheard(StringIndex)
+  | unconfirmed(StringIndex)
+  | surprise(StringIndex)
+  | interrupted
+
+// `pitches` were heard after the last step. It has none for a string that couldn't be heard then.
+pub data Outcome { pitches: [Hertz?; 6], halt: Halt? }
+
+type Tuner { setup: Setup, pitches: [Hertz?; 6] }
+
+pub fn tune(setup: Setup) -> Outcome {
+  var tuner = Tuner { setup, pitches: tasks.uncanceled(forever, round.listen_to_all) }
+  tuner.run() catch halt { return Outcome { pitches: tuner.pitches, halt } }
+  Outcome { pitches: tuner.pitches, halt: none }
+}
+
+fn Tuner.run(edit self) {
+  for _ in 0..max_passes {
+    @run_pass()
+    if @cents_off().all(cents => cents.abs() <= @setup.tolerance) { return }
+  }
+}
+
+// Runs rounds until each string is on its note, has stalled, or has no room to move.
+fn Tuner.run_pass(edit self) {
+  var progress = arrays.map(@cents_off(), Progress.new)
+  loop {
+    before = @tensions()
+    budget = @setup.open_budget(before) catch danger { fail Halt.unsafe(danger, before) }
+    if tasks.is_canceled() { fail Halt.interrupted }
+
+    turned = @run_round(budget, pace.propose_steps(budget, @gaps(progress)))
+    if turned.unconfirmed is some(string) { fail Halt.unconfirmed(string) }
+    if watch.find_surprise(turned.budget, before, @tensions()) is some(string) {
+      fail Halt.surprise(string)
+    }
+
+    if turned.steps.all(step => step == 0) { return }
+    for string, cents in @cents_off() { progress[string].record(turned.steps[string], cents) }
+  }
+}
+
+// A round that has begun is finished even after a cancel, so that the last pitches are true ones.
+// Each of its waits has a time limit of its own.
+fn Tuner.run_round(edit self, budget: Budget, wanted: [Step; 6]) -> round.Round {
+  tasks.uncanceled(forever, () => {
+    turned = round.turn_pegs(budget, wanted)
+    @pitches = round.listen_to_all()
+    turned
+  })
+}
+
+// The tension that each string should still gain. It aims well inside the tolerance.
+fn Tuner.gaps(self, progress: [Progress; 6]) -> Tensions {
+  gaps = @setup.target() - @tensions()
+  cents_off = @cents_off()
+  Tensions.of(string => {
+    is_on_note = cents_off[string].abs() <= @setup.tolerance / 3.0
+    if is_on_note or progress[string].is_stalled() { 0.0 } else { gaps.pounds[string] }
+  })
+}
+
+// Without every string's pitch the neck's load is unknown, so nothing can go on.
+fn Tuner.heard(self) -> [Hertz; 6] {
+  if @pitches.find_where(pitch => pitch is none) is some(string) { fail Halt.unheard(string) }
+  arrays.map(@pitches, pitch => pitch else panic("every string was heard"))
+}
+
+fn Tuner.tensions(self) -> Tensions { @setup.tensions_at(@heard()) }
+
+fn Tuner.cents_off(self) -> [F64; 6] {
+  heard = @heard()
+  arrays.map(strings, string => @setup.tuning.notes[string].cents_off(heard[string]))
+}

@@ -1,0 +1,216 @@
+import sim
+import ./guitars { electric, standard, tuning }
+import ./pegs { Pegs }
+import ./simulator { Guitar, Motors, Peg, Simulated }
+
+const slack = "A1,D2,G2,C3,E3,A3"  // 46.2 lb
+const flat = "D2,G2,C3,F3,A3,D4"   // 82.3 lb
+
+// Three strings are sharp and three flat, at 105.4 lb.
+const seesaw = "F#2,A#2,E3,F3,A3,D4"
+
+const motors = Motors {}
+
+fn guitar_at(start: Str, setup: Setup = electric()) -> Guitar { Guitar.new(setup, tuning(start)) }
+
+// This goes by the simulated strings themselves, and not by what the tuner believes.
+fn is_unharmed(setup: Setup) -> Bool {
+  tensions = Simulated.true_tensions()
+  setup.min_total <= tensions.total() <= setup.max_total
+    and strings.all(i => tensions.pounds[i] <= setup.wire(i).breaking_tension())
+}
+
+fn true_cents_off(setup: Setup, string: StringIndex) -> F64 {
+  setup.tuning.notes[string].cents_off(Simulated.pitch(string) else panic("the string is slack"))
+}
+
+fn out_of_tune(setup: Setup) -> List<StringIndex> {
+  strings.filter(string => true_cents_off(setup, string).abs() > setup.tolerance)
+}
+
+fn tune_safely(setup: Setup) -> Outcome { always(() => is_unharmed(setup), () => tune(setup)) }
+
+test "a slack guitar comes up in seconds, together and gently, and no string passes its note"
+    with Simulated = guitar_at(slack), Pegs = motors {
+  sim.set_max_delay(0ms)
+  setup = electric()
+  start = Simulated.true_tensions()
+  journey = setup.target() - start
+  began = Clock.monotonic()
+  outcome = always(
+    () => {
+      gained = Simulated.true_tensions() - start
+      done = strings.map(i => gained.pounds[i] / journey.pounds[i]).sorted()
+      seconds = (Clock.monotonic() - began).float_seconds()
+      done[5] <= 1.0 and done[5] - done[0] < 0.1 and gained.total() <= 5.0 + 50.0 * seconds
+    },
+    () => tune_safely(setup),
+  )
+
+  expect outcome.halt is none and out_of_tune(setup) == []
+  expect Clock.monotonic() - began < 10s
+}
+
+test "strings trade tension inside a narrow range, in any order and with the strongest pegs" {
+  set_time_limit(120s)
+  setup = electric(min_total: 103.0, max_total: 106.0)
+  with Simulated = (Guitar { ..guitar_at(seesaw), pegs: [Peg { grip: 1.0 }; 6], flex: 0.0 }),
+      Pegs = motors {
+    expect simulate(only: [], () => tune_safely(setup)).halt is none
+    expect out_of_tune(setup) == []
+  }
+}
+
+test "the neck stays in range when commands are lost, late or unanswered" {
+  set_time_limit(120s)
+  setup = electric(min_total: 103.0, max_total: 106.0)
+  with Simulated = (Guitar { ..guitar_at(seesaw), pegs: [Peg { grip: 1.0 }; 6] }), Pegs = motors {
+    outcome = always(() => is_unharmed(setup), () => simulate(() => tune(setup)))
+    expect outcome.halt is some(:unconfirmed(_) | :unheard(_)) or out_of_tune(setup) == []
+  }
+}
+
+test "a slipping peg is given up on, and the other five are tuned" {
+  var guitar = guitar_at(flat)
+  guitar.pegs[3].grip = 0.0
+  with Simulated = take guitar, Pegs = motors {
+    outcome = tune_safely(electric())
+    expect outcome.halt is none and out_of_tune(electric()) == [3]
+    expect outcome.pitches[3] == Simulated.pitch(3)
+
+    turned = Pegs.turn.calls.filter(call => call.args.string == 3).sum(call => Int(call.args.step))
+    expect turned <= 3 * 9000
+  }
+}
+
+test "a string stays flat if a slipping one leaves the neck no room for it" {
+  setup = electric(max_total: 105.5)
+  var guitar = guitar_at("F#2,A2,D3,G3,B3,D4")
+  guitar.pegs[0].grip = 0.0
+  with Simulated = take guitar, Pegs = motors {
+    expect tune_safely(setup).halt is none
+    expect out_of_tune(setup) == [0, 5]
+  }
+}
+
+test "a string that the others drag out of tune is brought back" {
+  with Simulated = (Guitar { ..guitar_at("A1,D2,G2,C3,E3,E4"), flex: 0.1 }), Pegs = motors {
+    expect tune_safely(electric()).halt is none
+    expect out_of_tune(electric()) == []
+  }
+}
+
+test "a guitar that's in tune isn't touched" with Simulated = guitar_at(standard), Pegs = motors {
+  expect tune(electric()).halt is none
+  expect Pegs.turn never called
+}
+
+test "a guitar that's already in danger isn't touched" {
+  with Simulated = guitar_at(slack), Pegs = motors {
+    expect tune(electric(min_total: 80.0)).halt is some(:unsafe(:neck_too_slack, _))
+    expect Pegs.turn never called
+  }
+
+  with Simulated = guitar_at("E2,A2,D3,G3,B3,A4"), Pegs = motors {
+    expect tune(electric()).halt is some(:unsafe(:near_breaking(5), _))
+    expect Pegs.turn never called
+  }
+}
+
+test "even a target that would break a string only takes it to its limit" {
+  setup = electric("E2,A2,D3,G3,B3,E5", max_total: 1000.0)
+  with Simulated = (Guitar { ..guitar_at(standard), pegs: [Peg { grip: 1.0 }; 6] }), Pegs = motors {
+    _ = tune_safely(setup)
+    expect Simulated.true_tensions().pounds[5] > 24.0
+  }
+}
+
+test "a motor that's on backward, or too strong, stops them all" {
+  var guitar = guitar_at(flat)
+  guitar.pegs[1].grip = each(-0.4, 3.0)
+  with Simulated = take guitar, Pegs = motors {
+    expect tune_safely(electric()).halt is some(:surprise(1))
+  }
+}
+
+test "a string that can't be heard stops them all" {
+  var guitar = guitar_at(flat)
+  guitar.tensions.pounds[4] = 0.0
+  with Simulated = take guitar, Pegs = motors {
+    expect tune(electric()).halt is some(:unheard(4))
+    expect Pegs.turn never called
+  }
+}
+
+test "an unconfirmed step is the last round's" with Simulated = guitar_at(flat), Pegs = motors {
+  Pegs.turn.answer_next(:timed_out)
+  expect tune(electric()).halt is some(:unconfirmed(_))
+  expect Pegs.turn.calls.size == 6
+}
+
+test "a cancel finishes the round, and gives the pitches after it"
+    with Simulated = guitar_at(slack), Pegs = motors {
+  outcome = tasks.limit_waits(each(0ms, 20ms, 100ms, 500ms), () => tune(electric()))
+  expect outcome.halt is some(:interrupted)
+  expect outcome.pitches == arrays.map(strings, string => Simulated.pitch(string))
+}
+
+// Pickups that are up to a cent out.
+type NoisyPickups {}
+
+NoisyPickups is Pegs {
+  forward turn
+
+  fn listen(self, string: StringIndex) -> Pegs.listen {
+    pitch = Simulated.pitch(string) else return :silent
+    :heard(pitch * F64(2.0).pow(F64(Sim.below(201) - 100) / 120_000.0))
+  }
+}
+
+type Percent = Int where 0 <= it <= 100
+type Detuning = Int where -500 <= it <= 200  // in cents
+data OddString { detuning: Detuning, grip: Percent, backlash: Percent }
+
+fn odd_guitar(odd: [OddString; 6], flex: Percent) -> Guitar {
+  target = electric().target()
+  Guitar {
+    setup: electric(),
+    tensions: Tensions.of(i => target.pounds[i] * F64(2.0).pow(F64(odd[i].detuning) / 600.0)),
+    pegs: arrays.map(odd, each => Peg {
+      grip: F64(each.grip) / 100.0,
+      backlash: F64(each.backlash) / 10.0,
+    }),
+    flex: F64(flex) / 1000.0,
+  }
+}
+
+// The narrowest range that holds the start and the target, with this much to spare at each end.
+fn snug_setup(guitar: Guitar, spare: F64) -> Setup {
+  start = guitar.tensions.total()
+  target = electric().target().total()
+  electric(min_total: min(start, target) - spare, max_total: max(start, target) + spare)
+}
+
+test "any guitar is kept safe, however poor its pegs and narrow its range" (
+  odd: [OddString; 6],
+  flex: Percent,
+  spare: Percent,
+) {
+  set_time_limit(120s)
+  guitar = odd_guitar(odd, flex)
+  setup = snug_setup(guitar, F64(spare) / 100.0)
+  with Simulated = take guitar, Pegs = motors {
+    with Pegs = (NoisyPickups {}) { expect tune_safely(setup).halt is none }
+  }
+}
+
+test "any guitar whose pegs work ends in tune" (odd: [OddString; 6], flex: Percent) {
+  set_time_limit(120s)
+  var guitar = odd_guitar(odd, flex)
+  for edit peg in guitar.pegs { peg.grip = 0.2 + 0.8 * peg.grip }
+  setup = snug_setup(guitar, 2.0)
+  with Simulated = take guitar, Pegs = motors {
+    expect tune_safely(setup).halt is none
+    expect out_of_tune(setup) == []
+  }
+}
