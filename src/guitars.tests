@@ -6,7 +6,11 @@ pub const standard = "E2,A2,D3,G3,B3,E4"
 pub fn tuning(notes: Str) -> Tuning { Tuning.read(notes) else panic("not a tuning") }
 
 // An electric guitar with light strings, which pull 103.6 lb in standard tuning.
-pub fn electric(notes: Str = standard, min_total: Pounds = 0.0, max_total: Pounds = 130.0) -> Setup {
+pub fn electric(
+  notes: Str = standard,
+  min_total: Pounds = 0.0,
+  max_total: Pounds = 130.0,
+) -> Setup {
   gauges = Gauges.read("46w,36w,26w,17,13,10") else panic("not gauges")
   Setup { scale: 25.5, gauges, tuning: tuning(notes), min_total, max_total, tolerance: 3.0 }
 }

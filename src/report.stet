@@ -1,0 +1,76 @@
+// Tells the technician how each string ended up.
+import unicode
+import ./budget { StringIndex }
+import ./setup { Setup }
+import ./tensions { string_number, strings }
+import ./tuner { Halt, Outcome }
+
+table Verdict | words: Str {
+  in_tune     | "in tune"
+  unsettled   | "WON'T SETTLE"
+  unfinished  | "UNFINISHED"
+  unheard     | "NOT HEARD"
+}
+
+spec fn ended_in_tune(setup: Setup, outcome: Outcome, string: StringIndex) -> Bool {
+  outcome.halt is none
+    and outcome.pitches[string] is some(pitch)
+    and setup.tuning.notes[string].cents_off(pitch).abs() <= setup.tolerance
+}
+
+// After a halt no string is called in tune, since a motor may have moved after it was heard.
+fn verdict(setup: Setup, outcome: Outcome, string: StringIndex) -> Verdict {
+  claim (result is :in_tune) == ended_in_tune(setup, outcome, string)
+
+  pitch = outcome.pitches[string] else return :unheard
+  if outcome.halt is not none { return :unfinished }
+  cents = setup.tuning.notes[string].cents_off(pitch)
+  if cents.abs() <= setup.tolerance { :in_tune } else { :unsettled }
+}
+
+pub fn exit_code(setup: Setup, outcome: Outcome) -> u8 {
+  claim (result == 0) == every string in 0..6 { ended_in_tune(setup, outcome, string) }
+
+  if outcome.halt is not none { return 3 }
+  for string in 0..6 {
+    if verdict(setup, outcome, string) is not :in_tune { return 1 }
+  }
+
+  0
+}
+
+fn row(setup: Setup, outcome: Outcome, string: StringIndex) -> List<Text> {
+  note = setup.tuning.notes[string]
+  measured: List<Text> = match outcome.pitches[string] {
+    some(pitch) => [
+      pitch.to_fixed(2),
+      signed(note.cents_off(pitch)),
+      setup.wire(string).tension_at(pitch).to_fixed(1),
+    ]
+    none => ["-", "-", "-"]
+  }
+
+  named: List<Text> = ["{string_number(string)}", note.text()]
+  named + measured + [verdict(setup, outcome, string).words]
+}
+
+fn signed(cents: F64) -> Text {
+  size = cents.abs().to_fixed(1)
+  if size == "0.0" { size } else if cents < 0.0 { "-{size}" } else { "+{size}" }
+}
+
+pub fn strings_table(setup: Setup, outcome: Outcome) -> Text {
+  var rows: List<List<Text>> = [["string", "note", "Hz", "cents", "lb"]]
+  for string in strings { rows.push(row(setup, outcome, string)) }
+  unicode.format_table(rows, [:left, :left, :right, :right, :right])
+}
+
+pub fn explain(setup: Setup, halt: Halt) -> Text {
+  match halt {
+    :unsafe(danger, tensions) => "the guitar has {setup.describe(danger, tensions)}"
+    :unheard(string) => "string {string_number(string)} can't be heard"
+    :unconfirmed(string) => "motor {string_number(string)} didn't confirm its step"
+    :surprise(string) => "string {string_number(string)} moved in a way that its step can't explain; check its motor and gauge"
+    :interrupted => "interrupted"
+  }
+}
