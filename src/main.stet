@@ -1,9 +1,11 @@
 // The tuner's command line.
 import cli
 import io
+import settings
 import system
 import ./pegs { Pegs }
 import ./report
+import ./rig { Rig }
 import ./setup { Gauges, Pounds, Setup, Tolerance, Tuning }
 import ./simulator { Guitar, Motors, Simulated }
 import ./tuner { Outcome }
@@ -17,8 +19,11 @@ data Options {
   min_tension: Pounds,         // the least total tension that's safe for the neck, in pounds
   max_tension: Pounds,         // the most, in pounds
   tolerance: Tolerance = 3.0,  // how many cents a string may be out
-  simulate: Tuning,            // tune a simulated guitar that starts at these notes
-} where min_tension < max_tension, "--min-tension must be below --max-tension"
+  rig: settings.Peer?,         // the address of the motors' controller
+  simulate: Tuning?,           // or, tune a simulated guitar that starts at these notes
+}
+  where min_tension < max_tension, "--min-tension must be below --max-tension",
+    (rig is none) != (simulate is none), "give either --rig or --simulate"
 
 Options is cli.Cli
 
@@ -35,7 +40,12 @@ fn Options.setup(self) -> Setup {
 
 fn tune(options: Options) -> Outcome {
   setup = options.setup()
-  with Simulated = Guitar.new(setup, options.simulate), Pegs = (Motors {}) { tuner.tune(setup) }
+  if options.rig is some(address) {
+    return with Pegs = (Rig { address }) { tuner.tune(setup) }
+  }
+
+  start = options.simulate else panic("the options have a rig or a simulation")
+  with Simulated = Guitar.new(setup, start), Pegs = (Motors {}) { tuner.tune(setup) }
 }
 
 fn complain(code: u8, message: Str) -> u8 {

@@ -52,6 +52,7 @@ test "a wrong option is refused, with what it should be" with scenarios {
     ("--min-tension 130", "below --max-tension"),
     ("--min-tension=-1", "from 0 to"),
     ("--tolerance 0", "from 1 to 50 cents"),
+    ("--rig localhost:7000", "either --rig or --simulate"),
   )
   with_tool(() => {
     ended = run_command("{to_standard} --min-tension 60 --max-tension 120 {from_flat} {wrong}")
