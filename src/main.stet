@@ -2,6 +2,7 @@
 import cli
 import io
 import settings
+import sockets
 import system
 import ./pegs { Pegs }
 import ./report
@@ -52,12 +53,7 @@ fn complain(code: u8, message: Str) -> u8 {
   io.report(code, "tuner: {system.unquoted_line(message)}")
 }
 
-fn main() -> u8 {
-  options = cli.read<Options>("tuner") catch e { return cli.report(e) }
-  setup = options.setup()
-  if setup.refusal() is some(reason) { return complain(2, reason) }
-
-  outcome = tune(options)
+fn print_report(setup: Setup, outcome: Outcome) -> u8 {
   code = report.exit_code(setup, outcome)
   io.with_stdout(add => add(report.strings_table(setup, outcome))) catch e {
     return complain(4, "the report was lost: {e}")
@@ -65,4 +61,18 @@ fn main() -> u8 {
 
   halt = outcome.halt else return code
   complain(code, "stopped: {report.explain(setup, halt)}")
+}
+
+// This is longer than a round in which every command times out.
+const time_to_stop = 15s
+
+fn main() -> u8 {
+  options = cli.read<Options>("tuner") catch e { return cli.report(e) }
+  setup = options.setup()
+  if setup.refusal() is some(reason) { return complain(2, reason) }
+
+  (outcome, received) = sockets.until_signal([:int, :term, :hup], time_to_stop, () => tune(options))
+  code = print_report(setup, outcome)
+  if received is some(signal) { Signals.exit_with_signal(signal) }
+  code
 }

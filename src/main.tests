@@ -1,5 +1,5 @@
 // These tests run the real main on a simulated machine.
-import server/scenarios { CommandResult, run_command }
+import server/scenarios { CommandResult, run_command, start_command, wait }
 
 const electric = "--scale 25.5 --gauges 46w,36w,26w,17,13,10"
 const to_standard = "{electric} --tuning E2,A2,D3,G3,B3,E4"
@@ -57,5 +57,16 @@ test "a wrong option is refused, with what it should be" with scenarios {
   with_tool(() => {
     ended = run_command("{to_standard} --min-tension 60 --max-tension 120 {from_flat} {wrong}")
     expect ended.exit_code == 2 and ended.stdout == "" and ended.stderr.contains(message)
+  })
+}
+
+test "Ctrl-C stops the motors, and still reports every string" with scenarios {
+  with_tool(() => {
+    process = start_command("{to_standard} --min-tension 60 --max-tension 120 {from_flat}")
+    wait(500ms)
+    process.signal(:int)
+    expect process.wait_for_exit(1s) == 130
+    expect process.stdout().count("UNFINISHED") == 6
+    expect process.stderr() == "tuner: stopped: interrupted\n"
   })
 }

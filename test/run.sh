@@ -8,4 +8,13 @@ set -eu
 cat out
 [ "$(grep -c 'in tune$' out)" = 6 ]
 
+# A signal in the middle of a long tuning still gets its report out.
+code=0
+timeout --preserve-status 2 "$PROGRAM" --scale 25.4 --gauges 53b,42b,32b,24b,16,12 \
+  --tuning E2,A2,D3,G3,B3,E4 --min-tension 0 --max-tension 170 --simulate E1,A1,D2,G2,B2,E3 \
+  > out || code=$?
+cat out
+[ "$code" = 143 ]
+[ "$(grep -c 'UNFINISHED$' out)" = 6 ]
+
 "$PROGRAM" --help | grep -q usage
