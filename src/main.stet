@@ -7,10 +7,14 @@ import system
 import ./pegs { Pegs }
 import ./report
 import ./rig { Rig }
+import ./round
 import ./setup { Gauges, Pounds, Setup, Tolerance, Tuning }
 import ./simulator { Guitar, Motors, Simulated }
 import ./tuner { Outcome }
 import ./wire { Scale }
+
+// Only the function that asks the budget first may command a motor.
+claim never uses Pegs.turn except [round.turn_peg]
 
 // Turns all six pegs of a guitar at once, keeping its neck and strings within safe tensions.
 data Options {

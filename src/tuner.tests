@@ -1,6 +1,8 @@
 import sim
 import ./guitars { electric, standard, tuning }
 import ./pegs { Pegs }
+import ./setup { Gauges, Tuning }
+import ./wire { Scale }
 import ./simulator { Guitar, Motors, Peg, Simulated }
 
 const slack = "A1,D2,G2,C3,E3,A3"  // 46.2 lb
@@ -61,11 +63,29 @@ test "strings trade tension inside a narrow range, in any order and with the str
   }
 }
 
+// Motors that may jam halfway through a step, and pickups that may miss a note.
+type FlakyRig {}
+
+FlakyRig is Pegs {
+  fn turn(self, string: StringIndex, step: Step) -> Pegs.turn {
+    if not sim.should_fail("jam") { return Pegs.turn(string, step) }
+    _ = Pegs.turn(string, step / 2)
+    :failed
+  }
+
+  fn listen(self, string: StringIndex) -> Pegs.listen {
+    if sim.should_fail("miss") { :silent } else { Pegs.listen(string) }
+  }
+}
+
 test "the neck stays in range when commands are lost, late or unanswered" {
   set_time_limit(120s)
   setup = electric(min_total: 103.0, max_total: 106.0)
   with Simulated = (Guitar { ..guitar_at(seesaw), pegs: [Peg { grip: 1.0 }; 6] }), Pegs = motors {
-    outcome = always(() => is_unharmed(setup), () => simulate(() => tune(setup)))
+    outcome = with Pegs = (FlakyRig {}) {
+      always(() => is_unharmed(setup), () => simulate(() => tune(setup)))
+    }
+
     expect outcome.halt is some(:unconfirmed(_) | :unheard(_)) or out_of_tune(setup) == []
   }
 }
@@ -143,7 +163,7 @@ test "a string that can't be heard stops them all" {
 }
 
 test "an unconfirmed step is the last round's" with Simulated = guitar_at(flat), Pegs = motors {
-  Pegs.turn.answer_next(:timed_out)
+  Pegs.turn.answer_next(each(:failed, :timed_out))
   expect tune(electric()).halt is some(:unconfirmed(_))
   expect Pegs.turn.calls.size == 6
 }
@@ -212,5 +232,18 @@ test "any guitar whose pegs work ends in tune" (odd: [OddString; 6], flex: Perce
   with Simulated = take guitar, Pegs = motors {
     expect tune_safely(setup).halt is none
     expect out_of_tune(setup) == []
+  }
+}
+
+test "whatever is entered, the tuner ends, and harms no guitar that it found safe" (
+  scale: Scale,
+  gauges: Gauges,
+  start: Tuning,
+  target: Tuning,
+) {
+  set_time_limit(120s)
+  setup = Setup { scale, gauges, tuning: target, min_total: 0.0, max_total: 1e6, tolerance: 1.0 }
+  with Simulated = Guitar.new(setup, start), Pegs = motors {
+    if is_unharmed(setup) { _ = tune_safely(setup) } else { _ = tune(setup) }
   }
 }
