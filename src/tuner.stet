@@ -9,9 +9,10 @@ import ./setup { Setup }
 import ./tensions { Tensions, strings }
 import ./watch { Progress }
 
-// The other strings can drag one back as fast as its peg brings it on, so that it seems stalled. It
-// gets another pass once they're still.
-const max_passes = 3
+// The other strings can drag one back as fast as its peg brings it on, so that it seems stalled. So
+// there are more passes, until this many in a row have brought the guitar no nearer.
+const max_wasted_passes = 2
+const min_gain_pounds = 0.1
 
 // Why every motor was stopped before the tuning was finished.
 pub type Halt =
@@ -33,11 +34,21 @@ pub fn tune(setup: Setup) -> Outcome {
 }
 
 fn Tuner.run(edit self) {
-  for _ in 0..max_passes {
+  var best = @distance(), wasted_passes = 0
+  while wasted_passes < max_wasted_passes {
     @run_pass()
     if @cents_off().all(cents => cents.abs() <= @setup.tolerance) { return }
+    if @distance() <= best - min_gain_pounds {
+      best = @distance()
+      wasted_passes = 0
+    } else {
+      wasted_passes += 1
+    }
   }
 }
+
+// This is in pounds, since a step that drags the other strings can add to the total in cents.
+fn Tuner.distance(self) -> F64 { (@setup.target() - @tensions()).pounds.sum(gap => gap.abs()) }
 
 // Runs rounds until each string is on its note, has stalled, or has no room to move.
 fn Tuner.run_pass(edit self) {

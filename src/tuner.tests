@@ -247,3 +247,21 @@ test "whatever is entered, the tuner ends, and harms no guitar that it found saf
     if is_unharmed(setup) { _ = tune_safely(setup) } else { _ = tune(setup) }
   }
 }
+
+test "weak pegs on a very flexible neck get as many passes as they need" {
+  var guitar = odd_guitar(
+    arrays.map([-405, -449, 0, 0, -398, -87], detuning => OddString {
+      detuning,
+      grip: 20,
+      backlash: 0,
+    }),
+    92,
+  )
+  guitar.pegs[0].grip = 0.784
+  guitar.pegs[1].grip = 1.0
+  setup = snug_setup(guitar, 2.0)
+  with Simulated = take guitar, Pegs = motors {
+    expect tune_safely(setup).halt is none
+    expect out_of_tune(setup) == []
+  }
+}
