@@ -2,7 +2,7 @@
 
 ## Open questions
 - **What do the motors speak?** SPEC.md names no hardware. The tuner has a small line protocol of its
-  own, and a simulated guitar to try it on.
+  own (README.md), and a simulated guitar to try it on.
 - **What if the neck starts outside its safe range?** Then no step can keep it inside, so the tuner
   turns nothing and says why. For fresh, slack strings, give a range that starts at 0.
 - **Where does a breaking tension come from?** The technician enters only gauges, so it's estimated
@@ -17,3 +17,16 @@
    motor takes another step.
 4. The strings come to pitch together and gently, and none is driven past its note.
 5. Every string finishes within the tolerance, or I'm told about it, with its final pitch.
+
+## Other rules
+- A target tuning that's outside the neck's range, or within half a pound of breaking a string, is
+  refused before anything turns.
+- Nothing turns while any string is within half a pound of breaking. Slacken that one by hand.
+- A string that can't be heard in three tries stops every motor, so wind fresh strings until they
+  sound. So does a motor that doesn't answer `done`.
+- After an early stop, no string is called in tune. Each is UNFINISHED, or NOT HEARD.
+- A step is 45 degrees at most, and the tuner aims for a third of the tolerance.
+- A peg is rested after 45 degrees or 25 steps that bring its string no nearer, and the others go on.
+  It's tried again when they're done, until two passes in a row gain less than a tenth of a pound.
+- The scale is from 10 to 50 inches and a gauge from 5 to 200, which catches the wrong unit. Notes
+  are from C0 to B9, with A4 at 440 Hz. The tolerance is from 1 to 50 cents.
