@@ -1,7 +1,6 @@
 // Proposes each round's steps, so that the strings arrive together. The budget has the last word.
-import arrays
 import ./budget { Budget, Load, Step, max_step }
-import ./tensions { Tensions, strings }
+import ./tensions { Tensions, per_string }
 
 // `gaps` is how much tension each string has yet to gain, or to lose if it's negative.
 //
@@ -16,7 +15,7 @@ pub fn propose_steps(budget: Budget, gaps: Tensions) -> [Step; 6] {
   losses = scale_to_fit(to_lose, pounds(budget.room_to_loosen()), reach)
   shares = gains - losses
 
-  arrays.map(strings, string => {
+  per_string(string => {
     ticks = shares.pounds[string] / per_tick.pounds[string]
     ticks.to_int(-max_step, max_step) else panic("a share is within one step's reach")
   })

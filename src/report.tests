@@ -1,10 +1,10 @@
-import arrays
 import ./guitars { electric }
 import ./note { Hertz }
+import ./tensions { per_string }
 
 fn ended_off_by(cents: [F64; 6]) -> Outcome {
   targets = electric().tuning.pitches()
-  pitches = arrays.map(strings, i => Hertz.of(targets[i] * F64(2.0).pow(cents[i] / 1200.0)))
+  pitches = per_string(i => Hertz.of(targets[i] * F64(2.0).pow(cents[i] / 1200.0)))
   Outcome { pitches, halt: none }
 }
 

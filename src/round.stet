@@ -1,10 +1,9 @@
 // Turns all six pegs at once, each by its share of one budget, and listens to all six strings.
-import arrays
 import tasks
 import ./budget { Budget, Step, StringIndex }
 import ./note { Hertz }
 import ./pegs { Pegs }
-import ./tensions { strings }
+import ./tensions { per_string }
 
 // This lets the strings settle before they're heard, and limits how fast the neck's load changes.
 const settling_time = 100ms
@@ -58,5 +57,5 @@ fn listen(string: StringIndex) -> Hertz? {
 // Call this only between rounds, since any motor that's turning moves every string's pitch.
 pub fn listen_to_all() -> [Hertz?; 6] {
   pitches = tasks.map_index(6, string => listen(string))
-  arrays.map(strings, string => pitches[string])
+  per_string(string => pitches[string])
 }

@@ -1,6 +1,7 @@
 import sim
 import ./guitars { electric, tuning }
 import ./simulator { Guitar, Motors, Simulated }
+import ./tensions { strings }
 
 const flat = "D2,G2,C3,F3,A3,D4"  // 82.3 lb
 

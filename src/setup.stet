@@ -1,8 +1,7 @@
 // What the technician says about a guitar, and what follows from it for the budget.
-import arrays
 import ./budget { Budget, Danger, Limits, Load, Reading, StringIndex }
 import ./note { Hertz, Note }
-import ./tensions { Tensions, string_number, strings }
+import ./tensions { Tensions, per_string, string_number }
 import ./wire { Gauge, Scale, Wire }
 
 pub type Pounds = F64 where 0.0 <= it <= 1e6, "must be from 0 to 1,000,000 pounds"
@@ -34,7 +33,7 @@ pub Tuning is Shown {
   fn text(self) -> Text { @notes.map(note => note.text()).join(",") }
 }
 
-pub fn Tuning.pitches(self) -> [Hertz; 6] { arrays.map(@notes, note => note.pitch()) }
+pub fn Tuning.pitches(self) -> [Hertz; 6] { per_string(string => @notes[string].pitch()) }
 
 pub data Setup {
   scale: Scale,
@@ -67,11 +66,8 @@ pub fn Setup.limits(self) -> Limits {
   Limits {
     min_total: round_up(@min_total),
     max_total: round_down(@max_total),
-    breaking: arrays.map(strings, string => round_down(@wire(string).breaking_tension())),
-    per_tick: arrays.map(
-      strings,
-      string => round_up(@wire(string).max_tension_per_degree() / 100.0),
-    ),
+    breaking: per_string(string => round_down(@wire(string).breaking_tension())),
+    per_tick: per_string(string => round_up(@wire(string).max_tension_per_degree() / 100.0)),
   }
 }
 
@@ -81,8 +77,8 @@ pub const reading_error = 0.0012
 // Opens the budget for a round that begins with these tensions, as they were heard.
 pub fn Setup.open_budget(self, heard: Tensions) -> Budget {
   error = heard * reading_error
-  low = arrays.map((heard - error).pounds, round_down)
-  high = arrays.map((heard + error).pounds, round_up)
+  low = per_string(string => round_down((heard - error).pounds[string]))
+  high = per_string(string => round_up((heard + error).pounds[string]))
   Budget.open(@limits(), Reading { low, high })
 }
 

@@ -1,15 +1,18 @@
 // The tension of each of the six strings, or a change in it, in pounds and from the lowest string.
-import arrays
 import ./budget { StringIndex }
 
 pub data Tensions { pounds: [F64; 6] }
 pub Tensions is vector
 
 pub fn Tensions.of(pounds: fn(StringIndex) -> F64) -> Tensions {
-  Tensions { pounds: arrays.map(strings, string => pounds(string)) }
+  Tensions { pounds: per_string(pounds) }
 }
 
 pub const strings: [StringIndex; 6] = [0, 1, 2, 3, 4, 5]
+
+pub fn per_string<T: Owned>(f: fn(StringIndex) -> T) -> [T; 6] {
+  [f(0), f(1), f(2), f(3), f(4), f(5)]
+}
 
 // Guitarists call the lowest string the sixth.
 pub fn string_number(string: StringIndex) -> Int { 6 - string }

@@ -1,12 +1,11 @@
 // Brings a guitar to pitch in rounds: listen to every string, share out the budget, turn every peg.
-import arrays
 import tasks
 import ./budget { Budget, Danger, Step, StringIndex }
 import ./note { Hertz }
 import ./pace
 import ./round
 import ./setup { Setup }
-import ./tensions { Tensions, strings }
+import ./tensions { Tensions, per_string }
 import ./watch { Progress }
 
 // The other strings can drag one back as fast as its peg brings it on, so that it seems stalled. So
@@ -52,7 +51,8 @@ fn Tuner.distance(self) -> F64 { (@setup.target() - @tensions()).pounds.sum(gap 
 
 // Runs rounds until each string is on its note, has stalled, or has no room to move.
 fn Tuner.run_pass(edit self) {
-  var progress = arrays.map(@cents_off(), Progress.new)
+  start = @cents_off()
+  var progress = per_string(string => Progress.new(start[string]))
   loop {
     before = @tensions()
     budget = @setup.open_budget(before) catch danger { fail Halt.unsafe(danger, before) }
@@ -92,12 +92,12 @@ fn Tuner.gaps(self, progress: [Progress; 6]) -> Tensions {
 // Without every string's pitch the neck's load is unknown, so nothing can go on.
 fn Tuner.heard(self) -> [Hertz; 6] {
   if @pitches.find_where(pitch => pitch is none) is some(string) { fail Halt.unheard(string) }
-  arrays.map(@pitches, pitch => pitch else panic("every string was heard"))
+  per_string(string => @pitches[string] else panic("every string was heard"))
 }
 
 fn Tuner.tensions(self) -> Tensions { @setup.tensions_at(@heard()) }
 
 fn Tuner.cents_off(self) -> [F64; 6] {
   heard = @heard()
-  arrays.map(strings, string => @setup.tuning.notes[string].cents_off(heard[string]))
+  per_string(string => @setup.tuning.notes[string].cents_off(heard[string]))
 }

@@ -4,6 +4,7 @@ import ./pegs { Pegs }
 import ./setup { Gauges, Tuning }
 import ./wire { Scale }
 import ./simulator { Guitar, Motors, Peg, Simulated }
+import ./tensions { strings }
 
 const slack = "A1,D2,G2,C3,E3,A3"  // 46.2 lb
 const flat = "D2,G2,C3,F3,A3,D4"   // 82.3 lb
@@ -172,7 +173,7 @@ test "a cancel finishes the round, and gives the pitches after it"
     with Simulated = guitar_at(slack), Pegs = motors {
   outcome = tasks.limit_waits(each(0ms, 20ms, 100ms, 500ms), () => tune(electric()))
   expect outcome.halt is some(:interrupted)
-  expect outcome.pitches == arrays.map(strings, string => Simulated.pitch(string))
+  expect outcome.pitches == per_string(string => Simulated.pitch(string))
 }
 
 // Pickups that are up to a cent out.
@@ -196,9 +197,9 @@ fn odd_guitar(odd: [OddString; 6], flex: Percent) -> Guitar {
   Guitar {
     setup: electric(),
     tensions: Tensions.of(i => target.pounds[i] * F64(2.0).pow(F64(odd[i].detuning) / 600.0)),
-    pegs: arrays.map(odd, each => Peg {
-      grip: F64(each.grip) / 100.0,
-      backlash: F64(each.backlash) / 10.0,
+    pegs: per_string(i => Peg {
+      grip: F64(odd[i].grip) / 100.0,
+      backlash: F64(odd[i].backlash) / 10.0,
     }),
     flex: F64(flex) / 1000.0,
   }
@@ -249,14 +250,9 @@ test "whatever is entered, the tuner ends, and harms no guitar that it found saf
 }
 
 test "weak pegs on a very flexible neck get as many passes as they need" {
-  var guitar = odd_guitar(
-    arrays.map([-405, -449, 0, 0, -398, -87], detuning => OddString {
-      detuning,
-      grip: 20,
-      backlash: 0,
-    }),
-    92,
-  )
+  detunings: [Detuning; 6] = [-405, -449, 0, 0, -398, -87]
+  var guitar =
+    odd_guitar(per_string(i => OddString { detuning: detunings[i], grip: 20, backlash: 0 }), 92)
   guitar.pegs[0].grip = 0.784
   guitar.pegs[1].grip = 1.0
   setup = snug_setup(guitar, 2.0)
