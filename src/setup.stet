@@ -96,11 +96,18 @@ pub fn Setup.describe(self, danger: Danger, tensions: Tensions) -> Text {
   }
 }
 
+fn Setup.danger_at_target(self) -> Danger? {
+  target = @target()
+  _ = @open_budget(target) catch danger { return danger }
+
+  // The budget accepts a reading that straddles an end of the range, but a target is exact.
+  if target.total() < @min_total { return :neck_too_slack }
+  if target.total() > @max_total { return :neck_too_tight }
+  none
+}
+
 // Says why the target tuning isn't safe for this guitar, if it isn't.
 pub fn Setup.refusal(self) -> Text? {
-  _ = @open_budget(@target()) catch danger {
-    return "this tuning would have {@describe(danger, @target())}"
-  }
-
-  none
+  danger = try @danger_at_target()
+  "this tuning would have {@describe(danger, @target())}"
 }
