@@ -58,13 +58,19 @@ fn complain(code: u8, message: Str) -> u8 {
 }
 
 fn print_report(setup: Setup, outcome: Outcome) -> u8 {
-  code = report.exit_code(setup, outcome)
-  io.with_stdout(add => add(report.strings_table(setup, outcome))) catch e {
+  // Unlike a buffered print, this leaves the exit code to us if the reader has gone.
+  io.write_stdout(report.strings_table(setup, outcome)) catch e {
+    explain_halt(setup, outcome)
     return complain(4, "the report was lost: {e}")
   }
 
-  halt = outcome.halt else return code
-  complain(code, "stopped: {report.explain(setup, halt)}")
+  explain_halt(setup, outcome)
+  report.exit_code(setup, outcome)
+}
+
+fn explain_halt(setup: Setup, outcome: Outcome) {
+  halt = outcome.halt else return
+  Log.line("tuner: stopped: {system.unquoted_line(report.explain(setup, halt))}")
 }
 
 // This is longer than a round in which every command times out.

@@ -35,12 +35,14 @@ test "a tuning that the neck can't hold is refused" with scenarios {
   })
 }
 
+const too_slack =
+  "tuner: stopped: the guitar has 82.3 lb on the neck, below its safe minimum of 90 lb\n"
+
 test "a guitar that starts outside its range is left alone" with scenarios {
   with_tool(() => {
     ended = run_command("{to_standard} --min-tension 90 --max-tension 120 {from_flat}")
     expect ended.exit_code == 3 and ended.stdout.count("-200.0") == 6
-    expect ended.stderr
-      == "tuner: stopped: the guitar has 82.3 lb on the neck, below its safe minimum of 90 lb\n"
+    expect ended.stderr == too_slack
   })
 }
 
@@ -68,5 +70,28 @@ test "Ctrl-C stops the motors, and still reports every string" with scenarios {
     expect process.wait_for_exit(1s) == 130
     expect process.stdout().count("UNFINISHED") == 6
     expect process.stderr() == "tuner: stopped: interrupted\n"
+  })
+}
+
+fn run_with_nobody_reading(arguments: Str) -> CommandResult {
+  process = start_command(arguments, has_piped_output: true)
+  process.close_output()
+  exit_code = process.wait_for_exit(1m) else panic("the tuner is still running")
+  CommandResult { exit_code, stderr: process.stderr() }
+}
+
+const report_lost = "tuner: the report was lost: \"standard output\": it's closed\n"
+
+test "a report that can't be written has its own exit code" with scenarios {
+  with_tool(() => {
+    expect run_with_nobody_reading("{to_standard} --min-tension 60 --max-tension 120 {from_flat}")
+      == CommandResult { exit_code: 4, stderr: report_lost }
+  })
+}
+
+test "the reason for a stop is given even if the report is lost" with scenarios {
+  with_tool(() => {
+    expect run_with_nobody_reading("{to_standard} --min-tension 90 --max-tension 120 {from_flat}")
+      == CommandResult { exit_code: 4, stderr: too_slack + report_lost }
   })
 }

@@ -17,4 +17,12 @@ cat out
 [ "$code" = 143 ]
 [ "$(grep -c 'UNFINISHED$' out)" = 6 ]
 
+# A report that a full disk won't take isn't passed off as a success.
+if [ -w /dev/full ]; then
+  code=0
+  "$PROGRAM" --scale 25.4 --gauges 53b,42b,32b,24b,16,12 --tuning E2,A2,D3,G3,B3,E4 \
+    --min-tension 0 --max-tension 170 --simulate E2,A2,D3,G3,B3,E4 > /dev/full || code=$?
+  [ "$code" = 4 ]
+fi
+
 "$PROGRAM" --help | grep -q usage
