@@ -1,4 +1,5 @@
 // These tests run the real main on a simulated machine.
+import unix { SignalKind }
 import server/scenarios { CommandResult, run_command, start_command, wait }
 
 const electric = "--scale 25.5 --gauges 46w,36w,26w,17,13,10"
@@ -22,6 +23,31 @@ test "a guitar is tuned and reported" with scenarios {
   with_tool(() => {
     expect run_command("{to_standard} --min-tension 60 --max-tension 120 {from_flat}")
       == CommandResult { stdout: tuned }
+  })
+}
+
+fn cents_column(report: Str) -> List<F64> {
+  report.lines()[1..].map(row => row.words().get(3)?.to_float() else panic("a row has its cents"))
+}
+
+// Each step closes less than half of a string's gap, and it stops at a third of the tolerance.
+test "strings are tuned to the tolerance that was entered, or else to 3 cents" with scenarios {
+  (option, aim) = each(("--tolerance 1.5", 0.5), ("", 1.0), ("--tolerance 30", 10.0))
+  with_tool(() => {
+    ended = run_command("{to_standard} --min-tension 60 --max-tension 120 {from_flat} {option}")
+    cents = cents_column(ended.stdout)
+    expect ended.exit_code == 0 and cents.size == 6
+    expect cents.all(off => -aim <= off <= -aim / 2.0)
+  })
+}
+
+// The neck has no room for the last few cents of the top string.
+test "a string is judged by the tolerance that was entered" with scenarios {
+  (tolerance, exit_code, verdict) = each((3, 0, "in tune"), (2, 1, "WON'T SETTLE"))
+  guitar = "--min-tension 60 --max-tension 103.65 --simulate E2,A2,D3,G3,B3,D#4"
+  with_tool(() => {
+    ended = run_command("{to_standard} {guitar} --tolerance {tolerance}")
+    expect ended.exit_code == exit_code and ended.stdout.lines()[6].ends_with(verdict)
   })
 }
 
@@ -62,12 +88,13 @@ test "a wrong option is refused, with what it should be" with scenarios {
   })
 }
 
-test "Ctrl-C stops the motors, and still reports every string" with scenarios {
+test "Ctrl-C, a kill or a hangup stops the motors, and still reports every string" with scenarios {
+  (signal, exit_code) = each((SignalKind.int, 130), (SignalKind.term, 143), (SignalKind.hup, 129))
   with_tool(() => {
     process = start_command("{to_standard} --min-tension 60 --max-tension 120 {from_flat}")
     wait(500ms)
-    process.signal(:int)
-    expect process.wait_for_exit(1s) == 130
+    process.signal(signal)
+    expect process.wait_for_exit(1s) == exit_code
     expect process.stdout().count("UNFINISHED") == 6
     expect process.stderr() == "tuner: stopped: interrupted\n"
   })
