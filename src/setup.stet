@@ -82,9 +82,21 @@ pub fn Setup.open_budget(self, heard: Tensions) -> Budget {
   Budget.open(@limits(), Reading { low, high })
 }
 
+// Gives a total that's outside the range as many decimals as it takes to look so.
+fn Setup.show_unsafe_total(self, pounds: F64) -> Text {
+  for places in 1..6 {
+    shown = pounds.to_fixed(places)
+    if shown.to_float() is some(rounded) and not (@min_total <= rounded <= @max_total) {
+      return shown
+    }
+  }
+
+  "{pounds}"
+}
+
 // Says what's wrong with these tensions, in words that follow "has" or "would have".
 pub fn Setup.describe(self, danger: Danger, tensions: Tensions) -> Text {
-  total = "{tensions.total().to_fixed(1)} lb on the neck"
+  total = "{@show_unsafe_total(tensions.total())} lb on the neck"
   match danger {
     :neck_too_slack => "{total}, below its safe minimum of {@min_total} lb"
     :neck_too_tight => "{total}, above its safe maximum of {@max_total} lb"

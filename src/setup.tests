@@ -12,13 +12,18 @@ test "a tuning outside the neck's range is refused" {
     == "this tuning would have 103.6 lb on the neck, below its safe minimum of 110 lb"
 }
 
-// Standard tuning pulls a little over 103.6 lb, and a pickup's error is worth 0.12 lb of that.
+// Standard tuning pulls 103.641 lb, and a pickup's error is worth 0.12 lb of that.
 test "a tuning that's only just outside the range is refused, and one just inside isn't" {
   expect electric(min_total: 103.7).refusal()
     == "this tuning would have 103.6 lb on the neck, below its safe minimum of 103.7 lb"
   expect electric(max_total: 103.55).refusal()
     == "this tuning would have 103.6 lb on the neck, above its safe maximum of 103.55 lb"
   expect electric(min_total: 103.6, max_total: 103.7).refusal() is none
+}
+
+test "a refused total is never rounded back into the range" {
+  expect electric(max_total: 103.6).refusal()
+    == "this tuning would have 103.64 lb on the neck, above its safe maximum of 103.6 lb"
 }
 
 test "a tuning that would break a string is refused" {
