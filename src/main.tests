@@ -11,7 +11,7 @@ const tuned = """
   6       E2     82.37   -0.8  17.9  in tune
   5       A2    109.95   -0.8  19.5  in tune
   4       D3    146.77   -0.8  18.1  in tune
-  3       G3    195.90   -0.8  16.5  in tune
+  3       G3    195.91   -0.8  16.5  in tune
   2       B3    246.82   -0.8  15.4  in tune
   1       E4    329.47   -0.8  16.2  in tune
 

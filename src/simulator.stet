@@ -4,6 +4,7 @@ import ./budget { Step, StringIndex }
 import ./note { Hertz }
 import ./pegs { Pegs }
 import ./setup { Setup, Tuning }
+import ./steel { Steel }
 import ./tensions { Tensions }
 
 pub data Peg {
@@ -20,8 +21,11 @@ pub data Guitar {
 }
 
 pub fn Guitar.new(setup: Setup, start: Tuning) -> Guitar {
-  Guitar { setup, tensions: setup.tensions_at(start.pitches()) }
+  pitches = start.pitches()
+  Guitar { setup, tensions: Tensions.of(i => Steel.new(setup.wire(i)).pounds_at(pitches[i])) }
 }
+
+fn Guitar.steel(self, string: StringIndex) -> Steel { Steel.new(@setup.wire(string)) }
 
 fn Guitar.wind(edit self, string: StringIndex, degrees: F64) {
   edit peg = @pegs[string]
@@ -29,12 +33,12 @@ fn Guitar.wind(edit self, string: StringIndex, degrees: F64) {
   wound = degrees - (peg.play - play)
   peg.play = play
 
-  gain = wound * peg.grip * @setup.wire(string).max_tension_per_degree()
+  gain = wound * peg.grip * @steel(string).pounds_per_degree()
   @tensions += Tensions.of(other => if other == string { gain } else { -@flex * gain })
 }
 
 fn Guitar.pitch(self, string: StringIndex) -> Hertz? {
-  Hertz.of((@tensions.pounds[string] / @setup.wire(string).tension_at(1.0)).sqrt())
+  @steel(string).pitch_at(@tensions.pounds[string])
 }
 
 fn Guitar.true_tensions(self) -> Tensions { @tensions }

@@ -4,6 +4,7 @@ import ./pegs { Pegs }
 import ./setup { Gauges, Tuning }
 import ./wire { Scale }
 import ./simulator { Guitar, Motors, Peg, Simulated }
+import ./steel { Steel }
 import ./tensions { strings }
 
 const slack = "A1,D2,G2,C3,E3,A3"  // 46.2 lb
@@ -20,7 +21,7 @@ fn guitar_at(start: Str, setup: Setup = electric()) -> Guitar { Guitar.new(setup
 fn is_unharmed(setup: Setup) -> Bool {
   tensions = Simulated.true_tensions()
   setup.min_total <= tensions.total() <= setup.max_total
-    and strings.all(i => tensions.pounds[i] <= setup.wire(i).breaking_tension())
+    and strings.all(i => tensions.pounds[i] <= Steel.new(setup.wire(i)).snaps_at_pounds())
 }
 
 fn true_cents_off(setup: Setup, string: StringIndex) -> F64 {

@@ -1,4 +1,5 @@
 import ./note { Note }
+import ./steel { Steel }
 
 fn wire(gauge: Str) -> Wire {
   Wire { gauge: Gauge.parse(gauge) else panic("not a gauge"), scale: 25.5 }
@@ -30,6 +31,31 @@ test "a top string holds G4, and isn't trusted with A4" {
 test "a wound string is only as strong as its core" {
   expect wire("17").breaking_tension() < wire("46w").breaking_tension()
   expect wire("46w").breaking_tension() < wire("18").breaking_tension()
+}
+
+// These were worked out by hand. The core of a wound string below 21 is 0.6 of its diameter.
+test "a string's strength, and the most that a degree can add to it" {
+  (gauge, breaking, per_degree) = each(
+    ("10", "24.6", "0.0262"),
+    ("17", "65.9", "0.0778"),
+    ("12w", "13.4", "0.0137"),
+    ("20w", "34.5", "0.0392"),
+    ("26w", "44.0", "0.0521"),
+    ("46w", "67.9", "0.0891"),
+    ("53b", "77.4", "0.1050"),
+  )
+  expect wire(gauge).breaking_tension().to_fixed(1) == breaking
+  expect wire(gauge).max_tension_per_degree().to_fixed(4) == per_degree
+}
+
+test "the simulator's own physics agrees, and any error is on the safe side" (
+  wire: Wire,
+  pitch: Hertz,
+) {
+  steel = Steel.new(wire)
+  expect (wire.tension_at(pitch) / steel.pounds_at(pitch) - 1.0).abs() < 1e-5
+  expect 0.9999 < wire.breaking_tension() / steel.snaps_at_pounds() <= 1.0
+  expect 1.0 <= wire.max_tension_per_degree() / steel.pounds_per_degree() < 1.0001
 }
 
 test "a gauge prints as it was written" {
