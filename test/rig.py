@@ -2,7 +2,7 @@
 """Runs the built program, $PROGRAM, against a rig on TCP.
 
 The guitar here shares no code with the program. It has a string maker's own
-weights, works in metric units, and records the extremes that its neck goes through.
+weights, works in metric units, and records the extremes that its neck and strings go through.
 """
 import contextlib
 import math
@@ -24,18 +24,43 @@ STRINGS = {
     2: (0.668e-3, 0.330e-3, 246.942),
     1: (0.396e-3, 0.254e-3, 329.628),
 }
+NOTES = "C C# D D# E F F# G G# A A# B".split()
+# A peg's gear ratio, its post's diameter, and the length of string beyond the nut, in meters.
+USUAL_PEG = (15, 0.006, 0.15)
+QUICKEST_PEG = (12, 0.00635, 0)
+
+
+def newtons_at(n, semitones_off):
+    mass, _, hertz = STRINGS[n]
+    return mass * (2 * SCALE * hertz * 2 ** (semitones_off / 12)) ** 2
+
+
+def breaking_newtons(n):
+    """Music wire has about 2,700 MPa at 0.25 mm and 2,480 at 0.45, and a bend takes a fifth."""
+    core = STRINGS[n][1]
+    strength = 2700e6 - 220e6 * (core - 0.25e-3) / 0.2e-3
+    return 0.8 * strength * math.pi * core**2 / 4
+
+
+def most_semitones_up(n):
+    """How far above standard tuning a string can go without breaking."""
+    return math.floor(6 * math.log2(breaking_newtons(n) / newtons_at(n, 0)))
+
+
+def tuning(semitones_off):
+    notes = [standard + off for standard, off in zip([28, 33, 38, 43, 47, 52], semitones_off)]
+    return ",".join(f"{NOTES[note % 12]}{note // 12}" for note in notes)
 
 
 class Guitar:
-    def __init__(self, semitones_off, slipping=None, turn_answers=None):
+    def __init__(self, semitones_off, slipping=None, turn_answers=None, peg=USUAL_PEG):
         self.lock = threading.Lock()
+        self.peg = peg
         self.slipping = slipping
         self.turn_answers = turn_answers or {}
         self.noise = {n: random.Random(n) for n in STRINGS}
-        self.newtons = {
-            n: mass * (2 * SCALE * hertz * 2 ** (off / 12)) ** 2
-            for (n, (mass, _, hertz)), off in zip(STRINGS.items(), semitones_off)
-        }
+        self.newtons = {n: newtons_at(n, off) for n, off in zip(STRINGS, semitones_off)}
+        self.peaks = dict(self.newtons)
         self.totals = [self.total_pounds()]
         self.turns = self.turning = self.most_turning = 0
 
@@ -59,11 +84,12 @@ class Guitar:
             self.most_turning = max(self.most_turning, self.turning)
         time.sleep(0.2 if self.turns <= 6 else 0.005 * n)
         with self.lock:
-            # 15:1 gears on a 6 mm post, with 15 cm of string beyond the nut.
-            stretch = 0 if n == self.slipping else ticks / 36000 / 15 * math.pi * 0.006
-            gain = 200e9 * math.pi * STRINGS[n][1] ** 2 / 4 * stretch / (SCALE + 0.15)
+            gears, post, beyond_nut = self.peg
+            stretch = 0 if n == self.slipping else ticks / 36000 / gears * math.pi * post
+            gain = 200e9 * math.pi * STRINGS[n][1] ** 2 / 4 * stretch / (SCALE + beyond_nut)
             for other in STRINGS:
                 self.newtons[other] += gain if other == n else -0.02 * gain
+                self.peaks[other] = max(self.peaks[other], self.newtons[other])
             self.totals.append(self.total_pounds())
             self.turning -= 1
         return self.turn_answers.get(n, "done")
@@ -86,24 +112,24 @@ class Server(socketserver.ThreadingTCPServer):
     request_queue_size = 16
 
 
-def command(port, low, high):
+def command(port, low, high, target=(0,) * 6):
     return [os.environ["PROGRAM"]] + (
-        "--scale 25.5 --gauges 46w,36w,26w,17,13,10 --tuning E2,A2,D3,G3,B3,E4 "
+        f"--scale 25.5 --gauges 46w,36w,26w,17,13,10 --tuning {tuning(target)} "
         f"--min-tension {low} --max-tension {high} --rig 127.0.0.1:{port}"
     ).split()
 
 
-def tune(guitar, low, high):
+def tune(guitar, low, high, target=(0,) * 6):
     """Returns the exit code, the report's rows by string number, and the messages."""
     with Server(("127.0.0.1", 0), Handler) as server:
         server.guitar = guitar
-        threading.Thread(target=server.serve_forever, daemon=True).start()
-        ended = subprocess.run(
-            command(server.server_address[1], low, high), capture_output=True, text=True, timeout=50
-        )
+        threading.Thread(target=server.serve_forever, args=[0.01], daemon=True).start()
+        arguments = command(server.server_address[1], low, high, target)
+        ended = subprocess.run(arguments, capture_output=True, text=True, timeout=50)
         server.shutdown()
     print(ended.stdout, ended.stderr)
     assert low <= min(guitar.totals) and max(guitar.totals) <= high, guitar.totals
+    assert all(guitar.peaks[n] <= breaking_newtons(n) for n in STRINGS), guitar.peaks
     rows = {int(line[0]): line for line in ended.stdout.splitlines()[1:]}
     return ended.returncode, rows, ended.stderr
 
@@ -114,6 +140,33 @@ def test_strings_trade_tension_in_a_narrow_range():
     assert (code, messages) == (0, "")
     assert all(abs(guitar.cents_off(n)) <= 3 for n in STRINGS)
     assert guitar.most_turning == 6
+
+
+def test_a_note_that_would_break_a_string_is_refused():
+    for string in STRINGS:
+        guitar = Guitar([0] * 6)
+        target = [most_semitones_up(n) + 1 if n == string else 0 for n in STRINGS]
+        code, _, messages = tune(guitar, 0, 1000, target)
+        assert (code, guitar.turns) == (2, 0)
+        assert f"on string {string}, which may break" in messages
+
+
+def test_the_quickest_pegs_take_strings_close_to_breaking():
+    # A wound string's core is a guess, so the tuner may stop it a semitone or two short.
+    target = [most_semitones_up(n) - (2 if n > 3 else 0) for n in STRINGS]
+    guitar = Guitar([off - 1 for off in target], peg=QUICKEST_PEG)
+    code, _, messages = tune(guitar, 0, 1000, target)
+    assert (code, messages) == (0, "")
+    assert all(abs(guitar.cents_off(n) - 100 * off) <= 3 for n, off in zip(STRINGS, target))
+    assert all(guitar.peaks[n] > 0.89 * breaking_newtons(n) for n in [1, 2, 3])
+
+
+def test_nothing_turns_beside_a_string_that_is_about_to_break():
+    # Letting the others down would spring the neck back, and could snap it.
+    guitar = Guitar([3, 3, 3, 3, 3, 6 * math.log2(0.99 * breaking_newtons(1) / newtons_at(1, 0))])
+    code, _, messages = tune(guitar, 0, 1000)
+    assert (code, guitar.turns) == (3, 0)
+    assert "on string 1, which may break" in messages
 
 
 def test_a_slipping_peg_is_reported_with_its_pitch():
