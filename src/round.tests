@@ -9,7 +9,7 @@ with Simulated = Guitar.new(electric(), tuning(flat))
 with Pegs = Motors {}
 
 fn budget_up_to(max_total: F64) -> Budget {
-  electric(max_total: max_total).open_budget(Simulated.true_tensions())
+  electric(max_total: max_total).open_budget(tuning(flat).pitches())
 }
 
 test "six motors take no longer than one" {

@@ -58,11 +58,43 @@ fn to_load(millionths: F64) -> Load {
   Load.of(millionths.to_int() else panic("a tension is finite")) else panic("a tension fits a Load")
 }
 
-fn round_down(pounds: F64) -> Load { to_load((pounds * 1e6).floor()) }
-fn round_up(pounds: F64) -> Load { to_load((pounds * 1e6).ceil()) }
+// Whether a load is this many pounds, rounded down or up by two millionths at most.
+spec fn is_just_under(load: Load, pounds: F64) -> Bool {
+  pounds * 1e6 - 2.0 <= F64(load) <= pounds * 1e6
+}
 
-// Every limit is rounded toward safety.
+spec fn is_just_over(load: Load, pounds: F64) -> Bool {
+  pounds * 1e6 <= F64(load) <= pounds * 1e6 + 2.0
+}
+
+fn round_down(pounds: F64) -> Load {
+  require 0.0 <= pounds <= 2e8
+  claim is_just_under(result, pounds)
+
+  to_load((pounds * 1e6).floor())
+}
+
+fn round_up(pounds: F64) -> Load {
+  require 0.0 <= pounds <= 2e8
+  claim is_just_over(result, pounds)
+
+  to_load((pounds * 1e6).ceil())
+}
+
+// Whether these are the range that was entered and these strings' own limits, each rounded toward
+// safety.
+spec fn Setup.has_limits(self, limits: Limits) -> Bool {
+  is_just_over(limits.min_total, @min_total)
+    and is_just_under(limits.max_total, @max_total)
+    and every i in 0..6 {
+      is_just_under(limits.breaking[i], @wire(i).breaking_tension())
+        and is_just_over(limits.per_tick[i], @wire(i).max_tension_per_degree() / 100.0)
+    }
+}
+
 pub fn Setup.limits(self) -> Limits {
+  claim @has_limits(result)
+
   Limits {
     min_total: round_up(@min_total),
     max_total: round_down(@max_total),
@@ -74,11 +106,38 @@ pub fn Setup.limits(self) -> Limits {
 // A pickup may be wrong by a cent, which is just under this fraction of the tension.
 pub const reading_error = 0.0012
 
-// Opens the budget for a round that begins with these tensions, as they were heard.
-pub fn Setup.open_budget(self, heard: Tensions) -> Budget {
-  error = heard * reading_error
-  low = per_string(string => round_down((heard - error).pounds[string]))
-  high = per_string(string => round_up((heard + error).pounds[string]))
+// Whether these loads hold the wire's tension at every pitch within a cent of the one heard. A cent
+// is a ratio of just under 1.000578.
+spec fn holds_true_tension(low: Load, high: Load, wire: Wire, heard: Hertz) -> Bool {
+  every pitch: Hertz {
+    if pitch <= heard * 1.000_578 and heard <= pitch * 1.000_578 {
+      F64(low) <= wire.tension_at(pitch) * 1e6 <= F64(high)
+    }
+  }
+}
+
+fn load_bounds(wire: Wire, heard: Hertz) -> (Load, Load) {
+  claim holds_true_tension(result.0, result.1, wire, heard)
+
+  pounds = wire.tension_at(heard)
+  error = pounds * reading_error
+  (round_down(pounds - error), round_up(pounds + error))
+}
+
+// Whether a budget is for this guitar, with its strings at the pitches that were heard.
+pub spec fn Setup.is_budget_for(self, budget: Budget, heard: [Hertz; 6]) -> Bool {
+  @has_limits(budget.limits) and every i in 0..6 {
+    holds_true_tension(budget.reading.low[i], budget.reading.high[i], @wire(i), heard[i])
+  }
+}
+
+// Opens the budget for a round that begins with these pitches.
+pub fn Setup.open_budget(self, heard: [Hertz; 6]) -> Budget {
+  claim if succeeds { @is_budget_for(result, heard) }
+
+  bounds = per_string(string => load_bounds(@wire(string), heard[string]))
+  low = per_string(string => bounds[string].0)
+  high = per_string(string => bounds[string].1)
   Budget.open(@limits(), Reading { low, high })
 }
 
@@ -108,18 +167,39 @@ pub fn Setup.describe(self, danger: Danger, tensions: Tensions) -> Text {
   }
 }
 
-fn Setup.danger_at_target(self) -> Danger? {
-  target = @target()
-  _ = @open_budget(target) catch danger { return danger }
+// Whether a string has half a pound to spare at this pitch, give or take the rounding.
+spec fn has_strength_to_spare(wire: Wire, pitch: Hertz) -> Bool {
+  wire.tension_at(pitch) * 1e6 + 499_000.0 <= wire.breaking_tension() * 1e6
+}
 
-  // The budget accepts a reading that straddles an end of the range, but a target is exact.
-  if target.total() < @min_total { return :neck_too_slack }
-  if target.total() > @max_total { return :neck_too_tight }
-  none
+proof fn budget_spares_string(wire: Wire, pitch: Hertz, high: Load, breaking: Load) {
+  require wire.tension_at(pitch) * 1e6 <= F64(high)
+  require is_just_under(breaking, wire.breaking_tension())
+  require high + 500_000 <= breaking
+  claim has_strength_to_spare(wire, pitch)
+}
+
+fn Setup.danger_at(self, pitches: [Hertz; 6]) -> Danger? {
+  claim if result is none { @min_total <= @tensions_at(pitches).total() <= @max_total }
+  claim if result is none {
+    every i in 0..6 { has_strength_to_spare(@wire(i), pitches[i]) }
+  }
+
+  budget = @open_budget(pitches) catch danger { return danger }
+  prove every i in 0..6 { has_strength_to_spare(@wire(i), pitches[i]) } by {
+    budget_spares_string(@wire(i), pitches[i], budget.reading.high[i], budget.limits.breaking[i])
+  }
+
+  // The budget accepts a reading that straddles an end of the range, but these pitches are exact.
+  total = @tensions_at(pitches).total()
+  if @min_total <= total <= @max_total { return none }
+  if total < @min_total { :neck_too_slack } else { :neck_too_tight }
 }
 
 // Says why the target tuning isn't safe for this guitar, if it isn't.
 pub fn Setup.refusal(self) -> Text? {
-  danger = try @danger_at_target()
+  claim (result is none) == (@danger_at(@tuning.pitches()) is none)
+
+  danger = try @danger_at(@tuning.pitches())
   "this tuning would have {@describe(danger, @target())}"
 }

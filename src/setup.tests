@@ -31,11 +31,18 @@ test "a tuning that would break a string is refused" {
     == "this tuning would have 28.9 lb on string 1, which may break at 24.6 lb"
 }
 
+// On these scales G4 pulls 24.0 and 24.2 lb, of the 24.6 that the top string holds.
+test "a tuning has to leave each string half a pound to spare" {
+  setup = electric("E2,A2,D3,G3,B3,G4")
+  expect Setup { ..setup, scale: 26.1 }.refusal() is none
+  expect Setup { ..setup, scale: 26.2 }.refusal() is not none
+}
+
 test "the budget allows for a pickup that's a cent out" {
   setup = electric()
   true_pitch = setup.tuning.pitches()
   factor = F64(2.0).pow(each(-1.0, 1.0) / 1200.0)
-  reading = setup.open_budget(setup.tensions_at(per_string(i => true_pitch[i] * factor))).reading
+  reading = setup.open_budget(per_string(i => true_pitch[i] * factor)).reading
   for i, pounds in setup.target().pounds {
     expect F64(reading.low[i]) <= pounds * 1e6 <= F64(reading.high[i])
   }

@@ -54,8 +54,9 @@ fn Tuner.run_pass(edit self) {
   start = @cents_off()
   var progress = per_string(string => Progress.new(start[string]))
   loop {
-    before = @tensions()
-    budget = @setup.open_budget(before) catch danger { fail Halt.unsafe(danger, before) }
+    heard = @heard()
+    before = @setup.tensions_at(heard)
+    budget = @setup.open_budget(heard) catch danger { fail Halt.unsafe(danger, before) }
     if tasks.is_canceled() { fail Halt.interrupted }
 
     turned = @run_round(budget, pace.propose_steps(budget, @gaps(progress)))

@@ -34,7 +34,7 @@ test "waiting for room doesn't count against a string" {
 // The lowest string is tightened by a step that could add 2 lb.
 fn surprise_after(changes: [F64; 6]) -> StringIndex? {
   before = electric().target()
-  var budget = electric().open_budget(before)
+  var budget = electric().open_budget(electric().tuning.pitches())
   _ = budget.take_share(0, 2_000_000 / budget.limits.per_tick[0])
   find_surprise(budget, before, before + Tensions { pounds: changes })
 }
