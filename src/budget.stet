@@ -130,12 +130,26 @@ spec fn Budget.could_have_moved(self, moved: [Int; 6]) -> Bool {
   every i in 0..6 { -@falls[i] <= moved[i] <= @rises[i] }
 }
 
-pub proof fn neck_stays_in_range(budget: Budget, start: [Int; 6], moved: [Int; 6]) {
+// `flexed[i]` is what the other five strings gain between them as the neck gives way to string i.
+// Each goes the opposite way to it, by a tenth of its change at most.
+spec fn could_have_flexed(moved: [Int; 6], flexed: [Int; 6]) -> Bool {
+  every i in 0..6 { min(-moved[i], 0) <= 2 * flexed[i] <= max(-moved[i], 0) }
+}
+
+pub proof fn neck_stays_in_range(
+  budget: Budget,
+  start: [Int; 6],
+  moved: [Int; 6],
+  flexed: [Int; 6],
+) {
   require budget.could_start_at(start), budget.could_have_moved(moved)
+  require could_have_flexed(moved, flexed)
   require budget.limits.min_total <= start.sum() <= budget.limits.max_total
 
-  claim budget.limits.min_total <= start.sum() + moved.sum() <= budget.limits.max_total
-  claim -5_000_000 <= moved.sum() <= 5_000_000
+  claim budget.limits.min_total
+    <= start.sum() + moved.sum() + flexed.sum()
+    <= budget.limits.max_total
+  claim -5_000_000 <= moved.sum() + flexed.sum() <= 5_000_000
 }
 
 pub proof fn no_string_breaks(budget: Budget, start: [Int; 6], moved: [Int; 6], spring_back: Int) {
