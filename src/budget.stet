@@ -89,6 +89,19 @@ spec fn Budget.has_room_for(self, string: StringIndex, ticks: Int) -> Bool {
   }
 }
 
+pub spec fn Budget.has_only_spent_since(self, earlier: Budget) -> Bool {
+  @limits == earlier.limits and @reading == earlier.reading and every i in 0..6 {
+    @rises[i] >= earlier.rises[i] and @falls[i] >= earlier.falls[i]
+  }
+}
+
+pub spec fn Budget.is_charged(self, earlier: Budget, string: StringIndex, step: Step) -> Bool {
+  @has_only_spent_since(earlier) and every i in 0..6 {
+    load = if i == string { step * @limits.per_tick[i] } else { 0 }
+    @rises[i] == earlier.rises[i] + max(load, 0) and @falls[i] == earlier.falls[i] + max(-load, 0)
+  }
+}
+
 // Returns as much of the wanted step as is safe, and charges it to the budget.
 pub fn Budget.take_share(edit self, string: StringIndex, wanted: Step) -> Step {
   // It never turns farther than it was asked to, or the other way.
@@ -98,12 +111,7 @@ pub fn Budget.take_share(edit self, string: StringIndex, wanted: Step) -> Step {
   claim result == wanted or not (old self).has_room_for(string, result + wanted.sign())
 
   // The step is charged in full, to its own string, and nothing else changes.
-  claim every i in 0..6 {
-    load = if i == string { result * @limits.per_tick[i] } else { 0 }
-    @rises[i] == (old @rises)[i] + max(load, 0) and @falls[i] == (old @falls)[i] + max(-load, 0)
-  }
-
-  claim @limits == old @limits and @reading == old @reading
+  claim @is_charged(old self, string, result)
 
   per_tick = @limits.per_tick[string]
   if wanted > 0 {

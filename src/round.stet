@@ -3,30 +3,41 @@ import tasks
 import ./budget { Budget, Step, StringIndex }
 import ./note { Hertz }
 import ./pegs { Pegs }
-import ./tensions { per_string }
+import ./tensions { per_string, strings }
 
 // This lets the strings settle before they're heard, and limits how fast the neck's load changes.
 const settling_time = 100ms
 const max_listens = 3
 
-// `unconfirmed` is a motor that didn't say that it had stopped.
-pub data Round { budget: Budget, steps: [Step; 6] = [0; 6], unconfirmed: StringIndex? = none }
+// What the six motors share: one budget, and the step that each has taken from it.
+type Shares { budget: Budget, steps: [Step; 6] = [0; 6] }
+  // Nothing is ever handed back, and the budget is never swapped for another.
+  claim every method { @budget.has_only_spent_since(old @budget) }
 
-fn Round.take_share(edit self, string: StringIndex, wanted: Step) -> Step {
+fn Shares.new(budget: Budget) -> Shares {
+  claim result.budget == budget
+
+  Shares { budget }
+}
+
+fn Shares.take_share(edit self, string: StringIndex, wanted: Step) -> Step {
+  claim @budget.is_charged(old @budget, string, result)
+
   @budget.take_share(string, wanted)
 }
 
-fn Round.record_step(edit self, string: StringIndex, step: Step) { @steps[string] = step }
-fn Round.record_unconfirmed(edit self, string: StringIndex) { @unconfirmed = string }
-fn Round.snapshot(self) -> Round { self }
+fn Shares.record_step(edit self, string: StringIndex, step: Step) { @steps[string] = step }
+fn Shares.snapshot(self) -> Shares { self }
 
-shared port Ledger = Round { take_share, record_step, record_unconfirmed, snapshot }
+shared port Ledger = Shares { take_share, record_step, snapshot }
 
-fn turn_peg(string: StringIndex, wanted: Step) {
+// Returns whether the motor is known to have stopped.
+fn turn_peg(string: StringIndex, wanted: Step) -> Bool {
   // The motor gets one command at most, for just the step that the budget granted. A command that
   // got no answer may have been carried out, so it's never sent again.
   claim before Pegs.turn(turned, step) { last Ledger.take_share(turned, _) returned step }
   claim Pegs.turn.calls.size <= 1
+  claim result == is_every_step_confirmed()
 
   step = atomic Ledger {
     share = Ledger.take_share(string, wanted)
@@ -34,18 +45,35 @@ fn turn_peg(string: StringIndex, wanted: Step) {
     share
   }
 
-  if step != 0 and Pegs.turn(string, step) is not :done { Ledger.record_unconfirmed(string) }
+  step == 0 or Pegs.turn(string, step) is :done
 }
 
+spec fn is_every_step_confirmed() -> Bool {
+  every Pegs.turn(_, _) returned answer { answer is :done }
+}
+
+// `unconfirmed` is a motor that didn't say that it had stopped.
+pub data Round { budget: Budget, steps: [Step; 6], unconfirmed: StringIndex? }
+
 pub fn turn_pegs(budget: Budget, wanted: [Step; 6]) -> Round {
-  with Ledger = Round { budget } {
-    tasks.each_index(6, string => turn_peg(string, wanted[string]))
+  claim before Shares.new(shared) { shared == budget and Shares.new never called }
+  claim before turn_peg(_, _) { Shares.new returned _ }
+  claim if result.unconfirmed is none { is_every_step_confirmed() }
+
+  with Ledger = Shares.new(budget) {
+    has_stopped = tasks.map_index(6, string => turn_peg(string, wanted[string]))
     _ = tasks.sleep(settling_time)
-    Ledger.snapshot()
+    shares = Ledger.snapshot()
+    unconfirmed = strings.first_where(string => not has_stopped[string])
+    Round { budget: shares.budget, steps: shares.steps, unconfirmed }
   }
 }
 
 fn listen(string: StringIndex) -> Hertz? {
+  claim if result is some(pitch) {
+    last Pegs.listen(string) returned :heard(heard) and identical(heard, pitch)
+  }
+
   for _ in 0..max_listens {
     if Pegs.listen(string) is :heard(pitch) { return pitch }
     _ = tasks.sleep(settling_time)
@@ -56,6 +84,12 @@ fn listen(string: StringIndex) -> Hertz? {
 
 // Call this only between rounds, since any motor that's turning moves every string's pitch.
 pub fn listen_to_all() -> [Hertz?; 6] {
+  claim every i in 0..6 {
+    if result[i] is some(pitch) {
+      any Pegs.listen(string) returned :heard(heard) { string == i and identical(heard, pitch) }
+    }
+  }
+
   pitches = tasks.map_index(6, string => listen(string))
   per_string(string => pitches[string])
 }

@@ -124,16 +124,22 @@ fn load_bounds(wire: Wire, heard: Hertz) -> (Load, Load) {
   (round_down(pounds - error), round_up(pounds + error))
 }
 
-// Whether a budget is for this guitar, with its strings at the pitches that were heard.
-pub spec fn Setup.is_budget_for(self, budget: Budget, heard: [Hertz; 6]) -> Bool {
-  @has_limits(budget.limits) and every i in 0..6 {
-    holds_true_tension(budget.reading.low[i], budget.reading.high[i], @wire(i), heard[i])
-  }
+// Whether a budget has this guitar's limits, and holds this string's true tension.
+pub spec fn Setup.is_budget_for(self, budget: Budget, string: StringIndex, heard: Hertz) -> Bool {
+  @has_limits(budget.limits)
+    and holds_true_tension(
+      budget.reading.low[string],
+      budget.reading.high[string],
+      @wire(string),
+      heard,
+    )
 }
 
 // Opens the budget for a round that begins with these pitches.
 pub fn Setup.open_budget(self, heard: [Hertz; 6]) -> Budget {
-  claim if succeeds { @is_budget_for(result, heard) }
+  claim if succeeds {
+    every i in 0..6 { @is_budget_for(result, i, heard[i]) }
+  }
 
   bounds = per_string(string => load_bounds(@wire(string), heard[string]))
   low = per_string(string => bounds[string].0)
