@@ -16,6 +16,10 @@ import ./wire { Scale }
 // Only the function that asks the budget first may command a motor.
 claim never uses Pegs.turn except [round.turn_peg]
 
+// Nor is there a way around the claims on a round, and on a whole tuning.
+claim never uses round.turn_peg except [round.turn_pegs]
+claim never uses round.turn_pegs except [tuner.tune]
+
 // Turns all six pegs of a guitar at once, keeping its neck and strings within safe tensions.
 data Options {
   scale: Scale,                // the scale length, in inches

@@ -27,6 +27,19 @@ pub data Outcome { pitches: [Hertz?; 6], halt: Halt? }
 type Tuner { setup: Setup, pitches: [Hertz?; 6] }
 
 pub fn tune(setup: Setup) -> Outcome {
+  // Each round's budget is for this guitar, at pitches that were heard after the last step.
+  claim before round.turn_pegs(budget, _) {
+    has_listened_since_last_round()
+      and last round.listen_to_all() returned pitches
+      and is_budget_for(setup, budget, pitches)
+  }
+
+  // No round begins, and no tuning ends without a halt, once anything has gone wrong.
+  claim before round.turn_pegs(_, _) { has_all_gone_well() }
+  claim if result.halt is none { has_all_gone_well() }
+
+  claim ends_with_last_pitches(result)
+
   var tuner = Tuner { setup, pitches: tasks.uncanceled(forever, round.listen_to_all) }
   tuner.run() catch halt { return Outcome { pitches: tuner.pitches, halt } }
   Outcome { pitches: tuner.pitches, halt: none }
@@ -35,6 +48,10 @@ pub fn tune(setup: Setup) -> Outcome {
 fn Tuner.run(edit self) {
   var best = @distance(), wasted_passes = 0
   while wasted_passes < max_wasted_passes {
+    invariant are_latest(@pitches, old @pitches)
+    invariant identical(@setup, old @setup)
+    invariant has_all_gone_well()
+
     @run_pass()
     if @cents_off().all(cents => cents.abs() <= @setup.tolerance) { return }
     if @distance() <= best - min_gain_pounds {
@@ -54,6 +71,10 @@ fn Tuner.run_pass(edit self) {
   start = @cents_off()
   var progress = per_string(string => Progress.new(start[string]))
   loop {
+    invariant are_latest(@pitches, old @pitches)
+    invariant identical(@setup, old @setup)
+    invariant has_all_gone_well()
+
     heard = @heard()
     before = @setup.tensions_at(heard)
     budget = @setup.open_budget(heard) catch danger { fail Halt.unsafe(danger, before) }
@@ -92,6 +113,10 @@ fn Tuner.gaps(self, progress: [Progress; 6]) -> Tensions {
 
 // Without every string's pitch the neck's load is unknown, so nothing can go on.
 fn Tuner.heard(self) -> [Hertz; 6] {
+  claim if succeeds {
+    every i in 0..6 { @pitches[i] is some(pitch) and identical(pitch, result[i]) }
+  }
+
   if @pitches.find_where(pitch => pitch is none) is some(string) { fail Halt.unheard(string) }
   per_string(string => @pitches[string] else panic("every string was heard"))
 }
@@ -101,4 +126,40 @@ fn Tuner.tensions(self) -> Tensions { @setup.tensions_at(@heard()) }
 fn Tuner.cents_off(self) -> [F64; 6] {
   heard = @heard()
   per_string(string => @setup.tuning.notes[string].cents_off(heard[string]))
+}
+
+spec fn has_listened_since_last_round() -> Bool {
+  after round.turn_pegs(_, _) returned _ { round.listen_to_all returned _ }
+}
+
+pub spec fn ends_with_last_pitches(outcome: Outcome) -> Bool {
+  has_listened_since_last_round()
+    and last round.listen_to_all() returned pitches
+    and identical(pitches, outcome.pitches)
+}
+
+spec fn is_budget_for(setup: Setup, budget: Budget, pitches: [Hertz?; 6]) -> Bool {
+  every i in 0..6 {
+    pitches[i] is some(pitch) and setup.is_budget_for(budget, i, pitch)
+  }
+}
+
+// Whether every string was heard each time, and every round's steps were confirmed and then found
+// to have done nothing surprising.
+spec fn has_all_gone_well() -> Bool {
+  (every round.listen_to_all() returned pitches {
+    every i in 0..6 { pitches[i] is not none }
+  })
+    and (every round.turn_pegs(_, _) returned turned { turned.unconfirmed is none })
+    and (after round.turn_pegs(_, _) returned _ { watch.find_surprise returned none })
+    and (every watch.find_surprise(_, _, _) returned string { string is none })
+}
+
+// Whether these are the last pitches that this call heard, or else the ones that it began with.
+spec fn are_latest(pitches: [Hertz?; 6], at_start: [Hertz?; 6]) -> Bool {
+  if round.listen_to_all called {
+    last round.listen_to_all() returned heard and identical(heard, pitches)
+  } else {
+    identical(at_start, pitches)
+  }
 }
