@@ -36,7 +36,18 @@ data Options {
 
 Options is cli.Cli
 
+spec fn Options.entered(self, setup: Setup) -> Bool {
+  identical(setup.scale, @scale)
+    and identical(setup.gauges, @gauges)
+    and setup.tuning == @tuning
+    and setup.min_total == @min_tension
+    and setup.max_total == @max_tension
+    and setup.tolerance == @tolerance
+}
+
 fn Options.setup(self) -> Setup {
+  claim @entered(result)
+
   Setup {
     scale: @scale,
     gauges: @gauges,
@@ -62,6 +73,11 @@ fn complain(code: u8, message: Str) -> u8 {
 }
 
 fn print_report(setup: Setup, outcome: Outcome) -> u8 {
+  claim result == 4 or io.printed() == report.strings_table(setup, outcome).bytes
+  claim if result == 0 {
+    every i in 0..6 { report.ended_in_tune(setup, outcome, i) }
+  }
+
   // Unlike a buffered print, this leaves the exit code to us if the reader has gone.
   io.write_stdout(report.strings_table(setup, outcome)) catch e {
     explain_halt(setup, outcome)
@@ -81,6 +97,21 @@ fn explain_halt(setup: Setup, outcome: Outcome) {
 const time_to_stop = 15s
 
 fn main() -> u8 {
+  // It tunes once at most, by just what was entered, and only to a tuning that wasn't refused.
+  claim tuner.tune.calls.size <= 1
+  claim before tuner.tune(setup) { Setup.refusal(setup) returned none }
+  claim before tuner.tune(setup) {
+    any cli.read<Options>(_, _, _, _, _) returned options { options.entered(setup) }
+  }
+
+  // That tuning's outcome is reported, and gives the exit code.
+  claim before print_report(setup, outcome) {
+    last tuner.tune(setup) returned tuned and identical(tuned, outcome)
+  }
+
+  claim tuner.tune never called or (last print_report(_, _) returned code and code == result)
+  claim result != 0 or tuner.tune called or cli.report called
+
   options = cli.read<Options>("tuner") catch e { return cli.report(e) }
   setup = options.setup()
   if setup.refusal() is some(reason) { return complain(2, reason) }

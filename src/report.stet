@@ -12,7 +12,7 @@ table Verdict | words: Str {
   unheard     | "NOT HEARD"
 }
 
-spec fn ended_in_tune(setup: Setup, outcome: Outcome, string: StringIndex) -> Bool {
+pub spec fn ended_in_tune(setup: Setup, outcome: Outcome, string: StringIndex) -> Bool {
   outcome.halt is none
     and outcome.pitches[string] is some(pitch)
     and setup.tuning.notes[string].cents_off(pitch).abs() <= setup.tolerance
@@ -39,7 +39,17 @@ pub fn exit_code(setup: Setup, outcome: Outcome) -> u8 {
   0
 }
 
+// Whether a row names this string, gives its last pitch, and says "in tune" just if it ended so.
+spec fn is_row_for(cells: [Text], setup: Setup, outcome: Outcome, string: StringIndex) -> Bool {
+  cells.size == 6
+    and cells[0] == ["6", "5", "4", "3", "2", "1"][string]
+    and cells[2] == (if outcome.pitches[string] is some(pitch) { pitch.to_fixed(2) } else { "-" })
+    and (cells[5] == "in tune") == ended_in_tune(setup, outcome, string)
+}
+
 fn row(setup: Setup, outcome: Outcome, string: StringIndex) -> List<Text> {
+  claim is_row_for(result, setup, outcome, string)
+
   note = setup.tuning.notes[string]
   measured: List<Text> = match outcome.pitches[string] {
     some(pitch) => [
@@ -60,6 +70,13 @@ fn signed(cents: F64) -> Text {
 }
 
 pub fn strings_table(setup: Setup, outcome: Outcome) -> Text {
+  // Below its heading, the table has each string's own row.
+  claim before unicode.format_table(rows, _) {
+    rows.size == 7 and every i in 0..6 { is_row_for(rows[i + 1], setup, outcome, i) }
+  }
+
+  claim last unicode.format_table(_, _) returned table and table == result
+
   var rows: List<List<Text>> = [["string", "note", "Hz", "cents", "lb"]]
   for string in strings { rows.push(row(setup, outcome, string)) }
   unicode.format_table(rows, [:left, :left, :right, :right, :right])
