@@ -25,6 +25,10 @@ fn parse_pitch(answer: Str) -> Hertz? { Hertz.of(try answer.to_float()) }
 
 pub Rig is Pegs {
   fn turn(self, string: StringIndex, step: Step) -> Pegs.turn {
+    // The command is sent once, and only the answer `done` confirms it.
+    claim Rig.ask.calls.size == 1
+    claim (result is :done) == (last Rig.ask(_, _) returned reply and reply == "done")
+
     command = "turn {string_number(string)} {step}"
     answer = @ask(command) catch e {
       Log.line("tuner: {command} got no answer: {e}")

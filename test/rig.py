@@ -103,6 +103,8 @@ class Handler(socketserver.StreamRequestHandler):
         if answer is None:
             with contextlib.suppress(ConnectionResetError):
                 self.rfile.read()  # Say nothing until the tuner gives up.
+        elif isinstance(answer, bytes):
+            self.wfile.write(answer)  # Hang up before the line's end.
         else:
             self.wfile.write(f"{answer}\r\n".encode())
 
@@ -178,13 +180,25 @@ def test_a_slipping_peg_is_reported_with_its_pitch():
     assert abs(float(rows[3].split()[2]) - guitar.hertz(3)) < 0.1
 
 
-def test_a_motor_that_jams_or_hangs_stops_them_all():
-    for answer in ["jammed", None]:
+def test_a_motor_that_jams_hangs_or_is_cut_off_stops_them_all():
+    for answer in ["jammed", "done 40%", None, b"", b"done"]:
         guitar = Guitar([-2] * 6, turn_answers={4: answer})
         code, rows, messages = tune(guitar, 60, 120)
         assert (code, guitar.turns) == (3, 6)
         assert messages.endswith("tuner: stopped: motor 4 didn't confirm its step\n")
         assert all(row.endswith("UNFINISHED") for row in rows.values())
+
+
+def test_a_pitch_that_is_cut_off_is_not_believed():
+    class CutOff(Guitar):
+        def listen(self, n):
+            return super().listen(n).encode()[:2] if n == 1 else super().listen(n)
+
+    guitar = CutOff([0] * 6)
+    code, rows, messages = tune(guitar, 0, 120)
+    assert (code, guitar.turns) == (3, 0)
+    assert rows[1].endswith("NOT HEARD")
+    assert messages.endswith("tuner: stopped: string 1 can't be heard\n")
 
 
 def test_a_rig_that_is_off():
