@@ -1,4 +1,7 @@
-// Guitars that the tests share.
+// Guitars and rigs that the tests share.
+import tasks
+import ./budget { Step, StringIndex }
+import ./pegs { Pegs }
 import ./setup { Gauges, Pounds, Setup, Tuning }
 
 pub const standard = "E2,A2,D3,G3,B3,E4"
@@ -13,4 +16,17 @@ pub fn electric(
 ) -> Setup {
   gauges = Gauges.read("46w,36w,26w,17,13,10") else panic("not gauges")
   Setup { scale: 25.5, gauges, tuning: tuning(notes), min_total, max_total, tolerance: 3.0 }
+}
+
+// A rig that takes this long over every command.
+pub data SlowRig { delay: Duration }
+
+pub SlowRig is Pegs {
+  fn turn(self, _string: StringIndex, _step: Step) -> Pegs.turn {
+    if tasks.sleep(@delay) is :woke { :done } else { :failed }
+  }
+
+  fn listen(self, _string: StringIndex) -> Pegs.listen {
+    if tasks.sleep(@delay) is :woke { :heard(110.0) } else { :silent }
+  }
 }

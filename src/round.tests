@@ -1,5 +1,5 @@
 import sim
-import ./guitars { electric, tuning }
+import ./guitars { SlowRig, electric, tuning }
 import ./simulator { Guitar, Motors, Simulated }
 import ./tensions { strings }
 
@@ -42,4 +42,21 @@ test "a string gets three chances to be heard" {
   expect listen(0) is not none
   for _ in 0..3 { Pegs.listen.answer_next(:silent) }
   expect listen(0) is none
+}
+
+test "a motor has five seconds to answer" {
+  (delay, is_confirmed) = each((4.9s, true), (5.1s, false))
+  round = with Pegs = (SlowRig { delay }) { turn_pegs(budget_up_to(130.0), [100; 6]) }
+  expect (round.unconfirmed is none) == is_confirmed
+}
+
+test "a pickup has two seconds to answer" {
+  (delay, is_heard) = each((1.9s, true), (2.1s, false))
+  with Pegs = (SlowRig { delay }) { expect (listen(0) is not none) == is_heard }
+}
+
+test "a string is given time to sound before it's tried again" {
+  Pegs.listen.answer_next(:silent)
+  began = Clock.monotonic()
+  expect listen(0) is not none and Clock.monotonic() - began >= 100ms
 }

@@ -55,6 +55,39 @@ test "a slack guitar comes up in seconds, together and gently, and no string pas
   expect Clock.monotonic() - began < 10s
 }
 
+// Motors that take no time, so that only the tuner sets the pace.
+type InstantMotors {}
+
+InstantMotors is Pegs {
+  forward listen
+
+  fn turn(self, string: StringIndex, step: Step) -> Pegs.turn {
+    Simulated.wind(string, F64(step) / 100.0)
+    :done
+  }
+}
+
+test "the quickest motors move the neck's load by 5 lb at most in a tenth of a second" {
+  sim.set_max_delay(0ms)
+  (from, to) = each((slack, standard), (standard, slack))
+  pegs = [Peg { grip: 1.0, backlash: 0.0 }; 6]
+  with Simulated = (Guitar { ..guitar_at(from), pegs, flex: 0.0 }), Pegs = motors {
+    start = Simulated.true_tensions().total()
+    began = Clock.monotonic()
+    outcome = with Pegs = (InstantMotors {}) {
+      always(
+        () => {
+          tenths_begun = (Clock.monotonic() - began).ms() / 100 + 1
+          (Simulated.true_tensions().total() - start).abs() <= 5.0 * F64(tenths_begun)
+        },
+        () => tune(electric(to)),
+      )
+    }
+
+    expect outcome.halt is none and out_of_tune(electric(to)) == []
+  }
+}
+
 test "strings trade tension inside a narrow range, in any order and with the strongest pegs" {
   set_time_limit(120s)
   setup = electric(min_total: 103.0, max_total: 106.0)
