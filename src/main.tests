@@ -42,6 +42,12 @@ test "strings are tuned to the tolerance that was entered, or else to 3 cents" w
   })
 }
 
+test "the default tolerance is exactly 3 cents" with scenarios {
+  with_tool(() => {
+    expect run_command("--help").stdout.contains("(3 by default)")
+  })
+}
+
 // The neck has no room for the last few cents of the top string.
 test "a string is judged by the tolerance that was entered" with scenarios {
   (tolerance, exit_code, verdict) = each((3, 0, "in tune"), (2, 1, "WON'T SETTLE"))
@@ -79,8 +85,14 @@ test "a wrong option is refused, with what it should be" with scenarios {
     ("--gauges .046,.036,.026,.017,.013,.010", "six gauges"),
     ("--tuning EADGBE", "six notes"),
     ("--min-tension 130", "below --max-tension"),
+    ("--min-tension 120", "below --max-tension"),
     ("--min-tension=-1", "from 0 to"),
     ("--tolerance 0", "from 1 to 50 cents"),
+    ("--tolerance 50.1", "from 1 to 50 cents"),
+    ("--tolerance nan", "--tolerance"),
+    ("--max-tension nan", "--max-tension"),
+    ("--scale 9.9", "from 10 to 50 inches"),
+    ("--scale 50.1", "from 10 to 50 inches"),
     ("--rig localhost:7000", "either --rig or --simulate"),
   )
   with_tool(() => {

@@ -32,3 +32,10 @@ test "after a halt, no string is called in tune" {
   expect lines[1..6].all(line => line.ends_with("UNFINISHED"))
   expect lines[6] == "1       E4         -      -     -  NOT HEARD"
 }
+
+test "a stop names the string as a guitarist counts it" {
+  expect explain(electric(), :unheard(0)) == "string 6 can't be heard"
+  expect explain(electric(), :unconfirmed(1)) == "motor 5 didn't confirm its step"
+  expect explain(electric(), :surprise(5))
+    == "string 1 moved in a way that its step can't explain; check its motor and gauge"
+}

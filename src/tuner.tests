@@ -138,6 +138,15 @@ test "a slipping peg is given up on, and the other five are tuned" {
   }
 }
 
+test "a peg that brings no gain gets 45 degrees in each of two passes" {
+  var guitar = guitar_at("E2,A2,D3,E3,B3,E4")
+  guitar.pegs[3].grip = 0.0
+  with Simulated = take guitar, Pegs = motors {
+    expect tune(electric()).halt is none
+    expect Pegs.turn.calls.map(call => Int(call.args.step)) == [4500, 4500]
+  }
+}
+
 test "a string stays flat if a slipping one leaves the neck no room for it" {
   setup = electric(max_total: 105.5)
   var guitar = guitar_at("F#2,A2,D3,G3,B3,D4")
@@ -182,9 +191,10 @@ test "even a target that would break a string only takes it to its limit" {
 
 test "a motor that's on backward, or too strong, stops them all" {
   var guitar = guitar_at(flat)
-  guitar.pegs[1].grip = each(-0.4, 3.0)
+  string = each(0..6)
+  guitar.pegs[string].grip = each(-0.4, 3.0)
   with Simulated = take guitar, Pegs = motors {
-    expect tune_safely(electric()).halt is some(:surprise(1))
+    expect tune_safely(electric()).halt == Halt.surprise(string)
   }
 }
 
@@ -267,6 +277,19 @@ test "any guitar whose pegs work ends in tune" (odd: [OddString; 6], flex: Perce
   with Simulated = take guitar, Pegs = motors {
     expect tune_safely(setup).halt is none
     expect out_of_tune(setup) == []
+  }
+}
+
+// On a neck that flexes, the other strings can still drag one past its note.
+test "no peg drives its own string past its note, from either side" (odd: [OddString; 6]) {
+  set_time_limit(120s)
+  guitar = odd_guitar(odd, flex: 0)
+  setup = snug_setup(guitar, 2.0)
+  with Simulated = take guitar, Pegs = motors {
+    _ = always(
+      () => strings.all(i => true_cents_off(setup, i) * F64(odd[i].detuning.sign()) > -0.05),
+      () => tune(setup),
+    )
   }
 }
 

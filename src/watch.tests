@@ -19,6 +19,7 @@ test "a peg that turns 45 degrees for nothing is stalled" {
 test "a string that hunts around its note is stalled" {
   var progress = Progress.new(4.0)
   for step in 0..25 {
+    expect not progress.is_stalled()
     progress.record(1, if step % 2 == 0 { -4.0 } else { 4.0 })
   }
 
@@ -31,11 +32,11 @@ test "waiting for room doesn't count against a string" {
   expect not progress.is_stalled()
 }
 
-// The lowest string is tightened by a step that could add 2 lb.
-fn surprise_after(changes: [F64; 6]) -> StringIndex? {
+// The lowest string is turned by a step that could add this many pounds.
+fn surprise_after(changes: [F64; 6], step_pounds: Int = 2) -> StringIndex? {
   before = electric().target()
   var budget = electric().open_budget(electric().tuning.pitches())
-  _ = budget.take_share(0, 2_000_000 / budget.limits.per_tick[0])
+  _ = budget.take_share(0, step_pounds * 1_000_000 / budget.limits.per_tick[0])
   find_surprise(budget, before, before + Tensions { pounds: changes })
 }
 
@@ -49,4 +50,19 @@ test "a string that goes too far, backward or by itself is a surprise" {
   expect surprise_after([-0.2, 0.0, 0.0, 0.0, 0.0, 0.0]) == 0
   expect surprise_after([1.0, 0.0, 0.0, 0.2, 0.0, 0.0]) == 3
   expect surprise_after([1.0, 0.0, 0.0, -0.4, 0.0, 0.0]) == 3
+}
+
+test "a string that's let down is watched as closely" {
+  expect surprise_after([-2.0, 0.2, 0.2, 0.2, 0.2, 0.2], -2) is none
+  expect surprise_after([-2.2, 0.0, 0.0, 0.0, 0.0, 0.0], -2) == 0
+  expect surprise_after([0.2, 0.0, 0.0, 0.0, 0.0, 0.0], -2) == 0
+  expect surprise_after([-1.0, 0.0, 0.0, -0.2, 0.0, 0.0], -2) == 3
+  expect surprise_after([-1.0, 0.0, 0.0, 0.33, 0.0, 0.0], -2) == 3
+}
+
+// A cent is 0.019 lb on the top string.
+test "a string may drift by five cents in a round, but not by six" {
+  cent = each(0.019, -0.019)
+  expect surprise_after([0.0, 0.0, 0.0, 0.0, 0.0, 5.0 * cent], 0) is none
+  expect surprise_after([0.0, 0.0, 0.0, 0.0, 0.0, 6.0 * cent], 0) == 5
 }

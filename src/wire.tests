@@ -64,5 +64,6 @@ test "a gauge prints as it was written" {
 }
 
 test "anything else isn't a gauge" {
-  expect Gauge.parse(each("", "w", ".010", "-10", "201", "46ww", "46x", "nan", "inf")) is none
+  expect Gauge.parse(each("", "w", ".010", "-10", "4.9", "201", "46ww", "46x", "nan", "inf"))
+    is none
 }
