@@ -147,6 +147,38 @@ test "a peg that brings no gain gets 45 degrees in each of two passes" {
   }
 }
 
+// Motors that slip on every second command, which ends the pass.
+type SlippingMotors {}
+
+SlippingMotors is Pegs {
+  forward listen
+
+  fn turn(self, string: StringIndex, step: Step) -> Pegs.turn {
+    if Slips.is_due() { :done } else { Pegs.turn(string, step) }
+  }
+}
+
+data Commands { count: Int = 0 }
+
+fn Commands.is_due(edit self) -> Bool {
+  @count += 1
+  @count % 2 == 0
+}
+
+shared port Slips = Commands { is_due }
+
+// These grips gain 0.04 and 0.06 lb in each pass.
+test "passes go on just while two of them gain a tenth of a pound" {
+  (grip, goes_on) = each((0.012, false), (0.017, true))
+  var guitar = Guitar { ..guitar_at("E2,A2,D3,E3,B3,E4"), flex: 0.0 }
+  guitar.pegs[3].grip = grip
+  with Simulated = take guitar, Slips = (Commands {}), Pegs = motors {
+    start = Simulated.true_tensions().total()
+    with Pegs = (SlippingMotors {}) { expect tune(electric()).halt is none }
+    expect (Simulated.true_tensions().total() - start > 0.5) == goes_on
+  }
+}
+
 test "a string stays flat if a slipping one leaves the neck no room for it" {
   setup = electric(max_total: 105.5)
   var guitar = guitar_at("F#2,A2,D3,G3,B3,D4")
