@@ -73,6 +73,7 @@ fn complain(code: u8, message: Str) -> u8 {
 }
 
 fn print_report(setup: Setup, outcome: Outcome) -> u8 {
+  claim (result == 4) == (io.write_stdout failed _)
   claim result == 4 or io.printed() == report.strings_table(setup, outcome).bytes
   claim if result == 0 {
     every i in 0..6 { report.ended_in_tune(setup, outcome, i) }
@@ -97,12 +98,14 @@ fn explain_halt(setup: Setup, outcome: Outcome) {
 const time_to_stop = 15s
 
 fn main() -> u8 {
-  // It tunes once at most, by just what was entered, and only to a tuning that wasn't refused.
+  // It tunes once, by just what was entered, unless an option is wrong or the tuning is refused.
   claim tuner.tune.calls.size <= 1
   claim before tuner.tune(setup) { Setup.refusal(setup) returned none }
   claim before tuner.tune(setup) {
     any cli.read<Options>(_, _, _, _, _) returned options { options.entered(setup) }
   }
+
+  claim tuner.tune called or cli.read<Options> failed _ or Setup.refusal returned some(_)
 
   // That tuning's outcome is reported, and gives the exit code.
   claim before print_report(setup, outcome) {

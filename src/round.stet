@@ -37,6 +37,7 @@ fn turn_peg(string: StringIndex, wanted: Step) -> Bool {
   // got no answer may have been carried out, so it's never sent again.
   claim before Pegs.turn(turned, step) { last Ledger.take_share(turned, _) returned step }
   claim Pegs.turn.calls.size <= 1
+  claim last Ledger.take_share(string, wanted) returned step and (step == 0 or Pegs.turn called)
   claim result == is_every_step_confirmed()
 
   step = atomic Ledger {

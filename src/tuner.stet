@@ -132,7 +132,7 @@ spec fn has_listened_since_last_round() -> Bool {
   after round.turn_pegs(_, _) returned _ { round.listen_to_all returned _ }
 }
 
-pub spec fn ends_with_last_pitches(outcome: Outcome) -> Bool {
+spec fn ends_with_last_pitches(outcome: Outcome) -> Bool {
   has_listened_since_last_round()
     and last round.listen_to_all() returned pitches
     and identical(pitches, outcome.pitches)
