@@ -4,7 +4,8 @@
 - **What do the motors speak?** SPEC.md names no hardware. The tuner has a small line protocol of its
   own (README.md), and a simulated guitar to try it on.
 - **What if the neck starts outside its safe range?** Then no step can keep it inside, so the tuner
-  turns nothing and says why. For fresh, slack strings, give a range that starts at 0.
+  turns nothing and says why. For fresh, slack strings, give a range that starts at 0. A neck that's
+  within a pickup's error (0.12%) of an end may be on either side, so it's only turned away from it.
 - **Where does a breaking tension come from?** The technician enters only gauges, so it's estimated
   for steel strings, on the low side. Nylon strings aren't supported.
 - **How fast is too fast, and how many cents are a few?** The neck's load moves by at most 5 lb in a
@@ -23,9 +24,10 @@
   refused before anything turns.
 - Nothing turns while any string is within half a pound of breaking. Slacken that one by hand.
 - A string that can't be heard in three tries stops every motor, so wind fresh strings until they
-  sound. So does a motor that doesn't answer `done`.
+  sound. So does a motor that doesn't answer `done`, once the others have taken that round's steps.
 - After an early stop, no string is called in tune. Each is UNFINISHED, or NOT HEARD.
 - A step is 45 degrees at most, and the tuner aims for a third of the tolerance.
+- On a neck that flexes, the other strings can drag one past its note. It's then brought back.
 - A peg is rested after 45 degrees or 25 steps that bring its string no nearer, and the others go on.
   It's tried again when they're done, until two passes in a row gain less than a tenth of a pound.
 - The scale is from 10 to 50 inches and a gauge from 5 to 200, which catches the wrong unit. Notes

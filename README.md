@@ -20,8 +20,8 @@ Build it with `stet build`. This tunes a simulated guitar that starts a whole st
 
 The scale is in inches and tensions are in pounds. Lists begin with the lowest string. A gauge is in
 thousandths of an inch, with `w` if it's nickel wound or `b` if it's bronze wound. `--tolerance 2`
-changes how many cents a string may be out, which is 3 by default. Ctrl-C finishes the current
-round, and still prints the report.
+changes how many cents a string may be out, which is 3 by default. Ctrl-C, a hangup or a `kill`
+finishes the current round and prints the report, and the tuner then ends by that signal.
 
 | Exit code | Meaning |
 |-|-|
@@ -29,7 +29,7 @@ round, and still prints the report.
 | 1 | Some string won't settle. |
 | 2 | An option is wrong, or the tuning isn't safe for this guitar. Nothing was turned. |
 | 3 | The motors were stopped early, and a message says why. |
-| 4 | The report couldn't be written. |
+| 4 | The report couldn't be written. A message still says why any motors were stopped early. |
 
 ## Real motors
 Give `--rig HOST:PORT` in place of `--simulate`. For each command, the tuner opens a TCP connection,
@@ -49,22 +49,51 @@ It has only been run against simulated guitars.
 - Each motor turns the right way, through gears of 12:1 or slower, and nothing else turns the pegs.
 - One string's change moves each other string by a tenth of it at most. Block a floating tremolo.
 
+## What's proved
+The proofs take the formulas for a string's tension, strength and stiffness as given, along with the
+list above.
+
+**Before anything turns**
+- The tuner works from just the scale, gauges, tuning, range and tolerance that were read from the
+  command line.
+- It only starts on a tuning that's inside the range, and leaves each string half a pound to spare.
+
+**Each round**
+- Its budget has the range that was entered and each string's own limits, rounded toward safety.
+- It's opened from pitches that each string's own pickup gave after the last step, and allows for any
+  true pitch within a cent of those.
+- The steps that a budget grants never carry the total out of the safe range or move it by more than
+  5 lb, in whatever order the motors move, wherever they stop and however the neck flexes. That's if
+  the total began inside the range.
+- They never take a string past its breaking tension, even as the neck springs back.
+- The budget holds a motor back only when one more hundredth of a degree wouldn't fit.
+- A motor is sent just the step that it was granted, and only once.
+- No round begins after a string went unheard, a step went unconfirmed, or the check below found a
+  surprise. Only the rig's answer `done` confirms a step.
+
+**The report**
+- The table has a row for each string, with the pitch that was heard after the last step, or a dash
+  if it wasn't heard. The table is printed, or else the exit code is 4.
+- A row says "in tune" just if that pitch is within the tolerance, and the motors weren't stopped
+  early. The pitch is the pickup's, so the string may be a cent farther out.
+- A tuning exits with 0 only if every row says so.
+
+## What's checked as it runs
 After every round, the tuner checks that each string moved no more than the steps can explain, and
 stops if one did. By then, that round's step has been taken.
 
-## What's proved
-Given bounds on each string's tension, and on what a step can do to it:
-- The steps that a round's budget grants never carry the total out of the safe range or move it by
-  more than 5 lb, in whatever order the motors move and wherever they stop.
-- They never take a string past its breaking tension, even as the neck springs back.
-- The budget holds a motor back only when one more hundredth of a degree wouldn't fit.
-
-Also, a motor is only ever sent the step that it was just granted, and only once. And a string is
-judged in tune only if its last pitch was within the tolerance, with exit code 0 just when all are.
-
 ## What's only tested
-- Working out those bounds, tensions and cents, and opening each round's budget from fresh pitches.
-- That the strings arrive together, don't pass their notes and end in tune, and that tuning ends.
+- The formulas for tension, breaking tension, a step's greatest effect, notes and cents. They're
+  compared with published and hand-worked values, and the first three with the separate physics of
+  the simulator and of test/rig.py. The constants in all of these were written down from memory, so
+  check them against your string maker's.
+- That six motors at once draw on the same budget. Each draw is proved, but the proofs don't follow
+  what tasks share.
+- That a safe tuning is accepted, and that the check after each round notices what it should.
+- That the strings arrive together and end in tune, that rounds are a tenth of a second apart, and
+  that tuning ends.
+- That no peg drives its own string past its note.
 - Whole tunings, with the true tensions checked at every moment, under reordered motors, jams, lost
   and late commands, noisy pickups and worn pegs.
-- The command line, the printed report and the rig's protocol.
+- Parsing the command line, signals, the table's layout and other columns, the messages, exit codes
+  1 to 3, and the rest of the rig's protocol.
