@@ -24,6 +24,7 @@ STRINGS = {
     2: (0.668e-3, 0.330e-3, 246.942),
     1: (0.396e-3, 0.254e-3, 329.628),
 }
+GAUGES = "46w,36w,26w,17,13,10"
 NOTES = "C C# D D# E F F# G G# A A# B".split()
 # A peg's gear ratio, its post's diameter, and the length of string beyond the nut, in meters.
 USUAL_PEG = (15, 0.006, 0.15)
@@ -114,19 +115,19 @@ class Server(socketserver.ThreadingTCPServer):
     request_queue_size = 16
 
 
-def command(port, low, high, target=(0,) * 6):
+def command(port, low, high, target=(0,) * 6, gauges=GAUGES):
     return [os.environ["PROGRAM"]] + (
-        f"--scale 25.5 --gauges 46w,36w,26w,17,13,10 --tuning {tuning(target)} "
+        f"--scale 25.5 --gauges {gauges} --tuning {tuning(target)} "
         f"--min-tension {low} --max-tension {high} --rig 127.0.0.1:{port}"
     ).split()
 
 
-def tune(guitar, low, high, target=(0,) * 6):
+def tune(guitar, low, high, target=(0,) * 6, gauges=GAUGES):
     """Returns the exit code, the report's rows by string number, and the messages."""
     with Server(("127.0.0.1", 0), Handler) as server:
         server.guitar = guitar
         threading.Thread(target=server.serve_forever, args=[0.01], daemon=True).start()
-        arguments = command(server.server_address[1], low, high, target)
+        arguments = command(server.server_address[1], low, high, target, gauges)
         ended = subprocess.run(arguments, capture_output=True, text=True, timeout=50)
         server.shutdown()
     print(ended.stdout, ended.stderr)
@@ -151,6 +152,14 @@ def test_a_note_that_would_break_a_string_is_refused():
         code, _, messages = tune(guitar, 0, 1000, target)
         assert (code, guitar.turns) == (2, 0)
         assert f"on string {string}, which may break" in messages
+
+
+def test_wound_strings_are_not_taken_for_plain_ones():
+    # The first tuning is too slack for this neck, and the second would break string 6.
+    for low, high, target in [(90, 120, [-2] * 6), (60, 200, [13, 0, 0, 0, 0, 0])]:
+        guitar = Guitar([0] * 6)
+        code, _, _ = tune(guitar, low, high, target, gauges="46,36,26,17,13,10")
+        assert (code, guitar.turns) == (2, 0)
 
 
 def test_the_quickest_pegs_take_strings_close_to_breaking():
