@@ -14,7 +14,11 @@ pub table Winding | suffix: Str | density: F64 {
   bronze          | "b"         | 0.258
 }
 
+// No guitar has a plain string this thick, so a thicker one is wound, and far weaker than it looks.
+const max_plain_thousandths = 30.0
+
 pub data Gauge { thousandths: Thousandths, winding: Winding }
+  where @winding is not :plain or @thousandths <= max_plain_thousandths
 
 // Reads a gauge such as "10", "9.5", "46w" or "53b".
 pub fn Gauge.parse(word: Str) -> Gauge? {
