@@ -30,5 +30,6 @@
 - On a neck that flexes, the other strings can drag one past its note. It's then brought back.
 - A peg is rested after 45 degrees or 25 steps that bring its string no nearer, and the others go on.
   It's tried again when they're done, until two passes in a row gain less than a tenth of a pound.
-- The scale is from 10 to 50 inches and a gauge from 5 to 200, which catches the wrong unit. Notes
-  are from C0 to B9, with A4 at 440 Hz. The tolerance is from 1 to 50 cents.
+- The scale is from 10 to 50 inches and a gauge from 5 to 200, which catches the wrong unit. A
+  plain string's gauge is 30 at most, which catches a set that's typed without its `w` or `b`.
+- Notes are from C0 to B9, with A4 at 440 Hz. The tolerance is from 1 to 50 cents.

@@ -83,6 +83,7 @@ test "a wrong option is refused, with what it should be" with scenarios {
   (wrong, message) = each(
     ("--scale 648", "from 10 to 50 inches"),
     ("--gauges .046,.036,.026,.017,.013,.010", "six gauges"),
+    ("--gauges 46,36,26,17,13,10", "with w or b if wound"),
     ("--tuning EADGBE", "six notes"),
     ("--min-tension 130", "below --max-tension"),
     ("--min-tension 120", "below --max-tension"),

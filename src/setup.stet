@@ -16,7 +16,9 @@ fn parse_six<T: Copy + Owned>(text: Str, parse: fn(Str) -> T?) -> [T; 6]? {
 }
 
 pub Gauges is FromText {
-  misfit = "must be six gauges from the lowest string, such as 46w,36w,26w,17,13,10"
+  misfit =
+    "must be six gauges from the lowest string, with w or b if wound, such as 46w,36w,26w,17,13,10"
+
   fn read(text: Str) -> Gauges? { Gauges { each: try parse_six(text, Gauge.parse) } }
 }
 

@@ -31,6 +31,7 @@ pub fn Gauge.parse(word: Str) -> Gauge? {
   }
 
   number = try word.trim_suffix(winding.suffix).to_float()
+  if winding is :plain and number > max_plain_thousandths { return none }
   Gauge { thousandths: try Thousandths.of(number), winding }
 }
 

@@ -63,6 +63,11 @@ test "a gauge prints as it was written" {
   expect Gauge.parse(word)?.text() == word
 }
 
+test "a gauge above 30 has to be wound" {
+  expect Gauge.parse(each("26", "30", "30.5w", "200b")) is not none
+  expect Gauge.parse(each("30.5", "46", "200")) is none
+}
+
 test "anything else isn't a gauge" {
   expect Gauge.parse(each("", "w", ".010", "-10", "4.9", "201", "46ww", "46x", "nan", "inf"))
     is none
