@@ -68,6 +68,15 @@ test "a tuning that the neck can't hold is refused" with scenarios {
   })
 }
 
+test "a string near its limit stays in tune while the others come down" with scenarios {
+  guitar = "--scale 26.1 --gauges 46w,36w,26w,17,13,10 --min-tension 60 --max-tension 140"
+  with_tool(() => {
+    ended = run_command("{guitar} --tuning D2,G2,C3,F3,A3,G4 --simulate E2,A2,D3,G3,B3,G4")
+    expect ended.stderr == ""
+    expect ended.exit_code == 0 and ended.stdout.count("in tune") == 6
+  })
+}
+
 const too_slack =
   "tuner: stopped: the guitar has 82.3 lb on the neck, below its safe minimum of 90 lb\n"
 

@@ -196,6 +196,17 @@ test "a string that the others drag out of tune is brought back" {
   }
 }
 
+// The G string of a high-strung set pulls 18.6 lb on its note, and may break at 20.3.
+test "a high-strung guitar comes down to pitch on a flexible neck" {
+  gauges = Gauges.read("27w,18,12,9,14,10") else panic("not gauges")
+  setup = Setup { ..electric("E3,A3,D4,G4,B3,E4", max_total: 170.0), gauges }
+  guitar = Guitar { ..guitar_at("G3,C4,F4,G4,D4,F#4", setup), flex: 0.1 }
+  with Simulated = take guitar, Pegs = motors {
+    expect tune_safely(setup).halt is none
+    expect out_of_tune(setup) == []
+  }
+}
+
 test "a guitar that's in tune isn't touched" with Simulated = guitar_at(standard), Pegs = motors {
   expect tune(electric()).halt is none
   expect Pegs.turn never called
