@@ -1,7 +1,7 @@
 import sim
 import ./guitars { electric, standard, tuning }
 import ./pegs { Pegs }
-import ./setup { Gauges, Tuning }
+import ./setup { Gauges, Tolerance, Tuning }
 import ./wire { Scale }
 import ./simulator { Guitar, Motors, Peg, Simulated }
 import ./steel { Steel }
@@ -279,10 +279,10 @@ type Percent = Int where 0 <= it <= 100
 type Detuning = Int where -500 <= it <= 200  // in cents
 data OddString { detuning: Detuning, grip: Percent, backlash: Percent }
 
-fn odd_guitar(odd: [OddString; 6], flex: Percent) -> Guitar {
-  target = electric().target()
+fn odd_guitar(odd: [OddString; 6], flex: Percent, setup: Setup = electric()) -> Guitar {
+  target = setup.target()
   Guitar {
-    setup: electric(),
+    setup,
     tensions: Tensions.of(i => target.pounds[i] * F64(2.0).pow(F64(odd[i].detuning) / 600.0)),
     pegs: per_string(i => Peg {
       grip: F64(odd[i].grip) / 100.0,
@@ -317,6 +317,39 @@ test "any guitar whose pegs work ends in tune" (odd: [OddString; 6], flex: Perce
   var guitar = odd_guitar(odd, flex)
   for edit peg in guitar.pegs { peg.grip = 0.2 + 0.8 * peg.grip }
   setup = snug_setup(guitar, 2.0)
+  with Simulated = take guitar, Pegs = motors {
+    expect tune_safely(setup).halt is none
+    expect out_of_tune(setup) == []
+  }
+}
+
+// The three plain strings are tuned to G4. At the longest scale, the top one has only 0.02 lb more
+// than the half pound that it needs to spare.
+test "any strings near their limits end in tune, however far the others come down" (
+  odd: [OddString; 6],
+  flex: Percent,
+  shortening: Percent,
+  excess: Percent,
+  tolerance: Tolerance,
+) {
+  set_time_limit(120s)
+  setup = Setup {
+    ..electric("E2,A2,D3,G4,G4,G4", max_total: 300.0),
+    scale: 26.13 - F64(shortening) / 100.0,
+    gauges: Gauges.read("46w,36w,26w,9,9.5,10") else panic("not gauges"),
+    tolerance: max(tolerance, 3.0),
+  }
+
+  expect setup.refusal() is none
+
+  var guitar = odd_guitar(odd, flex, setup)
+  for edit peg in guitar.pegs { peg.grip = 0.2 + 0.8 * peg.grip }
+  for i in 0..3 { guitar.tensions.pounds[i] += F64(excess) / 10.0 }
+  for i in 3..6 {
+    highest = Steel.new(setup.wire(i)).snaps_at_pounds() - 0.54
+    guitar.tensions.pounds[i] = min(guitar.tensions.pounds[i], highest)
+  }
+
   with Simulated = take guitar, Pegs = motors {
     expect tune_safely(setup).halt is none
     expect out_of_tune(setup) == []
