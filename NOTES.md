@@ -28,6 +28,8 @@
 - After an early stop, no string is called in tune. Each is UNFINISHED, or NOT HEARD.
 - A step is 45 degrees at most, and the tuner aims for a third of the tolerance.
 - On a neck that flexes, the other strings can drag one past its note. It's then brought back.
+- The others come down more slowly beside a string that's within 1.5 lb of breaking. If that one is
+  nearer to its last half pound than to its note, it comes down first, and they wait even if it slips.
 - A peg is rested after 45 degrees or 25 steps that bring its string no nearer, and the others go on.
   It's tried again when they're done, until two passes in a row gain less than a tenth of a pound.
 - The scale is from 10 to 50 inches and a gauge from 5 to 200, which catches the wrong unit. A

@@ -76,6 +76,11 @@ pub fn Budget.room_to_loosen(self) -> Load {
   max(min(@reading.low.sum() - @limits.min_total, max_swing) - @falls.sum(), 0)
 }
 
+// What a string may still gain before it's too near breaking for any peg to be turned.
+pub fn Budget.room_on(self, string: StringIndex) -> Load {
+  @limits.breaking[string] - max_spring_back - @reading.high[string] - @rises[string]
+}
+
 spec fn Budget.has_room_for(self, string: StringIndex, ticks: Int) -> Bool {
   load = ticks * @limits.per_tick[string]
   if ticks > 0 {
@@ -115,9 +120,7 @@ pub fn Budget.take_share(edit self, string: StringIndex, wanted: Step) -> Step {
 
   per_tick = @limits.per_tick[string]
   if wanted > 0 {
-    string_room =
-      @limits.breaking[string] - max_spring_back - @reading.high[string] - @rises[string]
-    ticks = min(wanted, min(@room_to_tighten(), string_room) / per_tick)
+    ticks = min(wanted, min(@room_to_tighten(), @room_on(string)) / per_tick)
     @rises[string] += ticks * per_tick
     ticks
   } else {

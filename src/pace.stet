@@ -1,6 +1,29 @@
 // Proposes each round's steps, so that the strings arrive together. The budget has the last word.
-import ./budget { Budget, Load, Step, max_step }
-import ./tensions { Tensions, per_string }
+import ./budget { Budget, Load, Step, StringIndex, max_spring_back, max_step }
+import ./tensions { Tensions, per_string, strings }
+
+// Chooses which gaps to close in this round, and gives the rest as 0. A string that's on its note
+// is left alone, unless it's crowded. No other string is let down while one is, since the neck's
+// spring back would drag it nearer to its limit.
+pub fn choose_gaps(budget: Budget, gaps: Tensions, is_on_note: [Bool; 6]) -> Tensions {
+  crowded = most_crowded(budget, gaps)
+  Tensions.of(string => {
+    gap = gaps.pounds[string]
+    must_wait = crowded is not none and gap < 0.0
+    if crowded == string or not (is_on_note[string] or must_wait) { gap } else { 0.0 }
+  })
+}
+
+// A string is crowded if it's sharp by more than the room that it has left, and a full round's
+// spring back could use over half of that room.
+fn most_crowded(budget: Budget, gaps: Tensions) -> StringIndex? {
+  strings
+    .filter(string => {
+      room = budget.room_on(string)
+      pounds(room) < -gaps.pounds[string] and room < 2 * max_spring_back
+    })
+    .min_by(string => budget.room_on(string))
+}
 
 // `gaps` is how much tension each string has yet to gain, or to lose if it's negative.
 //
@@ -13,7 +36,10 @@ pub fn propose_steps(budget: Budget, gaps: Tensions) -> [Step; 6] {
   to_lose = to_gain - gaps
   gains = scale_to_fit(to_gain, pounds(budget.room_to_tighten()), reach)
   losses = scale_to_fit(to_lose, pounds(budget.room_to_loosen()), reach)
-  shares = gains - losses
+
+  // The neck's spring back may only use half of a string's room, so it never uses it all up.
+  room_left = Tensions.of(string => max(pounds(budget.room_on(string)) - gains.pounds[string], 0.0))
+  shares = gains - losses * fraction_within(losses.flex_from_others(), room_left / 2.0)
 
   per_string(string => {
     ticks = shares.pounds[string] / per_tick.pounds[string]
@@ -25,10 +51,16 @@ fn pounds(load: Load) -> F64 { F64(load) / 1e6 }
 
 // Shrinks the gaps alike, until their total fits the room and each is within its motor's reach.
 fn scale_to_fit(gaps: Tensions, room: F64, reach: Tensions) -> Tensions {
-  var fraction = if gaps.total() > room { room / gaps.total() } else { 1.0 }
-  for string, gap in gaps.pounds {
-    if gap * fraction > reach.pounds[string] { fraction = reach.pounds[string] / gap }
+  within_room = if gaps.total() > room { room / gaps.total() } else { 1.0 }
+  gaps * min(within_room, fraction_within(gaps, reach))
+}
+
+// The greatest fraction of these amounts, up to all of them, that leaves each within its own limit.
+fn fraction_within(amounts: Tensions, limits: Tensions) -> F64 {
+  var fraction = 1.0
+  for string, amount in amounts.pounds {
+    if amount * fraction > limits.pounds[string] { fraction = limits.pounds[string] / amount }
   }
 
-  gaps * fraction
+  fraction
 }

@@ -1,11 +1,15 @@
 import ./budget { Limits, Reading }
 
 // Six strings at 15 lb, where 1,000 ticks make a pound.
-fn budget_between(min_pounds: Int, max_pounds: Int) -> Budget {
+fn budget_between(
+  min_pounds: Int,
+  max_pounds: Int,
+  breaking: [Load; 6] = [100_000_000; 6],
+) -> Budget {
   limits = Limits {
     min_total: min_pounds * 1_000_000,
     max_total: max_pounds * 1_000_000,
-    breaking: [100_000_000; 6],
+    breaking,
     per_tick: [1000; 6],
   }
 
@@ -25,6 +29,35 @@ test "at the top of the range, the strings that come down go first" {
 test "the others wait for a string that needs more than its motor's longest step" {
   gaps = Tensions { pounds: [9.0, 0.5, 0.0, 0.0, 0.0, 0.0] }
   expect propose_steps(budget_between(0, 200), gaps) == [4500, 250, 0, 0, 0, 0]
+}
+
+// The top two strings have 0.5 and 0.25 lb of room.
+fn near_limits() -> Budget {
+  budget_between(0, 200, [
+    100_000_000, 100_000_000, 100_000_000, 100_000_000, 16_000_000, 15_750_000,
+  ])
+}
+
+test "the others only come down by what springs back into half of a string's room" {
+  gaps = Tensions { pounds: [-2.0, -2.0, 0.0, 0.0, 0.0, 0.0] }
+  expect propose_steps(near_limits(), gaps) == [-625, -625, 0, 0, 0, 0]
+}
+
+test "a string's own room doesn't slow it on the way down" {
+  gaps = Tensions { pounds: [0.0, 0.0, 0.0, 0.0, 0.0, -2.0] }
+  expect propose_steps(near_limits(), gaps) == [0, 0, 0, 0, 0, -2000]
+}
+
+test "the most crowded string comes down by itself, even from its note, while others may rise" {
+  gaps = Tensions { pounds: [-2.0, 1.0, 0.0, 0.0, -1.0, -0.3] }
+  is_on_note = [false, false, true, true, false, each(false, true)]
+  expect choose_gaps(near_limits(), gaps, is_on_note).pounds == [0.0, 1.0, 0.0, 0.0, 0.0, -0.3]
+}
+
+test "a string isn't crowded if it's nearer to its note, or has a pound of room" {
+  gaps = Tensions { pounds: [-2.0, 1.0, 0.0, 0.0, -0.4, -0.2] }
+  expect choose_gaps(near_limits(), gaps, [false; 6]) == gaps
+  expect choose_gaps(budget_between(0, 200, [16_500_000; 6]), gaps, [false; 6]) == gaps
 }
 
 type Millipounds = Int where -20_000 <= it <= 20_000

@@ -18,3 +18,6 @@ pub fn per_string<T: Owned>(f: fn(StringIndex) -> T) -> [T; 6] {
 pub fn string_number(string: StringIndex) -> Int { 6 - string }
 
 pub fn Tensions.total(self) -> F64 { @pounds.sum() }
+
+// The most that the neck's flex can move each string, when the others change by this much.
+pub fn Tensions.flex_from_others(self) -> Tensions { (Tensions.of(_ => @total()) - self) / 10.0 }

@@ -80,7 +80,7 @@ fn Tuner.run_pass(edit self) {
     budget = @setup.open_budget(heard) catch danger { fail Halt.unsafe(danger, before) }
     if tasks.is_canceled() { fail Halt.interrupted }
 
-    turned = @run_round(budget, pace.propose_steps(budget, @gaps(progress)))
+    turned = @run_round(budget, pace.propose_steps(budget, @gaps(budget, progress)))
     if turned.unconfirmed is some(string) { fail Halt.unconfirmed(string) }
     if watch.find_surprise(turned.budget, before, @tensions()) is some(string) {
       fail Halt.surprise(string)
@@ -101,14 +101,12 @@ fn Tuner.run_round(edit self, budget: Budget, wanted: [Step; 6]) -> round.Round 
   })
 }
 
-// The tension that each string should still gain. It aims well inside the tolerance.
-fn Tuner.gaps(self, progress: [Progress; 6]) -> Tensions {
-  gaps = @setup.target() - @tensions()
+// The tension that each string should work toward gaining. It aims well inside the tolerance.
+fn Tuner.gaps(self, budget: Budget, progress: [Progress; 6]) -> Tensions {
   cents_off = @cents_off()
-  Tensions.of(string => {
-    is_on_note = cents_off[string].abs() <= @setup.tolerance / 3.0
-    if is_on_note or progress[string].is_stalled() { 0.0 } else { gaps.pounds[string] }
-  })
+  is_on_note = per_string(string => cents_off[string].abs() <= @setup.tolerance / 3.0)
+  gaps = pace.choose_gaps(budget, @setup.target() - @tensions(), is_on_note)
+  Tensions.of(string => if progress[string].is_stalled() { 0.0 } else { gaps.pounds[string] })
 }
 
 // Without every string's pitch the neck's load is unknown, so nothing can go on.

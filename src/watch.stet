@@ -34,11 +34,7 @@ const max_drift = 5.0 * reading_error
 pub fn find_surprise(spent: Budget, before: Tensions, after: Tensions) -> StringIndex? {
   rises = Tensions.of(string => F64(spent.rises[string]) / 1e6)
   falls = Tensions.of(string => F64(spent.falls[string]) / 1e6)
-  highest = before + rises + flex_from_others(falls) + before * max_drift
-  lowest = before - falls - flex_from_others(rises) - before * max_drift
+  highest = before + rises + falls.flex_from_others() + before * max_drift
+  lowest = before - falls - rises.flex_from_others() - before * max_drift
   strings.find_where(i => not (lowest.pounds[i] <= after.pounds[i] <= highest.pounds[i]))
-}
-
-fn flex_from_others(changes: Tensions) -> Tensions {
-  (Tensions.of(_ => changes.total()) - changes) / 10.0
 }
