@@ -189,6 +189,18 @@ test "a string stays flat if a slipping one leaves the neck no room for it" {
   }
 }
 
+test "strings that are sharp but within a wide tolerance make room for one that's flat" {
+  setup = Setup { ..electric(max_total: 104.0), tolerance: 30.0 }
+  guitar = odd_guitar(
+    per_string(i => OddString { detuning: if i == 5 { -60 } else { 9 }, grip: 40, backlash: 20 }),
+    10,
+  )
+  with Simulated = take guitar, Pegs = motors {
+    expect tune_safely(setup).halt is none
+    expect out_of_tune(setup) == []
+  }
+}
+
 test "a string that the others drag out of tune is brought back" {
   with Simulated = (Guitar { ..guitar_at("A1,D2,G2,C3,E3,E4"), flex: 0.1 }), Pegs = motors {
     expect tune_safely(electric()).halt is none
