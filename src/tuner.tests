@@ -335,6 +335,33 @@ test "any guitar whose pegs work ends in tune" (odd: [OddString; 6], flex: Perce
   }
 }
 
+type Cents = Int where 3 <= it <= 50
+
+// Five strings start within a third of the tolerance, all on one side, and the stray one anywhere.
+// A pickup's error keeps the tuner up to 0.14 lb from each end of the range.
+test "any stray string is tuned in a snug range, whatever the tolerance" (
+  odd: [OddString; 6],
+  stray: StringIndex,
+  are_sharp: Bool,
+  flex: Percent,
+  tolerance: Cents,
+) {
+  set_time_limit(120s)
+  var guitar = odd_guitar(odd, flex)
+  for edit peg in guitar.pegs { peg.grip = 0.2 + 0.8 * peg.grip }
+  cents = F64(tolerance) * (if are_sharp { 0.3 } else { -0.3 })
+  close = electric().target() * F64(2.0).pow(cents / 600.0)
+  for i in 0..6 {
+    if i != stray { guitar.tensions.pounds[i] = close.pounds[i] }
+  }
+
+  setup = Setup { ..snug_setup(guitar, 0.25), tolerance: F64(tolerance) }
+  with Simulated = take guitar, Pegs = motors {
+    expect tune_safely(setup).halt is none
+    expect out_of_tune(setup) == []
+  }
+}
+
 // The three plain strings are tuned to G4. At the longest scale, the top one has only 0.02 lb more
 // than the half pound that it needs to spare.
 test "any strings near their limits end in tune, however far the others come down" (
