@@ -26,7 +26,10 @@
 - A string that can't be heard in three tries stops every motor, so wind fresh strings until they
   sound. So does a motor that doesn't answer `done`, once the others have taken that round's steps.
 - After an early stop, no string is called in tune. Each is UNFINISHED, or NOT HEARD.
-- A step is 45 degrees at most, and the tuner aims for a third of the tolerance.
+- A step is 45 degrees at most, and the tuner aims for a third of the tolerance. A string that's
+  already that near is only turned if it's taking room that another needs, or is near its limit.
+- The neck is never turned into the last 0.12% of its range. A tuning that lies there can leave a
+  sound string a few cents out, and it's reported as WON'T SETTLE.
 - On a neck that flexes, the other strings can drag one past its note. It's then brought back.
 - The others come down more slowly beside a string that's within 1.5 lb of breaking. If that one is
   nearer to its last half pound than to its note, it comes down first, and they wait even if it slips.

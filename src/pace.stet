@@ -1,18 +1,31 @@
 // Proposes each round's steps, so that the strings arrive together. The budget has the last word.
-import ./budget { Budget, Load, Step, StringIndex, max_spring_back, max_step }
+import ./budget { Budget, Load, Step, StringIndex, max_spring_back, max_step, max_swing }
 import ./tensions { Tensions, per_string, strings }
 
-// Chooses which gaps to close in this round, and gives the rest as 0. A string that's on its note
-// is left alone, unless it's crowded. No other string is let down while one is, since the neck's
-// spring back would drag it nearer to its limit.
+// Chooses which gaps to close in this round, and gives the rest as 0. While a string is crowded, no
+// other is let down, since the neck's spring back would drag it nearer to its limit.
 pub fn choose_gaps(budget: Budget, gaps: Tensions, is_on_note: [Bool; 6]) -> Tensions {
-  crowded = most_crowded(budget, gaps)
+  needed = needed_gaps(budget, gaps, is_on_note)
+  crowded = most_crowded(budget, gaps) else return needed
   Tensions.of(string => {
-    gap = gaps.pounds[string]
-    must_wait = crowded is not none and gap < 0.0
-    if crowded == string or not (is_on_note[string] or must_wait) { gap } else { 0.0 }
+    if string == crowded { gaps.pounds[string] } else { max(needed.pounds[string], 0.0) }
   })
 }
+
+// A string that's on its note is left alone, unless it's taking up room that the others need.
+fn needed_gaps(budget: Budget, gaps: Tensions, is_on_note: [Bool; 6]) -> Tensions {
+  net_gain = strings.sum(string => if is_on_note[string] { 0.0 } else { gaps.pounds[string] })
+  sharp_must_yield = is_past_range(net_gain, budget.room_to_tighten())
+  flat_must_yield = is_past_range(-net_gain, budget.room_to_loosen())
+  Tensions.of(string => {
+    gap = gaps.pounds[string]
+    must_yield = if gap < 0.0 { sharp_must_yield } else { flat_must_yield }
+    if is_on_note[string] and not must_yield { 0.0 } else { gap }
+  })
+}
+
+// A round only has less room than a full swing when the neck is near the end of its range.
+fn is_past_range(change: F64, room: Load) -> Bool { room < max_swing and change > pounds(room) }
 
 // A string is crowded if it's sharp by more than the room that it has left, and a full round's
 // spring back could use over half of that room.

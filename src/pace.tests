@@ -31,6 +31,15 @@ test "the others wait for a string that needs more than its motor's longest step
   expect propose_steps(budget_between(0, 200), gaps) == [4500, 250, 0, 0, 0, 0]
 }
 
+test "strings on their notes only move to make room that the others need" {
+  gaps = Tensions { pounds: [-0.25, 0.25, 0.0, 0.0, 0.0, 1.5] }
+  is_on_note = [true, true, true, true, true, false]
+  expect choose_gaps(budget_between(0, 92), gaps, is_on_note).pounds[..2] == [0.0, 0.0]
+  expect choose_gaps(budget_between(0, 91), gaps, is_on_note).pounds[..2] == [-0.25, 0.0]
+  expect choose_gaps(budget_between(89, 200), -gaps, is_on_note).pounds[..2] == [0.25, 0.0]
+  expect choose_gaps(budget_between(0, 200), gaps * 4.0, is_on_note).pounds[..2] == [0.0, 0.0]
+}
+
 // The top two strings have 0.5 and 0.25 lb of room.
 fn near_limits() -> Budget {
   budget_between(0, 200, [
