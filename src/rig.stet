@@ -25,7 +25,8 @@ fn parse_pitch(answer: Str) -> Hertz? { Hertz.of(try answer.to_float()) }
 
 pub Rig is Pegs {
   fn turn(self, string: StringIndex, step: Step) -> Pegs.turn {
-    // The command is sent once, and only the answer `done` confirms it.
+    // The command names this string and this step. It's sent once, and only `done` confirms it.
+    claim before Rig.ask(_, sent) { sent == "turn {6 - string} {step}" }
     claim Rig.ask.calls.size == 1
     claim (result is :done) == (last Rig.ask(_, _) returned reply and reply == "done")
 
@@ -41,6 +42,12 @@ pub Rig is Pegs {
   }
 
   fn listen(self, string: StringIndex) -> Pegs.listen {
+    // A pitch is the number that the rig gave when it was asked for this string's.
+    claim before Rig.ask(_, sent) { sent == "listen {6 - string}" }
+    claim if result is :heard(heard) {
+      last Rig.ask(_, _) returned reply and reply.to_float() is some(hertz) and hertz == heard
+    }
+
     command = "listen {string_number(string)}"
     answer = @ask(command) catch e {
       Log.line("tuner: {command} got no answer: {e}")
