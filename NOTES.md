@@ -1,8 +1,19 @@
 # Notes
 
 ## Open questions
-- **What do the motors speak?** SPEC.md names no hardware. The tuner has a small line protocol of its
-  own (README.md), and a simulated guitar to try it on.
+- **Should a string that's heard an octave flat be tuned?** It is, so that slack strings can be
+  brought up. But a pickup that reads an octave low looks the same, and its string is then snapped
+  with no warning. The tuner could refuse a string that's over 7 semitones flat, unless told it's
+  new.
+- **Should the technician confirm the gauges?** They're trusted. If 9s are entered for 10s, the neck
+  takes a fifth more than the tuner thinks, and a 26 without its `w` can be broken. The tuner could
+  show the tensions and ask first, or require a `p` on each plain string.
+- **Should each motor's first step be a small one?** It's a full one, so a motor that's on backward
+  is only noticed after it may have done harm. A trial step would add a few rounds.
+- **Should "in tune" allow for the pickup's error?** It goes by the pitch that's heard, so a string
+  can be 4 cents out at a tolerance of 3. Allowing for it would leave nothing of a tolerance of 1.
+- **What do the motors speak?** SPEC.md names no hardware. The tuner has a small line protocol of
+  its own (README.md), and a simulated guitar to try it on.
 - **What if the neck starts outside its safe range?** Then no step can keep it inside, so the tuner
   turns nothing and says why. For fresh, slack strings, give a range that starts at 0. A neck that's
   within a pickup's error (0.12%) of an end may be on either side, so it's only turned away from it.
@@ -12,7 +23,8 @@
   tenth of a second, and the tolerance is 3 cents unless the technician gives another.
 
 ## Rules that must always hold
-1. The total tension on my neck stays in its safe range at every moment, whichever motor moves first.
+1. The total tension on my neck stays in its safe range at every moment, whichever motor moves
+first.
 2. No string is ever driven past its breaking tension.
 3. A motor only takes a step that the current tensions leave room for. If a tension isn't known, no
    motor takes another step.
@@ -22,19 +34,22 @@
 ## Other rules
 - A target tuning that's outside the neck's range, or within half a pound of breaking a string, is
   refused before anything turns.
-- Nothing turns while any string is within half a pound of breaking. Slacken that one by hand.
+- Nothing turns while any string is within half a pound of breaking. Slacken that one by hand. If
+  its note is within 0.1 lb of that line, a pickup's error can put it over and stop the tuning.
 - A string that can't be heard in three tries stops every motor, so wind fresh strings until they
   sound. So does a motor that doesn't answer `done`, once the others have taken that round's steps.
 - After an early stop, no string is called in tune. Each is UNFINISHED, or NOT HEARD.
 - A step is 45 degrees at most, and the tuner aims for a third of the tolerance. A string that's
   already that near is only turned if it's taking room that another needs, or is near its limit.
-- The neck is never turned into the last 0.12% of its range. A tuning that lies there can leave a
-  sound string a few cents out, and it's reported as WON'T SETTLE.
+- The tuner keeps a pickup's error (0.12%) away from each end of the range. A tuning that's closer
+  can leave a sound string out of tune, and it's reported as WON'T SETTLE.
 - On a neck that flexes, the other strings can drag one past its note. It's then brought back.
 - The others come down more slowly beside a string that's within 1.5 lb of breaking. If that one is
-  nearer to its last half pound than to its note, it comes down first, and they wait even if it slips.
-- A peg is rested after 45 degrees or 25 steps that bring its string no nearer, and the others go on.
-  It's tried again when they're done, until two passes in a row gain less than a tenth of a pound.
+  nearer to its last half pound than to its note, it comes down first, and they wait even if it
+  slips.
+- A peg is rested after 45 degrees or 25 steps that bring its string no nearer, and the others go
+  on. It's tried again when they're done, until two passes in a row gain less than a tenth of a
+  pound.
 - The scale is from 10 to 50 inches and a gauge from 5 to 200, which catches the wrong unit. A
   plain string's gauge is 30 at most, which catches a set that's typed without its `w` or `b`.
 - Notes are from C0 to B9, with A4 at 440 Hz. The tolerance is from 1 to 50 cents.

@@ -21,7 +21,8 @@ Build it with `stet build`. This tunes a simulated guitar that starts a whole st
 The scale is in inches and tensions are in pounds. Lists begin with the lowest string. A gauge is in
 thousandths of an inch, with `w` if it's nickel wound or `b` if it's bronze wound. `--tolerance 2`
 changes how many cents a string may be out, which is 3 by default. Ctrl-C, a hangup or a `kill`
-finishes the current round and prints the report, and the tuner then ends by that signal.
+finishes the current round and prints the report, and the tuner then ends by that signal, with none
+of the codes below. A second Ctrl-C ends it at once, with no report.
 
 | Exit code | Meaning |
 |-|-|
@@ -43,15 +44,21 @@ sends one line and reads one line. Six may be open at once. test/rig.py has a sm
 It has only been run against simulated guitars.
 
 ## What its safety rests on
+The tuner can harm a guitar if one of these doesn't hold.
+- The scale and gauges that you enter are the guitar's, with a `w` or `b` on every wound string. A
+  mistake usually goes unnoticed.
 - Tensions are worked out from pitch and gauge, and can be 3% from a maker's chart, so leave that
-  much margin in the range. Breaking tensions are cautious estimates for sound steel strings.
-- Each pickup is right to a cent. One that's always an octave out can't be detected.
-- Each motor turns the right way, through gears of 12:1 or slower, and nothing else turns the pegs.
+  much margin in the range. They're for round-wound strings, and flat-wound ones pull more. Breaking
+  tensions are cautious estimates for sound steel strings.
+- Each pickup is right to a cent. One that's always an octave low can't be detected, and would have
+  its string tightened an octave too high, which snaps most strings.
+- Each motor turns the right way, through gears of 12:1 or slower, on a post of a quarter inch or
+  less. Nothing else turns the pegs, so run one tuner at a time on a rig.
 - One string's change moves each other string by a tenth of it at most. Block a floating tremolo.
 
 ## What's proved
-The proofs take the formulas for a string's tension, strength and stiffness as given, along with the
-list above.
+The proofs take the list above as given. They also trust the code that finds each string's gauge and
+note, works out its tension, strength and stiffness, and adds up a tuning's total.
 
 **Before anything turns**
 - The tuner works from just the scale, gauges, tuning, range and tolerance that were read from the
@@ -60,8 +67,8 @@ list above.
 
 **Each round**
 - Its budget has the range that was entered and each string's own limits, rounded toward safety.
-- It's opened from pitches that each string's own pickup gave after the last step, and allows for any
-  true pitch within a cent of those.
+- It's opened from pitches that each string's own pickup gave after the last step, and allows for
+  any true pitch within a cent of those.
 - The steps that a budget grants never carry the total out of the safe range or move it by more than
   5 lb, in whatever order the motors move, wherever they stop and however the neck flexes. That's if
   the total began inside the range.
@@ -73,14 +80,16 @@ list above.
 
 **The report**
 - The table has a row for each string, with the pitch that was heard after the last step, or a dash
-  if it wasn't heard. The table is printed, or else the exit code is 4.
+  if it wasn't heard. A motor that didn't confirm its step may have moved the string since.
+- Unless a signal ends the tuner, the table is printed, or else the exit code is 4.
 - A row says "in tune" just if that pitch is within the tolerance, and the motors weren't stopped
   early. The pitch is the pickup's, so the string may be a cent farther out.
 - A tuning exits with 0 only if every row says so.
 
 ## What's checked as it runs
 After every round, the tuner checks that each string moved no more than the steps can explain, and
-stops if one did. By then, that round's step has been taken.
+stops if one did. By then, that round's step has been taken, so a motor that's on backward can still
+take the neck out of its range, or break a string that was near its limit.
 
 ## What's only tested
 - The formulas for tension, breaking tension, a step's greatest effect, notes and cents. They're
@@ -90,8 +99,8 @@ stops if one did. By then, that round's step has been taken.
 - That six motors at once draw on the same budget. Each draw is proved, but the proofs don't follow
   what tasks share.
 - That a safe tuning is accepted, and that the check after each round notices what it should.
-- That the strings arrive together and end in tune, that rounds are a tenth of a second apart, and
-  that tuning ends.
+- That the strings arrive together and end in tune, even near their limits or the neck's, that
+  rounds are a tenth of a second apart, and that tuning ends.
 - That no peg drives its own string past its note.
 - Whole tunings, with the true tensions checked at every moment, under reordered motors, jams, lost
   and late commands, noisy pickups and worn pegs.
