@@ -253,6 +253,26 @@ test "a motor that's on backward, or too strong, stops them all" {
   }
 }
 
+// Pickups of which some give half the true pitch.
+type OctaveLowPickups { is_low: [Bool; 6] }
+
+OctaveLowPickups is Pegs {
+  forward turn
+
+  fn listen(self, string: StringIndex) -> Pegs.listen {
+    pitch = Simulated.pitch(string) else return :silent
+    :heard(if @is_low[string] { pitch / 2.0 } else { pitch })
+  }
+}
+
+test "a pickup that reads an octave low doesn't get its string tightened"
+    with Simulated = guitar_at(standard), Pegs = motors {
+  setup = electric(min_total: 60.0, max_total: 120.0)
+  pickups = OctaveLowPickups { is_low: per_string(string => string == 5) }
+  with Pegs = pickups { expect tune_safely(setup).halt is not none }
+  expect Pegs.turn never called
+}
+
 test "a string that can't be heard stops them all" {
   var guitar = guitar_at(flat)
   guitar.tensions.pounds[4] = 0.0
