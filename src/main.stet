@@ -8,7 +8,7 @@ import ./pegs { Pegs }
 import ./report
 import ./rig { Rig }
 import ./round
-import ./setup { Gauges, Pounds, Setup, Tolerance, Tuning }
+import ./setup { Gauges, Pounds, Setup, Slack, Tolerance, Tuning }
 import ./simulator { Guitar, Motors, Simulated }
 import ./tuner { Outcome }
 import ./wire { Scale }
@@ -28,6 +28,7 @@ data Options {
   min_tension: Pounds,         // the least total tension that's safe for the neck, in pounds
   max_tension: Pounds,         // the most, in pounds
   tolerance: Tolerance = 3.0,  // how many cents a string may be out
+  slack: Slack?,               // the strings that really are over 650 cents flat, as in 6,1
   rig: settings.Peer?,         // the address of the motors' controller
   simulate: Tuning?,           // or, tune a simulated guitar that starts at these notes
 }
@@ -43,6 +44,7 @@ spec fn Options.entered(self, setup: Setup) -> Bool {
     and setup.min_total == @min_tension
     and setup.max_total == @max_tension
     and setup.tolerance == @tolerance
+    and setup.slack == @slack
 }
 
 fn Options.setup(self) -> Setup {
@@ -55,6 +57,7 @@ fn Options.setup(self) -> Setup {
     min_total: @min_tension,
     max_total: @max_tension,
     tolerance: @tolerance,
+    slack: @slack,
   }
 }
 

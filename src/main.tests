@@ -103,6 +103,9 @@ test "a wrong option is refused, with what it should be" with scenarios {
     ("--max-tension nan", "--max-tension"),
     ("--scale 9.9", "from 10 to 50 inches"),
     ("--scale 50.1", "from 10 to 50 inches"),
+    ("--slack 7", "--slack"),
+    ("--slack 1,1", "--slack"),
+    ("--slack=", "--slack"),
     ("--rig localhost:7000", "either --rig or --simulate"),
   )
   with_tool(() => {

@@ -1,7 +1,7 @@
 // What the technician says about a guitar, and what follows from it for the budget.
 import ./budget { Budget, Danger, Limits, Load, Reading, StringIndex }
 import ./note { Hertz, Note }
-import ./tensions { Tensions, per_string, string_number }
+import ./tensions { Tensions, per_string, string_number, strings }
 import ./wire { Gauge, Scale, Wire }
 
 pub type Pounds = F64 where 0.0 <= it <= 1e6, "must be from 0 to 1,000,000 pounds"
@@ -37,6 +37,30 @@ pub Tuning is Shown {
 
 pub fn Tuning.pitches(self) -> [Hertz; 6] { per_string(string => @notes[string].pitch()) }
 
+// The strings that the technician knows to be far below their notes.
+pub data Slack { is_listed: [Bool; 6] }
+
+pub Slack is FromText {
+  misfit = "must be different string numbers from 1 to 6, such as 6,1"
+
+  fn read(text: Str) -> Slack? {
+    var is_listed = [false; 6]
+    for word in text.split(',') {
+      string = try strings.first_where(string => word.trim() == "{string_number(string)}")
+      if is_listed[string] { return none }
+      is_listed[string] = true
+    }
+
+    Slack { is_listed }
+  }
+}
+
+pub Slack is Shown {
+  fn text(self) -> Text {
+    strings.filter(string => @is_listed[string]).map(string => "{string_number(string)}").join(",")
+  }
+}
+
 pub data Setup {
   scale: Scale,
   gauges: Gauges,
@@ -44,6 +68,7 @@ pub data Setup {
   min_total: Pounds,
   max_total: Pounds,
   tolerance: Tolerance,
+  slack: Slack? = none,
 }
 
 pub fn Setup.wire(self, string: StringIndex) -> Wire {
