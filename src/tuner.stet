@@ -38,6 +38,11 @@ pub fn tune(setup: Setup) -> Outcome {
   claim before round.turn_pegs(_, _) { has_all_gone_well() }
   claim if result.halt is none { has_all_gone_well() }
 
+  // No round begins if a string that isn't listed as slack is first heard over 650 cents flat.
+  claim before round.turn_pegs(_, _) {
+    round.turn_pegs called or has_first_heard_none_too_flat(setup)
+  }
+
   claim ends_with_last_pitches(result)
 
   var tuner = Tuner { setup, pitches: tasks.uncanceled(forever, round.listen_to_all) }
@@ -128,6 +133,19 @@ fn Tuner.cents_off(self) -> [F64; 6] {
 
 spec fn has_listened_since_last_round() -> Bool {
   after round.turn_pegs(_, _) returned _ { round.listen_to_all returned _ }
+}
+
+spec fn has_first_heard_none_too_flat(setup: Setup) -> Bool {
+  round.listen_to_all.calls.size == 1
+    and last round.listen_to_all() returned pitches
+    and every i in 0..6 {
+      pitches[i] is some(pitch) and not is_too_flat(setup, i, pitch)
+    }
+}
+
+spec fn is_too_flat(setup: Setup, string: StringIndex, pitch: Hertz) -> Bool {
+  setup.tuning.notes[string].cents_off(pitch) < -650.0
+    and not (setup.slack is some(slack) and slack.is_listed[string])
 }
 
 spec fn ends_with_last_pitches(outcome: Outcome) -> Bool {

@@ -1,7 +1,7 @@
 import sim
 import ./guitars { electric, standard, tuning }
 import ./pegs { Pegs }
-import ./setup { Gauges, Tolerance, Tuning }
+import ./setup { Gauges, Slack, Tolerance, Tuning }
 import ./wire { Scale }
 import ./simulator { Guitar, Motors, Peg, Simulated }
 import ./steel { Steel }
@@ -352,6 +352,31 @@ test "any guitar whose pegs work ends in tune" (odd: [OddString; 6], flex: Perce
   with Simulated = take guitar, Pegs = motors {
     expect tune_safely(setup).halt is none
     expect out_of_tune(setup) == []
+  }
+}
+
+type NoticedDetuning = Int where -1200 <= it < 550  // in cents
+
+test "no pickups that read an octave low harm a guitar, unless their strings are listed as slack" (
+  odd: [OddString; 6],
+  flex: Percent,
+  is_low: [Bool; 6],
+  detunings: [NoticedDetuning; 6],
+  is_listed: [Bool; 6],
+) {
+  set_time_limit(120s)
+  listed = Slack { is_listed: per_string(i => is_listed[i] and not is_low[i]) }
+  var guitar = odd_guitar(odd, flex)
+  for i in 0..6 {
+    if not is_low[i] { continue }
+    pounds = electric().target().pounds[i] * F64(2.0).pow(F64(detunings[i]) / 600.0)
+    guitar.tensions.pounds[i] = min(pounds, Steel.new(electric().wire(i)).snaps_at_pounds())
+  }
+
+  setup = Setup { ..snug_setup(guitar, 2.0), min_total: 0.0, slack: listed }
+  with Simulated = take guitar, Pegs = motors {
+    with Pegs = (OctaveLowPickups { is_low }) { _ = tune_safely(setup) }
+    if is_low.has(true) { expect Pegs.turn never called }
   }
 }
 
