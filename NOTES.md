@@ -1,10 +1,6 @@
 # Notes
 
 ## Open questions
-- **Should a string that's heard an octave flat be tuned?** It is, so that slack strings can be
-  brought up. But a pickup that reads an octave low looks the same, and its string is then snapped
-  with no warning. The tuner could refuse a string that's over 7 semitones flat, unless told it's
-  new.
 - **Should the technician confirm the gauges?** They're trusted. If 9s are entered for 10s, the neck
   takes a fifth more than the tuner thinks, and a 26 without its `w` can be broken. The tuner could
   show the tensions and ask first, or require a `p` on each plain string.
@@ -30,12 +26,15 @@ first.
    motor takes another step.
 4. The strings come to pitch together and gently, and none is driven past its note.
 5. Every string finishes within the tolerance, or I'm told about it, with its final pitch.
+6. No peg turns if a string that I haven't listed as slack is first heard more than 650 cents flat.
 
 ## Other rules
 - A target tuning that's outside the neck's range, or within half a pound of breaking a string, is
   refused before anything turns.
 - Nothing turns while any string is within half a pound of breaking. Slacken that one by hand. If
   its note is within 0.1 lb of that line, a pickup's error can put it over and stop the tuning.
+- Any other refusal or stop before the first step comes before one for a string that's too flat. Of
+  several such strings, the first in the table is named. `--slack` lifts no other stop or limit.
 - A string that can't be heard in three tries stops every motor, so wind fresh strings until they
   sound. So does a motor that doesn't answer `done`, once the others have taken that round's steps.
 - After an early stop, no string is called in tune. Each is UNFINISHED, or NOT HEARD.

@@ -20,9 +20,13 @@ Build it with `stet build`. This tunes a simulated guitar that starts a whole st
 
 The scale is in inches and tensions are in pounds. Lists begin with the lowest string. A gauge is in
 thousandths of an inch, with `w` if it's nickel wound or `b` if it's bronze wound. `--tolerance 2`
-changes how many cents a string may be out, which is 3 by default. Ctrl-C, a hangup or a `kill`
-finishes the current round and prints the report, and the tuner then ends by that signal, with none
-of the codes below. A second Ctrl-C ends it at once, with no report.
+changes how many cents a string may be out, which is 3 by default.
+
+Nothing turns if a string is first heard more than 650 cents flat, since its pickup may be reading
+an octave low. If strings really are that flat, list their numbers, as in `--slack 6,1`.
+
+Ctrl-C, a hangup or a `kill` finishes the current round and prints the report, and the tuner then
+ends by that signal, with none of the codes below. A second Ctrl-C ends it at once, with no report.
 
 | Exit code | Meaning |
 |-|-|
@@ -50,8 +54,9 @@ The tuner can harm a guitar if one of these doesn't hold.
 - Tensions are worked out from pitch and gauge, and can be 3% from a maker's chart, so leave that
   much margin in the range. They're for round-wound strings, and flat-wound ones pull more. Breaking
   tensions are cautious estimates for sound steel strings.
-- Each pickup is right to a cent. One that's always an octave low can't be detected, and would have
-  its string tightened an octave too high, which snaps most strings.
+- Each pickup is right to a cent. One that's an octave low stops the tuner before anything turns,
+  but still goes unnoticed on a string that's listed in `--slack`, or is 550 cents or more sharp.
+  That string would be tightened an octave too high, which snaps most strings.
 - Each motor turns the right way, through gears of 12:1 or slower, on a post of a quarter inch or
   less. Nothing else turns the pegs, so run one tuner at a time on a rig.
 - One string's change moves each other string by a tenth of it at most. Block a floating tremolo.
@@ -61,9 +66,10 @@ The proofs take the list above as given. They also trust the code that finds eac
 note, works out its tension, strength and stiffness, and adds up a tuning's total.
 
 **Before anything turns**
-- The tuner works from just the scale, gauges, tuning, range and tolerance that were read from the
-  command line.
+- The tuner works from just the scale, gauges, tuning, range, tolerance and slack strings that were
+  read from the command line.
 - It only starts on a tuning that's inside the range, and leaves each string half a pound to spare.
+- No round begins if a string that isn't listed as slack is first heard over 650 cents flat.
 
 **Each round**
 - Its budget has the range that was entered and each string's own limits, rounded toward safety.

@@ -88,6 +88,64 @@ test "a guitar that starts outside its range is left alone" with scenarios {
   })
 }
 
+const top_an_octave_flat = """
+  string  note      Hz    cents    lb
+  6       E2     82.41      0.0  17.9  UNFINISHED
+  5       A2    110.00      0.0  19.5  UNFINISHED
+  4       D3    146.83      0.0  18.1  UNFINISHED
+  3       G3    196.00      0.0  16.6  UNFINISHED
+  2       B3    246.94      0.0  15.4  UNFINISHED
+  1       E4    164.81  -1200.0   4.1  UNFINISHED
+
+  """
+
+fn too_flat(string: Int) -> Text {
+  "tuner: stopped: string {string} is over 650 cents flat; check its pickup, or give --slack if it really is that flat\n"
+}
+
+fn run_from(start: Str, options: Str = "", min_tension: Int = 60) -> CommandResult {
+  run_command(
+    "{to_standard} --min-tension {min_tension} --max-tension 120 --simulate {start} {options}"
+  )
+}
+
+test "a string that's heard an octave flat stops the tuning before it begins" with scenarios {
+  with_tool(() => {
+    expect run_from("E2,A2,D3,G3,B3,E3")
+      == CommandResult { exit_code: 3, stdout: top_an_octave_flat, stderr: too_flat(1) }
+  })
+}
+
+test "the first string in the table that's too flat and isn't listed is named" with scenarios {
+  (start, options, named, flat_row) = each(
+    ("A#1,A2,D3,G3,E3,E3", "", 2, "2       B3    164.81   -700.0   6.8  UNFINISHED"),
+    ("E1,A2,D3,G3,B3,E3", "--slack 6", 1, "6       E2     41.20  -1200.0   4.5  UNFINISHED"),
+  )
+  with_tool(() => {
+    ended = run_from(start, options)
+    expect ended.exit_code == 3 and ended.stderr == too_flat(named)
+    expect ended.stdout.count("UNFINISHED") == 6 and ended.stdout.contains(flat_row)
+  })
+}
+
+test "strings that are listed as slack are tuned, flat or not" with scenarios {
+  (start, listed) = each(("E1,A2,D3,G3,B3,E3", "6,1"), ("E2,A2,D3,G3,B3,E4", "1,6,2,5,3,4"))
+  with_tool(() => {
+    ended = run_from(start, "--slack {listed}")
+    expect ended.exit_code == 0 and ended.stdout.count("in tune") == 6 and ended.stderr == ""
+  })
+}
+
+test "a neck below its minimum comes before a flat string, listed or not" with scenarios {
+  with_tool(() => {
+    expect run_from("E2,A2,D3,G3,B3,E3", each("", "--slack 1"), min_tension: 100) == CommandResult {
+      exit_code: 3,
+      stdout: top_an_octave_flat,
+      stderr: "tuner: stopped: the guitar has 91.5 lb on the neck, below its safe minimum of 100 lb\n",
+    }
+  })
+}
+
 test "a wrong option is refused, with what it should be" with scenarios {
   (wrong, message) = each(
     ("--scale 648", "from 10 to 50 inches"),

@@ -1,7 +1,7 @@
 // Tells the technician how each string ended up.
 import unicode
 import ./budget { StringIndex }
-import ./setup { Setup }
+import ./setup { Setup, max_flat_cents }
 import ./tensions { string_number, strings }
 import ./tuner { Halt, Outcome }
 
@@ -86,6 +86,7 @@ pub fn explain(setup: Setup, halt: Halt) -> Text {
   match halt {
     :unsafe(danger, tensions) => "the guitar has {setup.describe(danger, tensions)}"
     :unheard(string) => "string {string_number(string)} can't be heard"
+    :too_flat(string) => "string {string_number(string)} is over {max_flat_cents} cents flat; check its pickup, or give --slack if it really is that flat"
     :unconfirmed(string) => "motor {string_number(string)} didn't confirm its step"
     :surprise(string) => "string {string_number(string)} moved in a way that its step can't explain; check its motor and gauge"
     :interrupted => "interrupted"

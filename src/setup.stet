@@ -81,6 +81,17 @@ pub fn Setup.tensions_at(self, pitches: [Hertz; 6]) -> Tensions {
 
 pub fn Setup.target(self) -> Tensions { @tensions_at(@tuning.pitches()) }
 
+// A string that's heard any flatter may be on its note, over a pickup that reads an octave low.
+pub const max_flat_cents = 650.0
+
+// Finds the lowest string that's heard too flat to be believed, and isn't listed as slack.
+pub fn Setup.find_too_flat(self, heard: [Hertz; 6]) -> StringIndex? {
+  strings.first_where(string => {
+    is_listed = @slack?.is_listed[string] else false
+    not is_listed and @tuning.notes[string].cents_off(heard[string]) < -max_flat_cents
+  })
+}
+
 fn to_load(millionths: F64) -> Load {
   Load.of(millionths.to_int() else panic("a tension is finite")) else panic("a tension fits a Load")
 }

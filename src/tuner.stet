@@ -17,6 +17,7 @@ const min_gain_pounds = 0.1
 pub type Halt =
   | unsafe(Danger, Tensions)
   | unheard(StringIndex)
+  | too_flat(StringIndex)
   | unconfirmed(StringIndex)
   | surprise(StringIndex)
   | interrupted
@@ -51,6 +52,9 @@ pub fn tune(setup: Setup) -> Outcome {
 }
 
 fn Tuner.run(edit self) {
+  _ = @open_budget()  // Any other reason not to begin comes first.
+  if @setup.find_too_flat(@heard()) is some(string) { fail Halt.too_flat(string) }
+
   var best = @distance(), wasted_passes = 0
   while wasted_passes < max_wasted_passes {
     invariant are_latest(@pitches, old @pitches)
@@ -80,11 +84,8 @@ fn Tuner.run_pass(edit self) {
     invariant identical(@setup, old @setup)
     invariant has_all_gone_well()
 
-    heard = @heard()
-    before = @setup.tensions_at(heard)
-    budget = @setup.open_budget(heard) catch danger { fail Halt.unsafe(danger, before) }
-    if tasks.is_canceled() { fail Halt.interrupted }
-
+    before = @tensions()
+    budget = @open_budget()
     turned = @run_round(budget, pace.propose_steps(budget, @gaps(budget, progress)))
     if turned.unconfirmed is some(string) { fail Halt.unconfirmed(string) }
     if watch.find_surprise(turned.budget, before, @tensions()) is some(string) {
@@ -94,6 +95,16 @@ fn Tuner.run_pass(edit self) {
     if turned.steps.all(step => step == 0) { return }
     for string, cents in @cents_off() { progress[string].record(turned.steps[string], cents) }
   }
+}
+
+// Opens the next round's budget, or fails if no round may begin.
+fn Tuner.open_budget(self) -> Budget {
+  budget = @setup.open_budget(@heard()) catch Danger(danger) {
+    fail Halt.unsafe(danger, @tensions())
+  }
+
+  if tasks.is_canceled() { fail Halt.interrupted }
+  budget
 }
 
 // A round that has begun is finished even after a cancel, so that the last pitches are true ones.

@@ -15,6 +15,8 @@ const seesaw = "F#2,A#2,E3,F3,A3,D4"
 
 const motors = Motors {}
 
+fn all_slack(setup: Setup) -> Setup { Setup { ..setup, slack: Slack { is_listed: [true; 6] } } }
+
 fn guitar_at(start: Str, setup: Setup = electric()) -> Guitar { Guitar.new(setup, tuning(start)) }
 
 // This goes by the simulated strings themselves, and not by what the tuner believes.
@@ -37,7 +39,7 @@ fn tune_safely(setup: Setup) -> Outcome { always(() => is_unharmed(setup), () =>
 test "a slack guitar comes up in seconds, together and gently, and no string passes its note"
     with Simulated = guitar_at(slack), Pegs = motors {
   sim.set_max_delay(0ms)
-  setup = electric()
+  setup = all_slack(electric())
   start = Simulated.true_tensions()
   journey = setup.target() - start
   began = Clock.monotonic()
@@ -80,7 +82,7 @@ test "the quickest motors move the neck's load by 5 lb at most in a tenth of a s
           tenths_begun = (Clock.monotonic() - began).ms() / 100 + 1
           (Simulated.true_tensions().total() - start).abs() <= 5.0 * F64(tenths_begun)
         },
-        () => tune(electric(to)),
+        () => tune(all_slack(electric(to))),
       )
     }
 
@@ -203,7 +205,7 @@ test "strings that are sharp but within a wide tolerance make room for one that'
 
 test "a string that the others drag out of tune is brought back" {
   with Simulated = (Guitar { ..guitar_at("A1,D2,G2,C3,E3,E4"), flex: 0.1 }), Pegs = motors {
-    expect tune_safely(electric()).halt is none
+    expect tune_safely(all_slack(electric())).halt is none
     expect out_of_tune(electric()) == []
   }
 }
@@ -237,7 +239,7 @@ test "a guitar that's already in danger isn't touched" {
 }
 
 test "even a target that would break a string only takes it to its limit" {
-  setup = electric("E2,A2,D3,G3,B3,E5", max_total: 1000.0)
+  setup = all_slack(electric("E2,A2,D3,G3,B3,E5", max_total: 1000.0))
   with Simulated = (Guitar { ..guitar_at(standard), pegs: [Peg { grip: 1.0 }; 6] }), Pegs = motors {
     _ = tune_safely(setup)
     expect Simulated.true_tensions().pounds[5] > 24.0
@@ -269,8 +271,48 @@ test "a pickup that reads an octave low doesn't get its string tightened"
     with Simulated = guitar_at(standard), Pegs = motors {
   setup = electric(min_total: 60.0, max_total: 120.0)
   pickups = OctaveLowPickups { is_low: per_string(string => string == 5) }
-  with Pegs = pickups { expect tune_safely(setup).halt is not none }
+  with Pegs = pickups { expect tune_safely(setup).halt is some(:too_flat(5)) }
   expect Pegs.turn never called
+}
+
+test "a string may begin 650 cents flat, and no more unless it's listed" {
+  string = each(0..6)
+  (cents, is_listed, is_tuned) =
+    each((649.9, false, true), (650.1, false, false), (650.1, true, true))
+  setup = Setup {
+    ..electric(),
+    slack: Slack { is_listed: per_string(i => (i == string) == is_listed) },
+  }
+
+  var guitar = guitar_at(standard)
+  guitar.tensions.pounds[string] *= F64(2.0).pow(-cents / 600.0)
+  with Simulated = take guitar, Pegs = motors {
+    halt = tune_safely(setup).halt
+    if is_tuned {
+      expect halt is none and out_of_tune(setup) == []
+    } else {
+      expect halt == Halt.too_flat(string) and Pegs.turn never called
+    }
+  }
+}
+
+test "a string that's only dragged that flat later doesn't stop the tuning" {
+  var guitar = Guitar { ..guitar_at("D2,G2,C3,F3,A3,A#3"), flex: 0.1 }
+  guitar.pegs[5].grip = 0.0
+  with Simulated = take guitar, Pegs = motors {
+    expect tune_safely(electric()).halt is none
+    expect out_of_tune(electric()) == [5] and true_cents_off(electric(), 5) < -650.0
+  }
+}
+
+test "the other reasons not to begin come before a string that's too flat" {
+  with Simulated = guitar_at("E1,A2,D3,G3,B3,A4"), Pegs = motors {
+    expect tune(electric()).halt is some(:unsafe(:near_breaking(5), _))
+  }
+
+  var guitar = guitar_at(slack)
+  guitar.tensions.pounds[4] = 0.0
+  with Simulated = take guitar, Pegs = motors { expect tune(electric()).halt is some(:unheard(4)) }
 }
 
 test "a string that can't be heard stops them all" {
@@ -290,7 +332,7 @@ test "an unconfirmed step is the last round's" with Simulated = guitar_at(flat),
 
 test "a cancel finishes the round, and gives the pitches after it"
     with Simulated = guitar_at(slack), Pegs = motors {
-  outcome = tasks.limit_waits(each(0ms, 20ms, 100ms, 500ms), () => tune(electric()))
+  outcome = tasks.limit_waits(each(0ms, 20ms, 100ms, 500ms), () => tune(all_slack(electric())))
   expect outcome.halt is some(:interrupted)
   expect outcome.pitches == per_string(string => Simulated.pitch(string))
 }
@@ -460,7 +502,15 @@ test "whatever is entered, the tuner ends, and harms no guitar that it found saf
   target: Tuning,
 ) {
   set_time_limit(120s)
-  setup = Setup { scale, gauges, tuning: target, min_total: 0.0, max_total: 1e6, tolerance: 1.0 }
+  setup = all_slack(Setup {
+    scale,
+    gauges,
+    tuning: target,
+    min_total: 0.0,
+    max_total: 1e6,
+    tolerance: 1.0,
+  })
+
   with Simulated = Guitar.new(setup, start), Pegs = motors {
     if is_unharmed(setup) { _ = tune_safely(setup) } else { _ = tune(setup) }
   }

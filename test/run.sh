@@ -12,7 +12,7 @@ cat out
 code=0
 timeout --preserve-status 2 "$PROGRAM" --scale 25.4 --gauges 53b,42b,32b,24b,16,12 \
   --tuning E2,A2,D3,G3,B3,E4 --min-tension 0 --max-tension 170 --simulate E1,A1,D2,G2,B2,E3 \
-  > out || code=$?
+  --slack 6,5,4,3,2,1 > out || code=$?
 cat out
 [ "$code" = 143 ]
 [ "$(grep -c 'UNFINISHED$' out)" = 6 ]
