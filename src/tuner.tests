@@ -255,6 +255,20 @@ test "a motor that's on backward, or too strong, stops them all" {
   }
 }
 
+test "a backward motor is stopped before it takes the neck out of its range" {
+  setup = electric("D2,A2,D3,G3,B3,E4", min_total: 60.0, max_total: 104.5)
+  var guitar = guitar_at(standard, setup)
+  guitar.pegs[0] = Peg { grip: -1.0, backlash: each(0.0, 2.0, 10.0) }
+  with Simulated = take guitar, Pegs = motors { expect tune_safely(setup).halt == Halt.surprise(0) }
+}
+
+test "a backward motor is stopped before it breaks a string that it should let down" {
+  setup = Setup { ..electric(min_total: 60.0, max_total: 120.0), scale: 26.1 }
+  var guitar = guitar_at("E2,A2,D3,G3,B3,G4", setup)
+  guitar.pegs[5] = Peg { grip: -1.0, backlash: each(0.0, 2.0, 10.0) }
+  with Simulated = take guitar, Pegs = motors { expect tune_safely(setup).halt == Halt.surprise(5) }
+}
+
 // Pickups of which some give half the true pitch.
 type OctaveLowPickups { is_low: [Bool; 6] }
 
