@@ -171,3 +171,43 @@ pub proof fn no_string_breaks(budget: Budget, start: [Int; 6], moved: [Int; 6], 
     start[i] + moved[i] + spring_back <= budget.limits.breaking[i]
   }
 }
+
+// The same, if any of the motors may be on backward.
+spec fn Budget.could_have_moved_either_way(self, moved: [Int; 6]) -> Bool {
+  every i in 0..6 { moved[i].abs() <= @rises[i] + @falls[i] }
+}
+
+// The neck only passes an end that had less than half a pound of room, and then it has moved half a
+// pound toward that end at most.
+pub proof fn backward_motors_spare_the_neck(
+  budget: Budget,
+  start: [Int; 6],
+  moved: [Int; 6],
+  flexed: [Int; 6],
+) {
+  require budget.could_start_at(start), budget.could_have_moved_either_way(moved)
+  require could_have_flexed(moved, flexed)
+
+  claim min(budget.limits.min_total, start.sum() - 500_000)
+    <= start.sum() + moved.sum() + flexed.sum()
+    <= max(budget.limits.max_total, start.sum() + 500_000)
+  claim -5_000_000 <= moved.sum() + flexed.sum() <= 5_000_000
+}
+
+pub proof fn backward_motors_break_no_string(
+  budget: Budget,
+  start: [Int; 6],
+  moved: [Int; 6],
+  string: StringIndex,
+  spring_back: Int,
+) {
+  require budget.could_start_at(start), budget.could_have_moved_either_way(moved)
+  require 10 * spring_back <= loosening_beside(string, moved)
+
+  claim start[string] + moved[string] + spring_back <= budget.limits.breaking[string]
+}
+
+// How much the other five pegs have let their strings down between them.
+spec fn loosening_beside(string: StringIndex, moved: [Int; 6]) -> Int {
+  moved.sum(change => max(-change, 0)) - max(-moved[string], 0)
+}

@@ -496,6 +496,78 @@ test "any strings near their limits end in tune, however far the others come dow
   }
 }
 
+// The neck's true load when the strings were last heard, which is where a round begins.
+data RoundStart { total: F64 }
+
+fn RoundStart.pounds(self) -> F64 { @total }
+fn RoundStart.mark(edit self, total: F64) { @total = total }
+
+shared port Began = RoundStart { pounds, mark }
+
+type MarkedRounds {}
+
+MarkedRounds is Pegs {
+  forward turn
+
+  fn listen(self, string: StringIndex) -> Pegs.listen {
+    Began.mark(Simulated.true_tensions().total())
+    Pegs.listen(string)
+  }
+}
+
+// A round may move the neck half a pound toward an end that's nearer than that, and no string
+// breaks.
+fn is_within_risk(setup: Setup) -> Bool {
+  began = Began.pounds()
+  is_unharmed(Setup {
+    ..setup,
+    min_total: min(setup.min_total, began - 0.5),
+    max_total: max(setup.max_total, began + 0.5),
+  })
+}
+
+fn tune_within_risk(setup: Setup) -> Outcome {
+  with Began = (RoundStart { total: Simulated.true_tensions().total() }), Pegs = (NoisyPickups {}) {
+    with Pegs = (MarkedRounds {}) { always(() => is_within_risk(setup), () => tune(setup)) }
+  }
+}
+
+test "no backward motors take the neck past an end that had half a pound of room" (
+  odd: [OddString; 6],
+  flex: Percent,
+  is_backward: [Bool; 6],
+  spare: Percent,
+) {
+  set_time_limit(120s)
+  var guitar = odd_guitar(odd, flex)
+  for i in 0..6 {
+    if is_backward[i] { guitar.pegs[i].grip -= 1.0 }
+  }
+
+  setup = snug_setup(guitar, F64(spare) / 50.0)
+  with Simulated = take guitar, Pegs = motors { _ = tune_within_risk(setup) }
+}
+
+// A string with a `spare` starts from 0.55 to 1.55 lb short of breaking.
+test "no backward motors break a string, even as the neck springs back" (
+  odd: [OddString; 6],
+  flex: Percent,
+  is_backward: [Bool; 6],
+  spare: [Percent?; 6],
+) {
+  set_time_limit(120s)
+  setup = electric(max_total: 400.0)
+  var guitar = odd_guitar(odd, 100 - flex)
+  for i in 0..6 {
+    if is_backward[i] { guitar.pegs[i].grip -= 1.0 }
+    hundredths = spare[i] else continue
+    guitar.tensions.pounds[i] =
+      Steel.new(setup.wire(i)).snaps_at_pounds() - 0.55 - F64(hundredths) / 100.0
+  }
+
+  with Simulated = take guitar, Pegs = motors { _ = tune_within_risk(setup) }
+}
+
 // On a neck that flexes, the other strings can still drag one past its note.
 test "no peg drives its own string past its note, from either side" (odd: [OddString; 6]) {
   set_time_limit(120s)
