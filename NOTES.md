@@ -4,8 +4,6 @@
 - **Should the technician confirm the gauges?** They're trusted. If 9s are entered for 10s, the neck
   takes a fifth more than the tuner thinks, and a 26 without its `w` can be broken. The tuner could
   show the tensions and ask first, or require a `p` on each plain string.
-- **Should each motor's first step be a small one?** It's a full one, so a motor that's on backward
-  is only noticed after it may have done harm. A trial step would add a few rounds.
 - **Should "in tune" allow for the pickup's error?** It goes by the pitch that's heard, so a string
   can be 4 cents out at a tolerance of 3. Allowing for it would leave nothing of a tolerance of 1.
 - **What do the motors speak?** SPEC.md names no hardware. The tuner has a small line protocol of
@@ -20,13 +18,15 @@
 
 ## Rules that must always hold
 1. The total tension on my neck stays in its safe range at every moment, whichever motor moves
-first.
+   first. Rule 7 has the one exception.
 2. No string is ever driven past its breaking tension.
 3. A motor only takes a step that the current tensions leave room for. If a tension isn't known, no
    motor takes another step.
 4. The strings come to pitch together and gently, and none is driven past its note.
 5. Every string finishes within the tolerance, or I'm told about it, with its final pitch.
 6. No peg turns if a string that I haven't listed as slack is first heard more than 650 cents flat.
+7. A backward motor never breaks a string, and never takes the neck past an end in a round that
+   began with half a pound of room there.
 
 ## Other rules
 - A target tuning that's outside the neck's range, or within half a pound of breaking a string, is

@@ -60,12 +60,35 @@ pub fn propose_steps(budget: Budget, gaps: Tensions) -> [Step; 6] {
   })
 }
 
+// Shortens all the steps alike, until they're safe whichever way the untrusted motors turn.
+pub fn hedge_steps(budget: Budget, steps: [Step; 6]) -> [Step; 6] {
+  sizes = Tensions.of(string => pounds(steps[string].abs() * budget.limits.per_tick[string]))
+  rises =
+    Tensions.of(i => if budget.is_trusted[i] and steps[i] < 0 { 0.0 } else { sizes.pounds[i] })
+  falls =
+    Tensions.of(i => if budget.is_trusted[i] and steps[i] > 0 { 0.0 } else { sizes.pounds[i] })
+  for_neck = min(
+    total_fraction_within(rises, pounds(budget.worst_room_up())),
+    total_fraction_within(falls, pounds(budget.worst_room_down())),
+  )
+
+  room_on = Tensions.of(string => pounds(budget.worst_room_on(string)))
+  fraction = min(for_neck, fraction_within(rises + falls.flex_from_others(), room_on))
+  per_string(string => {
+    ticks = F64(steps[string]) * fraction
+    ticks.to_int(-max_step, max_step) else panic("a step only gets shorter")
+  })
+}
+
 fn pounds(load: Load) -> F64 { F64(load) / 1e6 }
 
 // Shrinks the gaps alike, until their total fits the room and each is within its motor's reach.
 fn scale_to_fit(gaps: Tensions, room: F64, reach: Tensions) -> Tensions {
-  within_room = if gaps.total() > room { room / gaps.total() } else { 1.0 }
-  gaps * min(within_room, fraction_within(gaps, reach))
+  gaps * min(total_fraction_within(gaps, room), fraction_within(gaps, reach))
+}
+
+fn total_fraction_within(amounts: Tensions, room: F64) -> F64 {
+  if amounts.total() > room { room / amounts.total() } else { 1.0 }
 }
 
 // The greatest fraction of these amounts, up to all of them, that leaves each within its own limit.

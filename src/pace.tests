@@ -5,6 +5,7 @@ fn budget_between(
   min_pounds: Int,
   max_pounds: Int,
   breaking: [Load; 6] = [100_000_000; 6],
+  is_trusted: [Bool; 6] = [true; 6],
 ) -> Budget {
   limits = Limits {
     min_total: min_pounds * 1_000_000,
@@ -13,7 +14,7 @@ fn budget_between(
     per_tick: [1000; 6],
   }
 
-  Budget.open(limits, Reading { low: [15_000_000; 6], high: [15_000_000; 6] })
+  Budget.open(limits, Reading { low: [15_000_000; 6], high: [15_000_000; 6] }, is_trusted)
 }
 
 test "strings share the room in proportion to how far they have to go" {
@@ -69,6 +70,14 @@ test "a string isn't crowded if it's nearer to its note, or has a pound of room"
   expect choose_gaps(budget_between(0, 200, [16_500_000; 6]), gaps, [false; 6]) == gaps
 }
 
+test "steps are shortened alike, and only if a backward motor could do harm with them" {
+  steps: [Step; 6] = [-1000, -500, -500, 0, 0, 0]
+  expect hedge_steps(budget_between(0, 90), steps) == steps
+  expect hedge_steps(budget_between(0, 92, is_trusted: [false; 6]), steps) == steps
+  expect hedge_steps(budget_between(0, 90, is_trusted: [false; 6]), steps)
+    == [-250, -125, -125, 0, 0, 0]
+}
+
 type Millipounds = Int where -20_000 <= it <= 20_000
 
 test "no step passes its note, and the budget grants them all" (
@@ -80,6 +89,23 @@ test "no step passes its note, and the budget grants them all" (
   steps = propose_steps(budget, Tensions.of(string => F64(gaps[string]) / 1000.0))
   for string, step in steps {
     expect min(gaps[string], 0) <= step <= max(gaps[string], 0)
+    expect budget.take_share(string, step) == step
+  }
+}
+
+test "the budget grants all the hedged steps, whichever motors it trusts" (
+  gaps: [Millipounds; 6],
+  below: u8,
+  above: u8,
+  spare: [u8; 6],
+  is_trusted: [Bool; 6],
+) {
+  breaking: [Load; 6] =
+    per_string(i => 15_500_000 + 20_000 * Int(spare[i]) + 1000 * max(gaps[i], 0))
+  var budget = budget_between(90 - Int(below) % 8, 90 + Int(above) % 8, breaking, is_trusted)
+  proposed = propose_steps(budget, Tensions.of(string => F64(gaps[string]) / 1000.0))
+  for string, step in hedge_steps(budget, proposed) {
+    expect min(proposed[string], 0) <= step <= max(proposed[string], 0)
     expect budget.take_share(string, step) == step
   }
 }

@@ -86,7 +86,8 @@ fn Tuner.run_pass(edit self) {
 
     before = @tensions()
     budget = @open_budget()
-    turned = @run_round(budget, pace.propose_steps(budget, @gaps(budget, progress)))
+    proposed = pace.propose_steps(budget, @gaps(budget, progress))
+    turned = @run_round(budget, pace.hedge_steps(budget, proposed))
     if turned.unconfirmed is some(string) { fail Halt.unconfirmed(string) }
     if watch.find_surprise(turned.budget, before, @tensions()) is some(string) {
       fail Halt.surprise(string)
