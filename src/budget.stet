@@ -219,7 +219,7 @@ pub fn Budget.take_share(edit self, string: StringIndex, wanted: Step) -> Step {
 }
 
 // Whether these could be the true tensions when the round began.
-spec fn Budget.could_start_at(self, start: [Int; 6]) -> Bool {
+pub spec fn Budget.could_start_at(self, start: [Int; 6]) -> Bool {
   every i in 0..6 { @reading.low[i] <= start[i] <= @reading.high[i] }
 }
 
@@ -261,7 +261,7 @@ pub proof fn no_string_breaks(budget: Budget, start: [Int; 6], moved: [Int; 6], 
 }
 
 // The same, if any of the motors that aren't trusted may be on backward.
-spec fn Budget.could_have_moved_either_way(self, moved: [Int; 6]) -> Bool {
+pub spec fn Budget.could_have_moved_either_way(self, moved: [Int; 6]) -> Bool {
   every i in 0..6 {
     if @is_trusted[i] {
       -@falls[i] <= moved[i] <= @rises[i]
@@ -308,6 +308,6 @@ pub proof fn backward_motors_break_no_string(
 }
 
 // How much the other five pegs have let their strings down between them.
-spec fn loosening_beside(string: StringIndex, moved: [Int; 6]) -> Int {
+pub spec fn loosening_beside(string: StringIndex, moved: [Int; 6]) -> Int {
   moved.sum(change => max(-change, 0)) - max(-moved[string], 0)
 }

@@ -162,27 +162,37 @@ fn load_bounds(wire: Wire, heard: Hertz) -> (Load, Load) {
   (round_down(pounds - error), round_up(pounds + error))
 }
 
-// Whether a budget has this guitar's limits, and holds this string's true tension.
-pub spec fn Setup.is_budget_for(self, budget: Budget, string: StringIndex, heard: Hertz) -> Bool {
-  @has_limits(budget.limits)
-    and holds_true_tension(
-      budget.reading.low[string],
-      budget.reading.high[string],
-      @wire(string),
-      heard,
-    )
+pub spec fn Setup.is_reading_for(
+  self,
+  reading: Reading,
+  string: StringIndex,
+  heard: Hertz,
+) -> Bool {
+  holds_true_tension(reading.low[string], reading.high[string], @wire(string), heard)
 }
 
-// Opens the budget for a round that begins with these pitches.
-pub fn Setup.open_budget(self, heard: [Hertz; 6]) -> Budget {
-  claim if succeeds {
-    every i in 0..6 { @is_budget_for(result, i, heard[i]) }
-  }
+pub fn Setup.reading(self, heard: [Hertz; 6]) -> Reading {
+  claim every i in 0..6 { @is_reading_for(result, i, heard[i]) }
 
   bounds = per_string(string => load_bounds(@wire(string), heard[string]))
   low = per_string(string => bounds[string].0)
   high = per_string(string => bounds[string].1)
-  Budget.open(@limits(), Reading { low, high })
+  Reading { low, high }
+}
+
+// Whether a budget has this guitar's limits, and holds this string's true tension.
+pub spec fn Setup.is_budget_for(self, budget: Budget, string: StringIndex, heard: Hertz) -> Bool {
+  @has_limits(budget.limits) and @is_reading_for(budget.reading, string, heard)
+}
+
+// Opens the budget for a round that begins with these pitches.
+pub fn Setup.open_budget(self, heard: [Hertz; 6], is_trusted: [Bool; 6] = [false; 6]) -> Budget {
+  claim if succeeds { result.is_trusted == is_trusted }
+  claim if succeeds {
+    every i in 0..6 { @is_budget_for(result, i, heard[i]) }
+  }
+
+  Budget.open(@limits(), @reading(heard), is_trusted)
 }
 
 // Gives a total that's outside the range as many decimals as it takes to look so.
@@ -231,6 +241,8 @@ fn Setup.danger_at(self, pitches: [Hertz; 6]) -> Danger? {
 
   budget = @open_budget(pitches) catch danger { return danger }
   prove every i in 0..6 { has_strength_to_spare(@wire(i), pitches[i]) } by {
+    prove @is_reading_for(budget.reading, i, pitches[i])
+    prove @wire(i).tension_at(pitches[i]) * 1e6 <= F64(budget.reading.high[i])
     budget_spares_string(@wire(i), pitches[i], budget.reading.high[i], budget.limits.breaking[i])
   }
 

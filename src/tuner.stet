@@ -1,6 +1,7 @@
 // Brings a guitar to pitch in rounds: listen to every string, share out the budget, turn every peg.
 import tasks
 import ./budget { Budget, Danger, Step, StringIndex }
+import ./direction
 import ./note { Hertz }
 import ./pace
 import ./round
@@ -25,7 +26,7 @@ pub type Halt =
 // `pitches` were heard after the last step. It has none for a string that couldn't be heard then.
 pub data Outcome { pitches: [Hertz?; 6], halt: Halt? }
 
-type Tuner { setup: Setup, pitches: [Hertz?; 6] }
+type Tuner { setup: Setup, pitches: [Hertz?; 6], is_trusted: [Bool; 6] = [false; 6] }
 
 pub fn tune(setup: Setup) -> Outcome {
   // Each round's budget is for this guitar, at pitches that were heard after the last step.
@@ -44,6 +45,18 @@ pub fn tune(setup: Setup) -> Outcome {
     round.turn_pegs called or has_first_heard_none_too_flat(setup)
   }
 
+  // No motor is trusted at first, and then just as each round and the pitches after it have shown.
+  claim before round.turn_pegs(budget, _) { is_latest_trust(budget.is_trusted, [false; 6]) }
+  claim before direction.trusted_after(spent, after) {
+    last round.turn_pegs(_, _) returned turned
+      and turned.budget == spent
+      and has_listened_since_last_round()
+      and last round.listen_to_all() returned pitches
+      and every i in 0..6 {
+        pitches[i] is some(pitch) and setup.is_reading_for(after, i, pitch)
+      }
+  }
+
   claim ends_with_last_pitches(result)
 
   var tuner = Tuner { setup, pitches: tasks.uncanceled(forever, round.listen_to_all) }
@@ -59,6 +72,7 @@ fn Tuner.run(edit self) {
   while wasted_passes < max_wasted_passes {
     invariant are_latest(@pitches, old @pitches)
     invariant identical(@setup, old @setup)
+    invariant is_latest_trust(@is_trusted, old @is_trusted)
     invariant has_all_gone_well()
 
     @run_pass()
@@ -82,6 +96,7 @@ fn Tuner.run_pass(edit self) {
   loop {
     invariant are_latest(@pitches, old @pitches)
     invariant identical(@setup, old @setup)
+    invariant is_latest_trust(@is_trusted, old @is_trusted)
     invariant has_all_gone_well()
 
     before = @tensions()
@@ -93,6 +108,7 @@ fn Tuner.run_pass(edit self) {
       fail Halt.surprise(string)
     }
 
+    @is_trusted = direction.trusted_after(turned.budget, @setup.reading(@heard()))
     if turned.steps.all(step => step == 0) { return }
     for string, cents in @cents_off() { progress[string].record(turned.steps[string], cents) }
   }
@@ -100,7 +116,7 @@ fn Tuner.run_pass(edit self) {
 
 // Opens the next round's budget, or fails if no round may begin.
 fn Tuner.open_budget(self) -> Budget {
-  budget = @setup.open_budget(@heard()) catch Danger(danger) {
+  budget = @setup.open_budget(@heard(), @is_trusted) catch Danger(danger) {
     fail Halt.unsafe(danger, @tensions())
   }
 
@@ -189,5 +205,13 @@ spec fn are_latest(pitches: [Hertz?; 6], at_start: [Hertz?; 6]) -> Bool {
     last round.listen_to_all() returned heard and identical(heard, pitches)
   } else {
     identical(at_start, pitches)
+  }
+}
+
+spec fn is_latest_trust(is_trusted: [Bool; 6], at_start: [Bool; 6]) -> Bool {
+  if direction.trusted_after called {
+    last direction.trusted_after(_, _) returned judged and judged == is_trusted
+  } else {
+    at_start == is_trusted
   }
 }

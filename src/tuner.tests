@@ -269,6 +269,18 @@ test "a backward motor is stopped before it breaks a string that it should let d
   with Simulated = take guitar, Pegs = motors { expect tune_safely(setup).halt == Halt.surprise(5) }
 }
 
+// The neck starts with 0.73 lb of room above it, which is 8 degrees of this peg.
+test "a motor takes full steps once it's been heard through its backlash" {
+  setup = electric("D2,A2,D3,G3,B3,E4", max_total: 104.5)
+  var guitar = guitar_at(standard, setup)
+  guitar.pegs[0].backlash = 10.0
+  with Simulated = take guitar, Pegs = motors {
+    expect tune_safely(setup).halt is none and out_of_tune(setup) == []
+    degrees = Pegs.turn.calls.map(call => call.args.step / 100)
+    expect degrees[..2] == [-8, -8] and degrees[2] < -35
+  }
+}
+
 // Pickups of which some give half the true pitch.
 type OctaveLowPickups { is_low: [Bool; 6] }
 
