@@ -48,7 +48,7 @@
   slips.
 - A peg is rested after 45 degrees or 25 steps that bring its string no nearer, and the others go
   on. It's tried again when they're done, until two passes in a row gain less than a tenth of a
-  pound.
+  pound. A step that's shortened in case a motor is on backward only counts toward the 45 degrees.
 - The scale is from 10 to 50 inches and a gauge from 5 to 200, which catches the wrong unit. A
   plain string's gauge is 30 at most, which catches a set that's typed without its `w` or `b`.
 - Notes are from C0 to B9, with A4 at 440 Hz. The tolerance is from 1 to 50 cents.

@@ -102,7 +102,8 @@ fn Tuner.run_pass(edit self) {
     before = @tensions()
     budget = @open_budget()
     proposed = pace.propose_steps(budget, @gaps(budget, progress))
-    turned = @run_round(budget, pace.hedge_steps(budget, proposed))
+    hedged = pace.hedge_steps(budget, proposed)
+    turned = @run_round(budget, hedged)
     if turned.unconfirmed is some(string) { fail Halt.unconfirmed(string) }
     if watch.find_surprise(turned.budget, before, @tensions()) is some(string) {
       fail Halt.surprise(string)
@@ -110,7 +111,9 @@ fn Tuner.run_pass(edit self) {
 
     @is_trusted = direction.trusted_after(turned.budget, @setup.reading(@heard()))
     if turned.steps.all(step => step == 0) { return }
-    for string, cents in @cents_off() { progress[string].record(turned.steps[string], cents) }
+    for string, cents in @cents_off() {
+      progress[string].record(turned.steps[string], cents, was_shortened: hedged != proposed)
+    }
   }
 }
 

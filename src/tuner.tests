@@ -281,6 +281,18 @@ test "a motor takes full steps once it's been heard through its backlash" {
   }
 }
 
+// Each string is 60 degrees sharp, and half a pound a round turns each peg by less than one.
+test "short steps get as far through worn gears as full ones do" {
+  short = Setup { ..electric(), scale: 13.0 }
+  tensions =
+    short.target() + Tensions.of(i => 60.0 * 0.2 * Steel.new(short.wire(i)).pounds_per_degree())
+  setup = Setup { ..short, max_total: tensions.total() + 0.25 }
+  pegs = [Peg { grip: 0.2, backlash: 40.0 }; 6]
+  with Simulated = (Guitar { setup, tensions, pegs }), Pegs = motors {
+    expect tune_safely(setup).halt is none and out_of_tune(setup) == []
+  }
+}
+
 // Pickups of which some give half the true pitch.
 type OctaveLowPickups { is_low: [Bool; 6] }
 

@@ -13,11 +13,13 @@ pub type Progress { best_cents: F64, wasted_steps: Int = 0, wasted_ticks: Int = 
 
 pub fn Progress.new(cents_off: F64) -> Progress { Progress { best_cents: cents_off.abs() } }
 
-pub fn Progress.record(edit self, step: Step, cents_off: F64) {
+// A step that was shortened in case a motor is on backward only counts by how far it turned, or a
+// snug range could leave too little turning to take up the backlash.
+pub fn Progress.record(edit self, step: Step, cents_off: F64, was_shortened: Bool = false) {
   if cents_off.abs() <= @best_cents - min_gain_cents {
     self = Progress.new(cents_off)
   } else if step != 0 {
-    @wasted_steps += 1
+    if not was_shortened { @wasted_steps += 1 }
     @wasted_ticks += step.abs()
   }
 }

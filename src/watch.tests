@@ -26,6 +26,16 @@ test "a string that hunts around its note is stalled" {
   expect progress.is_stalled()
 }
 
+test "shortened steps only count by their degrees" {
+  var progress = Progress.new(-100.0)
+  for _ in 0..100 {
+    expect not progress.is_stalled()
+    progress.record(45, -100.0, was_shortened: true)
+  }
+
+  expect progress.is_stalled()
+}
+
 test "waiting for room doesn't count against a string" {
   var progress = Progress.new(-100.0)
   for _ in 0..100 { progress.record(0, -100.0) }
