@@ -1,7 +1,7 @@
 // Works out from a round's pitches which way each motor turns. Gears may have backlash, so a string
 // that moves hasn't always been moved by its own peg: the neck's flex can do it too.
 import ./budget { Budget, Reading, StringIndex, loosening_beside }
-import ./tensions { per_string }
+import ./tensions { per_string, strings }
 
 // A new string may creep by three cents in a round, which is just under this part of its tension.
 const tension_per_creep = 275
@@ -13,6 +13,11 @@ pub fn trusted_after(spent: Budget, after: Reading) -> [Bool; 6] {
   }
 
   per_string(string => spent.is_trusted[string] or direction(spent, after, string) is :right_way)
+}
+
+// Finds a motor that has surely moved its own string against its step.
+pub fn find_backward(spent: Budget, after: Reading) -> StringIndex? {
+  strings.first_where(string => direction(spent, after, string) is :wrong_way)
 }
 
 type Direction = right_way | wrong_way | unknown

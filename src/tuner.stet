@@ -109,7 +109,13 @@ fn Tuner.run_pass(edit self) {
       fail Halt.surprise(string)
     }
 
-    @is_trusted = direction.trusted_after(turned.budget, @setup.reading(@heard()))
+    reading = @setup.reading(@heard())
+    if direction.find_backward(turned.budget, reading) is some(string) {
+      fail Halt.surprise(string)
+    }
+
+    @is_trusted = direction.trusted_after(turned.budget, reading)
+
     if turned.steps.all(step => step == 0) { return }
     for string, cents in @cents_off() {
       progress[string].record(turned.steps[string], cents, was_shortened: hedged != proposed)
@@ -200,6 +206,7 @@ spec fn has_all_gone_well() -> Bool {
     and (every round.turn_pegs(_, _) returned turned { turned.unconfirmed is none })
     and (after round.turn_pegs(_, _) returned _ { watch.find_surprise returned none })
     and (every watch.find_surprise(_, _, _) returned string { string is none })
+    and (after round.turn_pegs(_, _) returned _ { direction.find_backward returned none })
 }
 
 // Whether these are the last pitches that this call heard, or else the ones that it began with.

@@ -269,6 +269,16 @@ test "a backward motor is stopped before it breaks a string that it should let d
   with Simulated = take guitar, Pegs = motors { expect tune_safely(setup).halt == Halt.surprise(5) }
 }
 
+// Each string rises by less than the spring back would be, had the others come down as commanded.
+test "six backward motors are stopped after one round" {
+  setup = electric(flat, max_total: 107.0)
+  pegs = [Peg { grip: -0.4, backlash: 0.0 }; 6]
+  with Simulated = (Guitar { ..guitar_at(standard), pegs }), Pegs = motors {
+    expect tune_safely(setup).halt == Halt.surprise(0)
+    expect Pegs.turn.calls.size == 6
+  }
+}
+
 // The neck starts with 0.73 lb of room above it, which is 8 degrees of this peg.
 test "a motor takes full steps once it's been heard through its backlash" {
   setup = electric("D2,A2,D3,G3,B3,E4", max_total: 104.5)
