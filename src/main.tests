@@ -27,6 +27,13 @@ test "a guitar is tuned and reported" with scenarios {
   })
 }
 
+test "the README's example takes under three seconds" with scenarios {
+  with_tool(() => {
+    process = start_command("{to_standard} --min-tension 60 --max-tension 120 {from_flat}")
+    expect process.wait_for_exit(2.9s) == 0
+  })
+}
+
 fn cents_column(report: Str) -> List<F64> {
   report.lines()[1..].map(row => row.words().get(3)?.to_float() else panic("a row has its cents"))
 }

@@ -54,10 +54,11 @@ def tuning(semitones_off):
 
 
 class Guitar:
-    def __init__(self, semitones_off, slipping=None, turn_answers=None, peg=USUAL_PEG):
+    def __init__(self, semitones_off, slipping=None, turn_answers=None, peg=USUAL_PEG, backward=()):
         self.lock = threading.Lock()
         self.peg = peg
         self.slipping = slipping
+        self.backward = backward
         self.turn_answers = turn_answers or {}
         self.noise = {n: random.Random(n) for n in STRINGS}
         self.newtons = {n: newtons_at(n, off) for n, off in zip(STRINGS, semitones_off)}
@@ -86,6 +87,7 @@ class Guitar:
         time.sleep(0.2 if self.turns <= 6 else 0.005 * n)
         with self.lock:
             gears, post, beyond_nut = self.peg
+            ticks = -ticks if n in self.backward else ticks
             stretch = 0 if n == self.slipping else ticks / 36000 / gears * math.pi * post
             gain = 200e9 * math.pi * STRINGS[n][1] ** 2 / 4 * stretch / (SCALE + beyond_nut)
             for other in STRINGS:
@@ -178,6 +180,29 @@ def test_nothing_turns_beside_a_string_that_is_about_to_break():
     code, _, messages = tune(guitar, 0, 1000)
     assert (code, guitar.turns) == (3, 0)
     assert "on string 1, which may break" in messages
+
+
+def test_a_pickup_that_reads_an_octave_low_stops_them_all():
+    class OctaveLow(Guitar):
+        def listen(self, n):
+            return float(super().listen(n)) / (2 if n == 1 else 1)
+
+    guitar = OctaveLow([0] * 6)
+    code, rows, messages = tune(guitar, 60, 120)
+    assert (code, guitar.turns) == (3, 0)
+    assert "string 1 is over 650 cents flat" in messages
+    assert all(row.endswith("UNFINISHED") for row in rows.values())
+
+
+def test_a_backward_motor_is_stopped_before_it_does_harm():
+    # The first is near the neck's maximum, and the second near string 1's breaking load.
+    for string, start, high, target in [
+        (6, [0] * 6, 104.5, [-2, 0, 0, 0, 0, 0]),
+        (1, [0, 0, 0, 0, 0, 3.35], 120, [0] * 6),
+    ]:
+        guitar = Guitar(start, peg=QUICKEST_PEG, backward=[string])
+        code, _, messages = tune(guitar, 60, high, target)
+        assert code == 3 and f"string {string} moved in a way that its step" in messages
 
 
 def test_a_slipping_peg_is_reported_with_its_pitch():
