@@ -56,7 +56,7 @@ spec fn could_have_led_to(start: [Int; 6], moved: [Int; 6], end: [Int; 6]) -> Bo
   every i in 0..6 {
     rest = end[i] - start[i] - moved[i]
     tightening_beside = moved.sum() - moved[i] + loosening_beside(i, moved)
-    creep = start[i] / tension_per_creep
+    creep = start[i] * 35 / 10_000  // three cents
     -tightening_beside - 10 * creep <= 10 * rest <= loosening_beside(i, moved) + 10 * creep
   }
 }
