@@ -1,20 +1,11 @@
 # Notes
 
 ## Open questions
-- **Should the technician confirm the gauges?** They're trusted. If 9s are entered for 10s, the neck
-  takes a fifth more than the tuner thinks, and a 26 without its `w` can be broken. The tuner could
-  show the tensions and ask first, or require a `p` on each plain string.
-- **Should "in tune" allow for the pickup's error?** It goes by the pitch that's heard, so a string
-  can be 4 cents out at a tolerance of 3. Allowing for it would leave nothing of a tolerance of 1.
-- **What do the motors speak?** SPEC.md names no hardware. The tuner has a small line protocol of
-  its own (README.md), and a simulated guitar to try it on.
-- **What if the neck starts outside its safe range?** Then no step can keep it inside, so the tuner
-  turns nothing and says why. For fresh, slack strings, give a range that starts at 0. A neck that's
-  within a pickup's error (0.12%) of an end may be on either side, so it's only turned away from it.
-- **Where does a breaking tension come from?** The technician enters only gauges, so it's estimated
-  for steel strings, on the low side. Nylon strings aren't supported.
-- **How fast is too fast, and how many cents are a few?** The neck's load moves by at most 5 lb in a
-  tenth of a second, and the tolerance is 3 cents unless the technician gives another.
+- **Should there be a limit on how many rounds may risk half a pound?** There's none. Several
+  backward motors that share a small step, or one weak one, move their strings too little to be
+  noticed. They can use up the neck's room and pass the end, and the stop then names the neck and no
+  motor. Trying one motor at a time near an end would notice most of them sooner, but the strings
+  would no longer move together there.
 
 ## Rules that must always hold
 1. The total tension on my neck stays in its safe range at every moment, whichever motor moves
@@ -29,6 +20,18 @@
    began with half a pound of room there.
 
 ## Other rules
+- The gauges are trusted as they're entered.
+- "In tune" goes by the pitch that's heard, with no allowance for the pickup's error.
+- The motors speak the line protocol in README.md.
+- Breaking tensions are estimated from the gauges, on the low side, and for steel strings alone.
+- The neck's load moves by at most 5 lb in a round, and rounds are a tenth of a second apart. The
+  tolerance is 3 cents unless the technician gives another.
+- A neck that starts outside its safe range isn't turned, and a message says why. For fresh, slack
+  strings, give a range that starts at 0. A neck that's within a pickup's error (0.12%) of an end
+  may be on either side, so no step is commanded toward that end.
+- A motor is trusted for the rest of the run once its string has moved the right way in one round by
+  more than five cents, beyond what the neck's flex could explain. Until then, all six steps are
+  shortened alike wherever it could do harm by turning backward.
 - A target tuning that's outside the neck's range, or within half a pound of breaking a string, is
   refused before anything turns.
 - Nothing turns while any string is within half a pound of breaking. Slacken that one by hand. If

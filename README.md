@@ -57,9 +57,21 @@ The tuner can harm a guitar if one of these doesn't hold.
 - Each pickup is right to a cent. One that's an octave low stops the tuner before anything turns,
   but still goes unnoticed on a string that's listed in `--slack`, or is 550 cents or more sharp.
   That string would be tightened an octave too high, which snaps most strings.
-- Each motor turns the right way, through gears of 12:1 or slower, on a post of a quarter inch or
-  less. Nothing else turns the pegs, so run one tuner at a time on a rig.
+- Each motor turns through gears of 12:1 or slower, on a post of a quarter inch or less. Nothing
+  else turns the pegs, so run one tuner at a time on a rig. A string creeps by three cents a round
+  at most.
+- No motor is on backward while the neck is within half a pound of an end. See below.
 - One string's change moves each other string by a tenth of it at most. Block a floating tremolo.
+
+## A motor that's on backward
+Until a motor has been heard to move its own string the right way, its steps are kept safe whichever
+way it turns. There's one limit, so that a snug range can still be tuned. Where the neck has less
+than half a pound of room toward an end, such steps may together risk half a pound toward that end
+in a round. Nothing is ever risked past a string's breaking tension.
+
+A backward motor stops the run once it's noticed. One that moves its string by five cents a round or
+less isn't, so it can bring the neck near an end and then past it. The tuner stops when it hears the
+neck outside its range, which is by half a pound and twice a pickup's error (0.24%) at most.
 
 ## What's proved
 The proofs take the list above as given. They also trust the code that finds each string's gauge and
@@ -77,8 +89,13 @@ note, works out its tension, strength and stiffness, and adds up a tuning's tota
   any true pitch within a cent of those.
 - The steps that a budget grants never carry the total out of the safe range or move it by more than
   5 lb, in whatever order the motors move, wherever they stop and however the neck flexes. That's if
-  the total began inside the range.
-- They never take a string past its breaking tension, even as the neck springs back.
+  the total began inside the range, and the motors turn the right way.
+- If any of the motors that aren't trusted are on backward, the total still moves by 5 lb at most.
+  It only passes an end that was less than half a pound away, having moved half a pound at most.
+- Either way, the steps never take a string past its breaking tension, even as the neck springs
+  back.
+- No motor is trusted at first. One is only trusted after a round in which its own peg moved its
+  string the way that it was commanded, whatever the backlash and the other motors did.
 - The budget holds a motor back only when one more hundredth of a degree wouldn't fit.
 - A motor is sent just the step that it was granted, and only once.
 - No round begins after a string went unheard, a step went unconfirmed, or the check below found a
@@ -94,8 +111,8 @@ note, works out its tension, strength and stiffness, and adds up a tuning's tota
 
 ## What's checked as it runs
 After every round, the tuner checks that each string moved no more than the steps can explain, and
-stops if one did. By then, that round's step has been taken, so a motor that's on backward can still
-take the neck out of its range, or break a string that was near its limit.
+that no peg moved its own string the wrong way. It stops if one did. By then, that round's step has
+been taken, so a peg that's stronger than the tuner allows for can already have done harm.
 
 ## What's only tested
 - The formulas for tension, breaking tension, a step's greatest effect, notes and cents. They're
@@ -104,11 +121,13 @@ take the neck out of its range, or break a string that was near its limit.
   check them against your string maker's.
 - That six motors at once draw on the same budget. Each draw is proved, but the proofs don't follow
   what tasks share.
-- That a safe tuning is accepted, and that the check after each round notices what it should.
+- That a safe tuning is accepted, that only an unlisted string over 650 cents flat is stopped as too
+  flat, that a sound motor comes to be trusted, and that the check after each round notices what it
+  should.
 - That the strings arrive together and end in tune, even near their limits or the neck's, that
   rounds are a tenth of a second apart, and that tuning ends.
 - That no peg drives its own string past its note.
 - Whole tunings, with the true tensions checked at every moment, under reordered motors, jams, lost
-  and late commands, noisy pickups and worn pegs.
+  and late commands, noisy or octave-low pickups, worn pegs and backward motors.
 - Parsing the command line, signals, the table's layout and other columns, the messages, exit codes
   1 to 3, and the rest of the rig's protocol.
