@@ -300,11 +300,7 @@ pub proof fn backward_motors_break_no_string(
 
   claim start[string] + moved[string] + spring_back <= budget.limits.breaking[string]
 
-  prove every i in 0..6 { max(-moved[i], 0) <= budget.worst_falls[i] }
-  prove loosening_beside(string, moved)
-      <= budget.worst_falls.sum() - budget.worst_falls[string] by {
-    cases string
-  }
+  prove loosening_beside(string, moved) <= budget.worst_falls.sum() - budget.worst_falls[string]
 }
 
 // How much the other five pegs have let their strings down between them.
