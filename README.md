@@ -64,10 +64,10 @@ The tuner can harm a guitar if one of these doesn't hold.
 - One string's change moves each other string by a tenth of it at most. Block a floating tremolo.
 
 ## A motor that's on backward
-Until a motor has been heard to move its own string the right way, its steps are kept safe whichever
-way it turns. There's one limit, so that a snug range can still be tuned. Where the neck has less
-than half a pound of room toward an end, such steps may together risk half a pound toward that end
-in a round. Nothing is ever risked past a string's breaking tension.
+A motor is trusted once it's been heard to move its own string the right way. Until then, its steps
+are kept safe whichever way it turns. There's one limit, so that a snug range can still be tuned.
+Where the neck has less than half a pound of room toward an end, such steps may together risk half a
+pound toward that end in a round. Nothing is ever risked past a string's breaking tension.
 
 A backward motor stops the run once it's noticed. One that moves its string by five cents a round or
 less isn't, so it can bring the neck near an end and then past it. The tuner stops when it hears the
