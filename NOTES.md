@@ -1,23 +1,27 @@
 # Notes
 
 ## Open questions
-- **Should there be a limit on how many rounds may risk half a pound?** There's none. Several
-  backward motors that share a small step, or one weak one, move their strings too little to be
-  noticed. They can use up the neck's room and pass the end, and the stop then names the neck and no
-  motor. Trying one motor at a time near an end would notice most of them sooner, but the strings
-  would no longer move together there.
+- **Should a restring go on if sag alone takes the neck back under its minimum?** The ticket says
+  that sag doesn't stop the run, but also that the minimum holds once the neck is in range. For now
+  the run stops and names the minimum. Six light strings that sag 30 cents lose 3.6 lb, so it takes
+  a minimum that's about that near to the tuning, or to where the neck is first heard in range.
 
 ## Rules that must always hold
 1. The total tension on my neck stays in its safe range at every moment, whichever motor moves
-   first. Rule 7 has the one exception.
+   first. Rules 7 and 8 have the exceptions.
 2. No string is ever driven past its breaking tension.
 3. A motor only takes a step that the current tensions leave room for. If a tension isn't known, no
    motor takes another step.
-4. The strings come to pitch together and gently, and none is driven past its note.
+4. The strings come to pitch together and gently, and none is driven past its note. With
+   `--stretch`, no peg drives its string past its peak, or past its note when coming up from its dip.
 5. Every string finishes within the tolerance, or I'm told about it, with its final pitch.
 6. No peg turns if a string that I haven't listed as slack is first heard more than 650 cents flat.
 7. A backward motor never breaks a string, and never takes the neck past an end in a round that
-   began with half a pound of room there.
+   began with half a pound of room there. Any number of rounds may risk the half pound.
+8. With `--stretch`, the neck may start under its minimum. No peg is commanded to loosen until it's
+   first heard inside its range, and from then on the minimum holds.
+9. With `--stretch`, no string is called in tune unless it was stretched, came up to its note from
+   below, and held through the rest.
 
 ## Other rules
 - The gauges are trusted as they're entered.
@@ -26,9 +30,9 @@
 - Breaking tensions are estimated from the gauges, on the low side, and for steel strings alone.
 - The neck's load moves by at most 5 lb in a round, and rounds are a tenth of a second apart. The
   tolerance is 3 cents unless the technician gives another.
-- A neck that starts outside its safe range isn't turned, and a message says why. For fresh, slack
-  strings, give a range that starts at 0. A neck that's within a pickup's error (0.12%) of an end
-  may be on either side, so no step is commanded toward that end.
+- A neck that starts outside its safe range isn't turned, and a message says why, apart from rule 8.
+  A neck that's within a pickup's error (0.12%) of an end may be on either side, so no step is
+  commanded toward that end.
 - A motor is trusted for the rest of the run once its string has moved the right way in one round by
   more than five cents, beyond what the neck's flex could explain. Until then, all six steps are
   shortened alike wherever it could do harm by turning backward.
@@ -55,3 +59,19 @@
 - The scale is from 10 to 50 inches and a gauge from 5 to 200, which catches the wrong unit. A
   plain string's gauge is 30 at most, which catches a set that's typed without its `w` or `b`.
 - Notes are from C0 to B9, with A4 at 440 Hz. The tolerance is from 1 to 50 cents.
+
+With `--stretch`:
+- Peaks, dips and the neck's entry into its range go by the pitches that are heard, as notes do.
+- A hold or a rest stops every motor. A string that falls more than 35 cents in one, or rises more
+  than five, stops the run. That's the sag, and the drift that any round is allowed.
+- A string that starts above its peak is held where it is. One that was held in any try counts as
+  stretched.
+- Each string's three tries are its own. One that's within the tolerance after a rest gets no
+  further try then, even if it missed its peak or dip.
+- Steps are never lengthened to make up for sag, since a strong peg could then pass the peak. So a
+  string that keeps sagging by over a cent a round may miss its peak, and be WON'T SETTLE.
+- Strings that wait for their turn make room if it's needed: down to 100 cents flat for another's
+  peak, and up to their notes for its dip. Half a pound over the minimum is kept for sag.
+- A string that the others drag too sharp, or that was let down to make room, goes by way of its dip
+  again before the rest. That isn't a try.
+- If a slipping peg keeps the neck under its minimum, the others can't be let down from their peaks.
