@@ -2,7 +2,7 @@
 import tasks
 import ./budget { Step, StringIndex }
 import ./pegs { Pegs }
-import ./setup { Gauges, Pounds, Setup, Tuning }
+import ./setup { Gauges, Pounds, Setup, Stretch, Tuning }
 
 pub const standard = "E2,A2,D3,G3,B3,E4"
 
@@ -17,6 +17,8 @@ pub fn electric(
   gauges = Gauges.read("46w,36w,26w,17,13,10") else panic("not gauges")
   Setup { scale: 25.5, gauges, tuning: tuning(notes), min_total, max_total, tolerance: 3.0 }
 }
+
+pub fn stretched(setup: Setup, cents: Stretch = 50) -> Setup { Setup { ..setup, stretch: cents } }
 
 // A rig that takes this long over every command.
 pub data SlowRig { delay: Duration }

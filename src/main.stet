@@ -8,7 +8,7 @@ import ./pegs { Pegs }
 import ./report
 import ./rig { Rig }
 import ./round
-import ./setup { Gauges, Pounds, Setup, Slack, Tolerance, Tuning }
+import ./setup { Gauges, Pounds, Setup, Slack, Stretch, Tolerance, Tuning }
 import ./simulator { Guitar, Motors, Simulated }
 import ./tuner { Outcome }
 import ./wire { Scale }
@@ -29,6 +29,7 @@ data Options {
   max_tension: Pounds,         // the most, in pounds
   tolerance: Tolerance = 3.0,  // how many cents a string may be out
   slack: Slack?,               // the strings that really are over 650 cents flat, as in 6,1
+  stretch: Stretch?,           // stretch new strings this many cents sharp, and see that they hold
   rig: settings.Peer?,         // the address of the motors' controller
   simulate: Tuning?,           // or, tune a simulated guitar that starts at these notes
 }
@@ -45,6 +46,7 @@ spec fn Options.entered(self, setup: Setup) -> Bool {
     and setup.max_total == @max_tension
     and setup.tolerance == @tolerance
     and setup.slack == @slack
+    and setup.stretch == @stretch
 }
 
 fn Options.setup(self) -> Setup {
@@ -58,6 +60,7 @@ fn Options.setup(self) -> Setup {
     max_total: @max_tension,
     tolerance: @tolerance,
     slack: @slack,
+    stretch: @stretch,
   }
 }
 

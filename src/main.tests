@@ -171,6 +171,10 @@ test "a wrong option is refused, with what it should be" with scenarios {
     ("--slack 7", "--slack"),
     ("--slack 1,1", "--slack"),
     ("--slack=", "--slack"),
+    ("--stretch 9", "--stretch"),
+    ("--stretch 101", "--stretch"),
+    ("--stretch 50.5", "--stretch"),
+    ("--stretch=", "--stretch"),
     ("--rig localhost:7000", "either --rig or --simulate"),
   )
   with_tool(() => {
@@ -220,5 +224,57 @@ test "the reason for a stop is given even if the report is lost" with scenarios 
   with_tool(() => {
     expect run_with_nobody_reading("{to_standard} --min-tension 90 --max-tension 120 {from_flat}")
       == CommandResult { exit_code: 4, stderr: too_slack + report_lost }
+  })
+}
+
+fn run_stretch(options: Str) -> CommandResult {
+  run_command(
+    "{to_standard} --min-tension 60 --max-tension 120 --simulate E2,A2,D3,G3,B3,E4 --stretch 50 {options}"
+  )
+}
+
+test "a stretch that has no room is refused, after the tuning itself" with scenarios {
+  (options, message) = each(
+    ("--max-tension 104.86 --stretch 10", "--stretch has no room for string 5"),
+    ("--scale 25.8 --tuning E2,A2,D3,G3,B3,G4", "--stretch has no room for string 1"),
+    ("--min-tension 102.03 --tolerance 19", "--stretch has no room for string 5"),
+    ("--max-tension 100", "this tuning would have 103.6 lb"),
+  )
+  with_tool(() => {
+    ended = run_stretch(options)
+    expect ended.exit_code == 2 and ended.stdout == "" and ended.stderr.contains(message)
+  })
+}
+
+const peaks_for_the_neck = """
+  string  note      Hz    cents    lb  peak
+  6       E2     82.41      0.0  17.9   +63  UNFINISHED
+  5       A2    110.00      0.0  19.5   +58  UNFINISHED
+  4       D3    146.83      0.0  18.1   +62  UNFINISHED
+  3       G3    196.00      0.0  16.6   +68  UNFINISHED
+  2       B3    246.94      0.0  15.4   +70  UNFINISHED
+  1       E4    164.81  -1200.0   4.1   +69  UNFINISHED
+
+  """
+
+const peak_for_the_string = """
+  string  note      Hz   cents    lb  peak
+  6       E2     92.50  +200.0  22.5   +50  UNFINISHED
+  5       A2    123.47  +200.0  24.6   +50  UNFINISHED
+  4       D3    164.81  +200.0  22.8   +50  UNFINISHED
+  3       G3    220.00  +200.0  20.9   +50  UNFINISHED
+  2       B3    277.18  +200.0  19.4   +50  UNFINISHED
+  1       G4    369.99  -100.0  20.4   +25  UNFINISHED
+
+  """
+
+test "the planned peaks are reported, even after an early stop" with scenarios {
+  with_tool(() => {
+    expect run_stretch("--max-tension 106 --simulate E2,A2,D3,G3,B3,E3 --stretch 70")
+      == CommandResult { exit_code: 3, stdout: peaks_for_the_neck, stderr: too_flat(1) }
+
+    ended = run_stretch("--tuning E2,A2,D3,G3,B3,G4 --simulate F#2,B2,E3,A3,C#4,F#4")
+    expect ended.exit_code == 3 and ended.stdout == peak_for_the_string
+    expect ended.stderr.contains("maximum")
   })
 }

@@ -2,6 +2,7 @@
 import unicode
 import ./budget { StringIndex }
 import ./setup { Setup, max_flat_cents }
+import ./stretch
 import ./tensions { string_number, strings }
 import ./tuner { Halt, Outcome }
 
@@ -41,10 +42,10 @@ pub fn exit_code(setup: Setup, outcome: Outcome) -> u8 {
 
 // Whether a row names this string, gives its last pitch, and says "in tune" just if it ended so.
 spec fn is_row_for(cells: [Text], setup: Setup, outcome: Outcome, string: StringIndex) -> Bool {
-  cells.size == 6
+  cells.size == (if setup.stretch is none { 6 } else { 7 })
     and cells[0] == ["6", "5", "4", "3", "2", "1"][string]
     and cells[2] == (if outcome.pitches[string] is some(pitch) { pitch.to_fixed(2) } else { "-" })
-    and (cells[5] == "in tune") == ended_in_tune(setup, outcome, string)
+    and (cells[cells.size - 1] == "in tune") == ended_in_tune(setup, outcome, string)
 }
 
 fn row(setup: Setup, outcome: Outcome, string: StringIndex) -> List<Text> {
@@ -61,7 +62,8 @@ fn row(setup: Setup, outcome: Outcome, string: StringIndex) -> List<Text> {
   }
 
   named: List<Text> = ["{string_number(string)}", note.text()]
-  named + measured + [verdict(setup, outcome, string).words]
+  planned: List<Text> = if setup.stretch is none { [] } else { ["+{stretch.peak(setup, string)}"] }
+  named + measured + planned + [verdict(setup, outcome, string).words]
 }
 
 fn signed(cents: F64) -> Text {
@@ -78,8 +80,14 @@ pub fn strings_table(setup: Setup, outcome: Outcome) -> Text {
   claim last unicode.format_table(_, _) returned table and table == result
 
   var rows: List<List<Text>> = [["string", "note", "Hz", "cents", "lb"]]
+  var alignments: List<unicode.Align> = [:left, :left, :right, :right, :right]
+  if setup.stretch is not none {
+    rows[0].push("peak")
+    alignments.push(:right)
+  }
+
   for string in strings { rows.push(row(setup, outcome, string)) }
-  unicode.format_table(rows, [:left, :left, :right, :right, :right])
+  unicode.format_table(rows, alignments)
 }
 
 pub fn explain(setup: Setup, halt: Halt) -> Text {

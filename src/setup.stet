@@ -1,11 +1,13 @@
 // What the technician says about a guitar, and what follows from it for the budget.
 import ./budget { Budget, Danger, Limits, Load, Reading, StringIndex }
 import ./note { Hertz, Note }
+import ./stretch
 import ./tensions { Tensions, per_string, string_number, strings }
 import ./wire { Gauge, Scale, Wire }
 
 pub type Pounds = F64 where 0.0 <= it <= 1e6, "must be from 0 to 1,000,000 pounds"
 pub type Tolerance = F64 where 1.0 <= it <= 50.0, "must be from 1 to 50 cents"
+pub type Stretch = Int where 10 <= it <= 100, "must be a whole number of cents from 10 to 100"
 
 pub data Gauges { each: [Gauge; 6] }
 pub data Tuning { notes: [Note; 6] }
@@ -69,6 +71,7 @@ pub data Setup {
   max_total: Pounds,
   tolerance: Tolerance,
   slack: Slack? = none,
+  stretch: Stretch? = none,
 }
 
 pub fn Setup.wire(self, string: StringIndex) -> Wire {
@@ -252,10 +255,11 @@ fn Setup.danger_at(self, pitches: [Hertz; 6]) -> Danger? {
   if total < @min_total { :neck_too_slack } else { :neck_too_tight }
 }
 
-// Says why the target tuning isn't safe for this guitar, if it isn't.
+// Says why the target tuning, or else its stretch, isn't safe for this guitar, if it isn't.
 pub fn Setup.refusal(self) -> Text? {
-  claim (result is none) == (@danger_at(@tuning.pitches()) is none)
+  claim (result is none)
+    == (@danger_at(@tuning.pitches()) is none and stretch.refusal(self) is none)
 
-  danger = try @danger_at(@tuning.pitches())
+  danger = @danger_at(@tuning.pitches()) else return stretch.refusal(self)
   "this tuning would have {@describe(danger, @target())}"
 }

@@ -1,0 +1,60 @@
+// Plans how far each new string is taken above its note, and then below it.
+import ./budget { StringIndex }
+import ./setup { Setup, Stretch }
+import ./tensions { string_number }
+
+const least_peak = 10
+const dip_beyond_tolerance = 10.0
+
+// What a peak or a dip leaves between itself and each limit.
+pub const spare_pounds = 1.0
+
+// A string's tension when it's this many cents above its note.
+pub fn tension_at(setup: Setup, string: StringIndex, cents: F64) -> F64 {
+  setup.target().pounds[string] * F64(2.0).pow(cents / 600.0)
+}
+
+// The neck's load then, with the other five strings on their notes.
+fn load_at(setup: Setup, string: StringIndex, cents: F64) -> F64 {
+  setup.target().total() - setup.target().pounds[string] + tension_at(setup, string, cents)
+}
+
+fn has_room_for_peak(setup: Setup, string: StringIndex, cents: Int) -> Bool {
+  tension_at(setup, string, F64(cents)) + spare_pounds <= setup.wire(string).breaking_tension()
+    and load_at(setup, string, F64(cents)) + spare_pounds <= setup.max_total
+}
+
+// The highest peak that there's room for, up to the stretch that was asked for.
+fn find_peak(setup: Setup, string: StringIndex) -> Stretch? {
+  asked = try setup.stretch
+  for cents in reverse least_peak..=asked {
+    if has_room_for_peak(setup, string, cents) { return cents }
+  }
+
+  none
+}
+
+// In cents above the string's note.
+pub fn peak(setup: Setup, string: StringIndex) -> Stretch {
+  find_peak(setup, string) else panic("a stretch is refused unless every string has a peak")
+}
+
+// In cents above each string's note, so it's negative.
+pub fn dip(setup: Setup) -> F64 { -(setup.tolerance + dip_beyond_tolerance) }
+
+// Names the first string that has no room for its peak or its dip, if a stretch was asked for.
+pub fn refusal(setup: Setup) -> Text? {
+  if setup.stretch is none { return none }
+  for string in 0..6 {
+    named = "--stretch has no room for string {string_number(string)}"
+    if find_peak(setup, string) is none {
+      return "{named}: a peak of {least_peak} cents would be within a pound of breaking it, or of the neck's maximum"
+    }
+
+    if load_at(setup, string, dip(setup)) - spare_pounds < setup.min_total {
+      return "{named}: its dip would leave the neck less than a pound over its minimum"
+    }
+  }
+
+  none
+}
