@@ -27,6 +27,7 @@ pub data Limits {
   max_total: Load,
   breaking: [Load; 6],
   per_tick: [LoadPerTick; 6],
+  may_loosen: Bool = true,
 }
 
 // Each string's true tension is somewhere from `low` to `high`.
@@ -50,6 +51,7 @@ pub type Budget {
 }
   claim @rises.sum() == 0 or @reading.high.sum() + @rises.sum() <= @limits.max_total
   claim @falls.sum() == 0 or @reading.low.sum() - @falls.sum() >= @limits.min_total
+  claim @falls.sum() == 0 or @limits.may_loosen
   claim @rises.sum() <= max_swing and @falls.sum() <= max_swing
   claim every i in 0..6 {
     @reading.high[i] + @rises[i] + max_spring_back <= @limits.breaking[i]
@@ -94,6 +96,7 @@ pub fn Budget.room_to_tighten(self) -> Load {
 }
 
 pub fn Budget.room_to_loosen(self) -> Load {
+  if not @limits.may_loosen { return 0 }
   max(min(@reading.low.sum() - @limits.min_total, max_swing) - @falls.sum(), 0)
 }
 
@@ -172,7 +175,8 @@ spec fn Budget.has_room_as_commanded(self, string: StringIndex, load: Int) -> Bo
       and @reading.high[string] + @rises[string] + load + max_spring_back
         <= @limits.breaking[string]
   } else {
-    @reading.low.sum() - @falls.sum() + load >= @limits.min_total
+    @limits.may_loosen
+      and @reading.low.sum() - @falls.sum() + load >= @limits.min_total
       and @falls.sum() - load <= max_swing
   }
 }

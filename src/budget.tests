@@ -27,6 +27,12 @@ test "loosening makes no room for tightening in the same round" {
   expect budget.take_share(1, 1) == 0
 }
 
+test "a neck that mustn't be loosened can still be tightened" {
+  var budget = Budget.open(Limits { ..neck(0, 93), may_loosen: false }, even, trusted)
+  expect budget.take_share(0, -1) == 0
+  expect budget.take_share(1, 2000) == 2000
+}
+
 test "a round adds five pounds at most, however wide the range" {
   var budget = Budget.open(neck(0, 1000), even)
   expect budget.take_share(0, 4500) == 4500

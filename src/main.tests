@@ -278,3 +278,27 @@ test "the planned peaks are reported, even after an early stop" with scenarios {
     expect ended.stderr.contains("maximum")
   })
 }
+
+const new_strings_unturned = """
+  string  note      Hz   cents   lb  peak
+  6       E2     55.00  -700.0  8.0  +100  UNFINISHED
+  5       A2     73.42  -700.0  8.7  +100  UNFINISHED
+  4       D3     98.00  -700.0  8.1  +100  UNFINISHED
+  3       G3    130.81  -700.0  7.4  +100  UNFINISHED
+  2       B3    164.81  -700.0  6.8  +100  UNFINISHED
+  1       E4    220.00  -700.0  7.2  +100  UNFINISHED
+
+  """
+
+const new_strings = "--simulate A1,D2,G2,C3,E3,A3"
+
+test "new strings may start under the minimum, but still have to be listed as slack"
+    with scenarios {
+  with_tool(() => {
+    expect run_stretch("{new_strings} --stretch 100 --slack 6,5,4,3,2")
+      == CommandResult { exit_code: 3, stdout: new_strings_unturned, stderr: too_flat(1) }
+
+    ended = run_stretch("{new_strings} --slack 6,5,4,3,2,1")
+    expect ended.exit_code == 0 and ended.stdout.count("in tune") == 6 and ended.stderr == ""
+  })
+}

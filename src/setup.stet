@@ -84,6 +84,10 @@ pub fn Setup.tensions_at(self, pitches: [Hertz; 6]) -> Tensions {
 
 pub fn Setup.target(self) -> Tensions { @tensions_at(@tuning.pitches()) }
 
+pub fn Setup.is_under_minimum(self, heard: [Hertz; 6]) -> Bool {
+  @tensions_at(heard).total() < @min_total
+}
+
 // A string that's heard any flatter may be on its note, over a pickup that reads an octave low.
 pub const max_flat_cents = 650.0
 
@@ -123,9 +127,10 @@ fn round_up(pounds: F64) -> Load {
 }
 
 // Whether these are the range that was entered and these strings' own limits, each rounded toward
-// safety.
-spec fn Setup.has_limits(self, limits: Limits) -> Bool {
-  is_just_over(limits.min_total, @min_total)
+// safety. A neck that's still coming up to its range has no minimum, but mustn't be loosened.
+spec fn Setup.has_limits(self, limits: Limits, is_coming_up: Bool) -> Bool {
+  (if is_coming_up { limits.min_total == 0 } else { is_just_over(limits.min_total, @min_total) })
+    and limits.may_loosen != is_coming_up
     and is_just_under(limits.max_total, @max_total)
     and every i in 0..6 {
       is_just_under(limits.breaking[i], @wire(i).breaking_tension())
@@ -133,11 +138,12 @@ spec fn Setup.has_limits(self, limits: Limits) -> Bool {
     }
 }
 
-pub fn Setup.limits(self) -> Limits {
-  claim @has_limits(result)
+pub fn Setup.limits(self, is_coming_up: Bool) -> Limits {
+  claim @has_limits(result, is_coming_up)
 
   Limits {
-    min_total: round_up(@min_total),
+    min_total: if is_coming_up { 0 } else { round_up(@min_total) },
+    may_loosen: not is_coming_up,
     max_total: round_down(@max_total),
     breaking: per_string(string => round_down(@wire(string).breaking_tension())),
     per_tick: per_string(string => round_up(@wire(string).max_tension_per_degree() / 100.0)),
@@ -185,17 +191,24 @@ pub fn Setup.reading(self, heard: [Hertz; 6]) -> Reading {
 
 // Whether a budget has this guitar's limits, and holds this string's true tension.
 pub spec fn Setup.is_budget_for(self, budget: Budget, string: StringIndex, heard: Hertz) -> Bool {
-  @has_limits(budget.limits) and @is_reading_for(budget.reading, string, heard)
+  @has_limits(budget.limits, not budget.limits.may_loosen)
+    and @is_reading_for(budget.reading, string, heard)
 }
 
 // Opens the budget for a round that begins with these pitches.
-pub fn Setup.open_budget(self, heard: [Hertz; 6], is_trusted: [Bool; 6] = [false; 6]) -> Budget {
+pub fn Setup.open_budget(
+  self,
+  heard: [Hertz; 6],
+  is_trusted: [Bool; 6] = [false; 6],
+  is_coming_up: Bool = false,
+) -> Budget {
   claim if succeeds { result.is_trusted == is_trusted }
+  claim if succeeds { result.limits.may_loosen != is_coming_up }
   claim if succeeds {
     every i in 0..6 { @is_budget_for(result, i, heard[i]) }
   }
 
-  Budget.open(@limits(), @reading(heard), is_trusted)
+  Budget.open(@limits(is_coming_up), @reading(heard), is_trusted)
 }
 
 // Gives a total that's outside the range as many decimals as it takes to look so.

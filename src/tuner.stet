@@ -26,7 +26,12 @@ pub type Halt =
 // `pitches` were heard after the last step. It has none for a string that couldn't be heard then.
 pub data Outcome { pitches: [Hertz?; 6], halt: Halt? }
 
-type Tuner { setup: Setup, pitches: [Hertz?; 6], is_trusted: [Bool; 6] = [false; 6] }
+type Tuner {
+  setup: Setup,
+  pitches: [Hertz?; 6],
+  is_trusted: [Bool; 6] = [false; 6],
+  is_coming_up: Bool,  // whether these are new strings, and the neck has yet to reach its minimum
+}
 
 pub fn tune(setup: Setup) -> Outcome {
   // Each round's budget is for this guitar, at pitches that were heard after the last step.
@@ -59,7 +64,8 @@ pub fn tune(setup: Setup) -> Outcome {
 
   claim ends_with_last_pitches(result)
 
-  var tuner = Tuner { setup, pitches: tasks.uncanceled(forever, round.listen_to_all) }
+  first_heard = tasks.uncanceled(forever, round.listen_to_all)
+  var tuner = Tuner { setup, pitches: first_heard, is_coming_up: setup.stretch is not none }
   tuner.run() catch halt { return Outcome { pitches: tuner.pitches, halt } }
   Outcome { pitches: tuner.pitches, halt: none }
 }
@@ -124,8 +130,9 @@ fn Tuner.run_pass(edit self) {
 }
 
 // Opens the next round's budget, or fails if no round may begin.
-fn Tuner.open_budget(self) -> Budget {
-  budget = @setup.open_budget(@heard(), @is_trusted) catch Danger(danger) {
+fn Tuner.open_budget(edit self) -> Budget {
+  if not @setup.is_under_minimum(@heard()) { @is_coming_up = false }
+  budget = @setup.open_budget(@heard(), @is_trusted, @is_coming_up) catch Danger(danger) {
     fail Halt.unsafe(danger, @tensions())
   }
 
