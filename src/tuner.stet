@@ -7,6 +7,7 @@ import ./pace
 import ./round
 import ./setup { Setup }
 import ./tensions { Tensions, per_string }
+import ./trail { Event, Trail }
 import ./watch { Progress }
 
 // The other strings can drag one back as fast as its peg brings it on, so that it seems stalled. So
@@ -24,12 +25,13 @@ pub type Halt =
   | interrupted
 
 // `pitches` were heard after the last step. It has none for a string that couldn't be heard then.
-pub data Outcome { pitches: [Hertz?; 6], halt: Halt? }
+pub data Outcome { pitches: [Hertz?; 6], halt: Halt?, trails: [Trail; 6] = [Trail.new(); 6] }
 
 type Tuner {
   setup: Setup,
   pitches: [Hertz?; 6],
   is_trusted: [Bool; 6] = [false; 6],
+  trails: [Trail; 6] = [Trail.new(); 6],
   is_coming_up: Bool,  // whether these are new strings, and the neck has yet to reach its minimum
 }
 
@@ -66,13 +68,17 @@ pub fn tune(setup: Setup) -> Outcome {
 
   first_heard = tasks.uncanceled(forever, round.listen_to_all)
   var tuner = Tuner { setup, pitches: first_heard, is_coming_up: setup.stretch is not none }
-  tuner.run() catch halt { return Outcome { pitches: tuner.pitches, halt } }
-  Outcome { pitches: tuner.pitches, halt: none }
+  tuner.run() catch halt {
+    return Outcome { pitches: tuner.pitches, halt, trails: tuner.trails }
+  }
+
+  Outcome { pitches: tuner.pitches, halt: none, trails: tuner.trails }
 }
 
 fn Tuner.run(edit self) {
   _ = @open_budget()  // Any other reason not to begin comes first.
   if @setup.find_too_flat(@heard()) is some(string) { fail Halt.too_flat(string) }
+  @trails = trail.extend(@trails, [:stepped(0); 6], @heard())
 
   var best = @distance(), wasted_passes = 0
   while wasted_passes < max_wasted_passes {
@@ -121,6 +127,7 @@ fn Tuner.run_pass(edit self) {
     }
 
     @is_trusted = direction.trusted_after(turned.budget, reading)
+    @trails = trail.extend(@trails, per_string(i => Event.stepped(turned.steps[i])), @heard())
 
     if turned.steps.all(step => step == 0) { return }
     for string, cents in @cents_off() {

@@ -648,3 +648,12 @@ test "weak pegs on a very flexible neck get as many passes as they need" {
     expect out_of_tune(setup) == []
   }
 }
+
+test "each string's trail follows its own steps and pitches"
+    with Simulated = guitar_at(seesaw), Pegs = motors {
+  outcome = tune(electric())
+  expect outcome.trails.map(trail => trail.has_play) == [true, true, true, false, false, false]
+  for string in 0..6 {
+    expect outcome.trails[string].latest == outcome.pitches[string]
+  }
+}
