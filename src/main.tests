@@ -302,3 +302,26 @@ test "new strings may start under the minimum, but still have to be listed as sl
     expect ended.exit_code == 0 and ended.stdout.count("in tune") == 6 and ended.stderr == ""
   })
 }
+
+test "the README's example is stretched and in tune within 15 seconds" with scenarios {
+  with_tool(() => {
+    process =
+      start_command("{to_standard} --min-tension 60 --max-tension 120 {from_flat} --stretch 50")
+    expect process.wait_for_exit(15s) == 0
+    expect process.stdout().count("+50  in tune") == 6
+  })
+}
+
+// These strings start above their peaks, so the run begins with their hold.
+test "a signal cuts a wait short" with scenarios {
+  with_tool(() => {
+    process = start_command(
+      "{to_standard} --min-tension 60 --max-tension 120 --simulate F2,A#2,D#3,G#3,C4,F4 --stretch 50"
+    )
+    wait(300ms)
+    process.signal(:int)
+    expect process.wait_for_exit(200ms) == 130
+    expect process.stdout().count("+100.0") == 6 and process.stdout().count("+50  UNFINISHED") == 6
+    expect process.stderr() == "tuner: stopped: interrupted\n"
+  })
+}

@@ -4,11 +4,13 @@ import ./budget { StringIndex }
 import ./setup { Setup, max_flat_cents }
 import ./stretch
 import ./tensions { string_number, strings }
+import ./trail { Trail }
 import ./tuner { Halt, Outcome }
 
 table Verdict | words: Str {
   in_tune     | "in tune"
   unsettled   | "WON'T SETTLE"
+  unheld      | "WON'T HOLD"
   unfinished  | "UNFINISHED"
   unheard     | "NOT HEARD"
 }
@@ -17,6 +19,17 @@ pub spec fn ended_in_tune(setup: Setup, outcome: Outcome, string: StringIndex) -
   outcome.halt is none
     and outcome.pitches[string] is some(pitch)
     and setup.tuning.notes[string].cents_off(pitch).abs() <= setup.tolerance
+    and (setup.stretch is none or went_through_stretch(setup, outcome.trails[string], string))
+}
+
+// Whether a string was held at its peak, has been at its dip since it was loosened, and has rested.
+spec fn went_through_stretch(setup: Setup, trail: Trail, string: StringIndex) -> Bool {
+  note = setup.tuning.notes[string]
+  trail.held_at is some(held)
+    and note.cents_off(held) >= F64(stretch.peak(setup, string)) - 3.0
+    and trail.lowest is some(lowest)
+    and note.cents_off(lowest) <= -(setup.tolerance + 10.0) + 3.0
+    and trail.before_rest is not none
 }
 
 // After a halt no string is called in tune, since a motor may have moved after it was heard.
@@ -25,8 +38,17 @@ fn verdict(setup: Setup, outcome: Outcome, string: StringIndex) -> Verdict {
 
   pitch = outcome.pitches[string] else return :unheard
   if outcome.halt is not none { return :unfinished }
-  cents = setup.tuning.notes[string].cents_off(pitch)
-  if cents.abs() <= setup.tolerance { :in_tune } else { :unsettled }
+  is_near = setup.is_near_note(string, pitch)
+  if setup.stretch is none {
+    return if is_near { :in_tune } else { :unsettled }
+  }
+
+  trail = outcome.trails[string]
+  before_rest = trail.before_rest else return :unsettled
+  if not stretch.was_held(setup, trail, string) { return :unsettled }
+  if not stretch.has_dipped(setup, trail, string) { return :unsettled }
+  if is_near { return :in_tune }
+  if setup.is_near_note(string, before_rest) { :unheld } else { :unsettled }
 }
 
 pub fn exit_code(setup: Setup, outcome: Outcome) -> u8 {

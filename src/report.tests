@@ -1,6 +1,7 @@
-import ./guitars { electric }
+import ./guitars { electric, stretched }
 import ./note { Hertz }
 import ./tensions { per_string }
+import ./trail { Event }
 
 fn ended_off_by(cents: [F64; 6]) -> Outcome {
   targets = electric().tuning.pitches()
@@ -38,4 +39,49 @@ test "a stop names the string as a guitarist counts it" {
   expect explain(electric(), :unconfirmed(1)) == "motor 5 didn't confirm its step"
   expect explain(electric(), :surprise(5))
     == "string 1 moved in a way that its step can't explain; check its motor and gauge"
+}
+
+// Takes all six strings through these events, each with how many cents sharp they were then heard.
+fn restrung(events: [(Event, F64)]) -> Outcome {
+  var outcome = ended_off_by([0.0; 6])
+  for (event, cents) in events {
+    pitches = ended_off_by([cents; 6]).pitches
+    heard = per_string(string => pitches[string] else panic("unheard"))
+    outcome = Outcome {
+      pitches,
+      halt: none,
+      trails: trail.extend(outcome.trails, [event; 6], heard),
+    }
+  }
+
+  outcome
+}
+
+const up = Event.stepped(1)
+const down = Event.stepped(-1)
+const wait = Event.waited
+
+test "a new string's verdict goes by its peak, its dip and the rest" {
+  (peak, dip, before_rest, after_rest, expected) = each(
+    (47.1, -10.1, -1.0, -2.9, Verdict.in_tune),
+    (200.0, -40.0, 4.0, 2.0, :in_tune),
+    (47.1, -10.1, -2.9, -3.1, :unheld),
+    (47.1, -10.1, -3.1, -3.1, :unsettled),
+    (46.9, -10.1, -1.0, -1.0, :unsettled),
+    (47.1, -9.9, -1.0, -1.0, :unsettled),
+    (46.9, -10.1, -1.0, -9.0, :unsettled),
+    (47.1, -9.9, -1.0, -9.0, :unsettled),
+  )
+  outcome = restrung([(up, peak), (wait, 20.0), (down, dip), (up, before_rest), (wait, after_rest)])
+  expect verdict(stretched(electric()), outcome, 2) == expected
+  expect exit_code(stretched(electric()), outcome) == if expected is :in_tune { 0 } else { 1 }
+}
+
+test "a new string isn't in tune without its hold or its rest, or if it ended by coming down" {
+  outcome = each(
+    restrung([(up, 50.0), (down, -13.0), (up, 0.0), (wait, 0.0)]),
+    restrung([(up, 50.0), (wait, 50.0), (down, -13.0), (up, 0.0)]),
+    restrung([(up, 50.0), (wait, 50.0), (down, -13.0), (up, 2.0), (down, 0.0), (wait, 0.0)]),
+  )
+  expect verdict(stretched(electric()), outcome, 2) is :unsettled
 }

@@ -1,17 +1,20 @@
 // Whole runs with --stretch, as an onlooker sees them.
 import sim
-import ./budget { Step, StringIndex }
+import ./budget { Step }
 import ./guitars { electric, standard, stretched, tuning }
+import ./note { Hertz }
 import ./pegs { Pegs }
-import ./setup { Setup, Slack }
+import ./report
+import ./setup { Slack }
 import ./simulator { Guitar, Motors, Simulated }
 import ./steel { Steel }
-import ./tensions { strings }
-import ./tuner { Outcome }
+import ./tuner { Halt }
 
 const fresh = "A1,D2,G2,C3,E3,A3"  // 46.2 lb
+const flat = "D2,G2,C3,F3,A3,D4"   // 82.3 lb
 
 const motors = Motors {}
+const all_in_tune: List<Text> = List.filled(6, "in tune")
 
 fn restring_setup(min_total: F64 = 60.0, max_total: F64 = 120.0) -> Setup {
   Setup {
@@ -22,11 +25,47 @@ fn restring_setup(min_total: F64 = 60.0, max_total: F64 = 120.0) -> Setup {
 
 fn guitar_at(start: Str) -> Guitar { Guitar.new(electric(), tuning(start)) }
 
-// This shares nothing with the tuner's own record of the run.
-data Onlooker { setup: Setup, has_been_in_range: Bool = false, was_loosened_early: Bool = false }
+// What the onlooker has seen of one string. It shares nothing with the tuner's own trails.
+data Story {
+  heard_at: MonotonicTime? = none,
+  peaked_at: MonotonicTime? = none,  // if its peg has been still since
+  holds: Int = 0,
+  has_dipped: Bool = false,
+  last_step: Step = 0,
+  has_rested: Bool = false,
+}
 
-fn Onlooker.see_turn(edit self, step: Step) {
+data Onlooker {
+  setup: Setup,
+  stories: [Story; 6] = [Story {}; 6],
+  has_been_in_range: Bool = false,
+  was_loosened_early: Bool = false,
+}
+
+fn Onlooker.see_turn(edit self, string: StringIndex, step: Step) {
   if step < 0 and not @has_been_in_range { @was_loosened_early = true }
+  story = @stories[string]
+  @stories[string] = Story {
+    ..story,
+    peaked_at: none,
+    has_dipped: story.has_dipped and step > 0,
+    last_step: step,
+    has_rested: false,
+  }
+}
+
+fn Onlooker.hear(edit self, string: StringIndex, pitch: Hertz, now: MonotonicTime) {
+  cents = 1200.0 * (pitch / @setup.tuning.notes[string].pitch()).log2()
+  edit story = @stories[string]
+  story.has_rested = story.heard_at is some(earlier) and now - earlier >= 1s
+  story.heard_at = now
+  if story.has_rested and story.peaked_at is not none {
+    story.holds += 1
+    story.peaked_at = none
+  }
+
+  if cents >= F64(stretch.peak(@setup, string)) - 3.0 { story.peaked_at = now }
+  if cents <= -@setup.tolerance - 7.0 { story.has_dipped = true }
 }
 
 fn Onlooker.see_neck(edit self, pounds: F64) {
@@ -35,19 +74,21 @@ fn Onlooker.see_neck(edit self, pounds: F64) {
 
 fn Onlooker.seen(self) -> Onlooker { self }
 
-shared port Seen = Onlooker { see_turn, see_neck, seen }
+shared port Seen = Onlooker { see_turn, hear, see_neck, seen }
 
 type Watched {}
 
 Watched is Pegs {
   fn turn(self, string: StringIndex, step: Step) -> Pegs.turn {
-    Seen.see_turn(step)
+    Seen.see_turn(string, step)
     Pegs.turn(string, step)
   }
 
   fn listen(self, string: StringIndex) -> Pegs.listen {
     Seen.see_neck(Simulated.true_tensions().total())
-    Pegs.listen(string)
+    :heard(pitch) = Pegs.listen(string) else return :silent
+    Seen.hear(string, pitch, Clock.monotonic())
+    :heard(pitch)
   }
 }
 
@@ -60,15 +101,35 @@ fn is_unharmed() -> Bool {
     and not seen.was_loosened_early
 }
 
-fn watch(setup: Setup) -> Outcome {
+data Ending { halt: Halt?, verdicts: List<Text>, holds: List<Int> }
+
+// Fails the test if the guitar is harmed, or a string is called in tune that hasn't earned it.
+fn watch(setup: Setup) -> Ending {
+  sim.set_max_delay(0ms)
   with Seen = (Onlooker { setup }), Pegs = (Watched {}) {
-    always(is_unharmed, () => tuner.tune(setup))
+    outcome = always(is_unharmed, () => tuner.tune(setup))
+    rows = report.strings_table(setup, outcome).lines()
+    verdicts: List<Text> = rows[1..].map(row => row.split_text("  ").last() else panic("no cells"))
+    stories = Seen.seen().stories
+    for string, story in stories {
+      if verdicts[string] != "in tune" { continue }
+      expect story.holds > 0 and story.has_dipped and story.has_rested
+    }
+
+    Ending { halt: outcome.halt, verdicts, holds: stories.map(story => story.holds) }
   }
+}
+
+test "new strings are held once at their peaks, and come up to their notes"
+    with Simulated = guitar_at(each(fresh, flat, standard)), Pegs = motors {
+  expect watch(restring_setup())
+    == Ending { halt: none, verdicts: all_in_tune, holds: List.filled(6, 1) }
+  expect Pegs.turn.calls.last_items(6).all(call => call.args.step > 0)
 }
 
 test "a sharp string isn't let down until the neck is in its range, and then it stays there" {
   with Simulated = guitar_at("G2,D2,G2,C3,E3,A3"), Pegs = motors {
-    expect watch(restring_setup(each(70.0, 102.0))).halt is none
+    expect watch(restring_setup(each(70.0, 100.0))).verdicts == all_in_tune
     expect Pegs.turn.calls.any(call => call.args.step < 0)
   }
 }

@@ -84,6 +84,13 @@ pub fn Setup.tensions_at(self, pitches: [Hertz; 6]) -> Tensions {
 
 pub fn Setup.target(self) -> Tensions { @tensions_at(@tuning.pitches()) }
 
+pub fn Setup.is_near_note(self, string: StringIndex, pitch: Hertz) -> Bool {
+  @tuning.notes[string].cents_off(pitch).abs() <= @tolerance
+}
+
+// How near to its note a string is brought, in cents. It's well inside the tolerance.
+pub fn Setup.aim(self) -> F64 { @tolerance / 3.0 }
+
 pub fn Setup.is_under_minimum(self, heard: [Hertz; 6]) -> Bool {
   @tensions_at(heard).total() < @min_total
 }

@@ -1,10 +1,15 @@
 // Plans how far each new string is taken above its note, and then below it.
 import ./budget { StringIndex }
+import ./note { Hertz }
 import ./setup { Setup, Stretch }
 import ./tensions { string_number }
+import ./trail { Trail }
 
 const least_peak = 10
 const dip_beyond_tolerance = 10.0
+
+// A string that's this many cents short of its peak or its dip has reached it.
+const leeway = 3.0
 
 // What a peak or a dip leaves between itself and each limit.
 pub const spare_pounds = 1.0
@@ -41,6 +46,22 @@ pub fn peak(setup: Setup, string: StringIndex) -> Stretch {
 
 // In cents above each string's note, so it's negative.
 pub fn dip(setup: Setup) -> F64 { -(setup.tolerance + dip_beyond_tolerance) }
+
+pub fn is_peak(setup: Setup, string: StringIndex, pitch: Hertz) -> Bool {
+  setup.tuning.notes[string].cents_off(pitch) >= F64(peak(setup, string)) - leeway
+}
+
+pub fn is_dip(setup: Setup, string: StringIndex, pitch: Hertz) -> Bool {
+  setup.tuning.notes[string].cents_off(pitch) <= dip(setup) + leeway
+}
+
+pub fn was_held(setup: Setup, trail: Trail, string: StringIndex) -> Bool {
+  trail.held_at is some(pitch) and is_peak(setup, string, pitch)
+}
+
+pub fn has_dipped(setup: Setup, trail: Trail, string: StringIndex) -> Bool {
+  trail.lowest is some(pitch) and is_dip(setup, string, pitch)
+}
 
 // Names the first string that has no room for its peak or its dip, if a stretch was asked for.
 pub fn refusal(setup: Setup) -> Text? {

@@ -17,6 +17,8 @@ pub type Trail {
 
 pub fn Trail.new() -> Trail { Trail {} }
 
+pub fn Trail.pitch(self) -> Hertz { @latest else panic("a trail begins before any peg turns") }
+
 fn Trail.after(self, event: Event, heard: Hertz) -> Trail {
   lowest = if @lowest is some(pitch) and pitch < heard { pitch } else { heard }
   next = Trail { ..self, latest: heard, still_at: heard, lowest, before_rest: none }

@@ -4,6 +4,7 @@ import ./budget { Budget, Danger, Step, StringIndex }
 import ./direction
 import ./note { Hertz }
 import ./pace
+import ./restring { Restring }
 import ./round
 import ./setup { Setup }
 import ./tensions { Tensions, per_string }
@@ -14,6 +15,9 @@ import ./watch { Progress }
 // there are more passes, until this many in a row have brought the guitar no nearer.
 const max_wasted_passes = 2
 const min_gain_pounds = 0.1
+
+// How long new strings are held at their peaks, and rested on their notes.
+const waiting_time = 1s
 
 // Why every motor was stopped before the tuning was finished.
 pub type Halt =
@@ -32,6 +36,7 @@ type Tuner {
   pitches: [Hertz?; 6],
   is_trusted: [Bool; 6] = [false; 6],
   trails: [Trail; 6] = [Trail.new(); 6],
+  restring: Restring? = none,
   is_coming_up: Bool,  // whether these are new strings, and the neck has yet to reach its minimum
 }
 
@@ -80,6 +85,33 @@ fn Tuner.run(edit self) {
   if @setup.find_too_flat(@heard()) is some(string) { fail Halt.too_flat(string) }
   @trails = trail.extend(@trails, [:stepped(0); 6], @heard())
 
+  if @setup.stretch is not none { @restring = Restring.new(@setup) }
+  loop {
+    invariant are_latest(@pitches, old @pitches)
+    invariant identical(@setup, old @setup)
+    invariant is_latest_trust(@is_trusted, old @is_trusted)
+    invariant has_all_gone_well()
+
+    if @restring is some(plan) and plan.is_waiting() { @wait() } else { @run_passes() }
+    edit plan = @restring else return
+    if not plan.advance(@trails) { return }
+  }
+}
+
+// Leaves every motor still for a second. The strings are heard again even if it's cut short.
+fn Tuner.wait(edit self) {
+  _ = @open_budget()
+  before = @tensions()
+  ended = tasks.sleep(waiting_time)
+  @pitches = tasks.uncanceled(forever, round.listen_to_all)
+  if ended is not :woke { fail Halt.interrupted }
+  if watch.find_surprise_in_wait(before, @tensions()) is some(string) { fail Halt.surprise(string) }
+  @trails = trail.extend(@trails, [:waited; 6], @heard())
+  _ = @open_budget()  // The neck may have sagged out of its range.
+}
+
+// Takes the strings to their notes, or through one move of a restring.
+fn Tuner.run_passes(edit self) {
   var best = @distance(), wasted_passes = 0
   while wasted_passes < max_wasted_passes {
     invariant are_latest(@pitches, old @pitches)
@@ -88,7 +120,7 @@ fn Tuner.run(edit self) {
     invariant has_all_gone_well()
 
     @run_pass()
-    if @cents_off().all(cents => cents.abs() <= @setup.tolerance) { return }
+    if @has_arrived() { return }
     if @distance() <= best - min_gain_pounds {
       best = @distance()
       wasted_passes = 0
@@ -98,12 +130,29 @@ fn Tuner.run(edit self) {
   }
 }
 
-// This is in pounds, since a step that drags the other strings can add to the total in cents.
-fn Tuner.distance(self) -> F64 { (@setup.target() - @tensions()).pounds.sum(gap => gap.abs()) }
+fn Tuner.has_arrived(self) -> Bool {
+  if @restring is some(plan) { return plan.has_arrived(@trails) }
+  @cents_off().all(cents => cents.abs() <= @setup.tolerance)
+}
 
-// Runs rounds until each string is on its note, has stalled, or has no room to move.
+// The tension that each string has yet to gain.
+fn Tuner.to_go(self) -> Tensions {
+  @restring?.gaps(@trails) else (@setup.target() - @tensions())
+}
+
+fn Tuner.cents_to_go(self) -> [F64; 6] {
+  if @restring is none { return @cents_off() }
+  now = @tensions()
+  goal = now + @to_go()
+  per_string(string => 600.0 * (goal.pounds[string] / now.pounds[string]).log2())
+}
+
+// This is in pounds, since a step that drags the other strings can add to the total in cents.
+fn Tuner.distance(self) -> F64 { @to_go().pounds.sum(gap => gap.abs()) }
+
+// Runs rounds until each string has arrived, has stalled, or has no room to move.
 fn Tuner.run_pass(edit self) {
-  start = @cents_off()
+  start = @cents_to_go()
   var progress = per_string(string => Progress.new(start[string]))
   loop {
     invariant are_latest(@pitches, old @pitches)
@@ -130,8 +179,13 @@ fn Tuner.run_pass(edit self) {
     @trails = trail.extend(@trails, per_string(i => Event.stepped(turned.steps[i])), @heard())
 
     if turned.steps.all(step => step == 0) { return }
-    for string, cents in @cents_off() {
+    for string, cents in @cents_to_go() {
       progress[string].record(turned.steps[string], cents, was_shortened: hedged != proposed)
+    }
+
+    // A string that keeps sagging stalls near its note, and would sag away while the pass went on.
+    if @restring is not none and progress.any(each => each.is_stalled()) and @has_arrived() {
+      return
     }
   }
 }
@@ -157,10 +211,14 @@ fn Tuner.run_round(edit self, budget: Budget, wanted: [Step; 6]) -> round.Round 
   })
 }
 
-// The tension that each string should work toward gaining. It aims well inside the tolerance.
+// The tension that each string should work toward gaining.
 fn Tuner.gaps(self, budget: Budget, progress: [Progress; 6]) -> Tensions {
+  if @restring is some(plan) {
+    return plan.gaps(@trails, per_string(string => progress[string].is_stalled()))
+  }
+
   cents_off = @cents_off()
-  is_on_note = per_string(string => cents_off[string].abs() <= @setup.tolerance / 3.0)
+  is_on_note = per_string(string => cents_off[string].abs() <= @setup.aim())
   gaps = pace.choose_gaps(budget, @setup.target() - @tensions(), is_on_note)
   Tensions.of(string => if progress[string].is_stalled() { 0.0 } else { gaps.pounds[string] })
 }

@@ -40,3 +40,13 @@ pub fn find_surprise(spent: Budget, before: Tensions, after: Tensions) -> String
   lowest = before - falls - rises.flex_from_others() - before * max_drift
   strings.find_where(i => not (lowest.pounds[i] <= after.pounds[i] <= highest.pounds[i]))
 }
+
+// A new string may sag by 30 cents more in a second's wait.
+const max_sag = 30.0 * reading_error
+
+// Finds a string that changed by more than sag can explain, while every motor was still.
+pub fn find_surprise_in_wait(before: Tensions, after: Tensions) -> StringIndex? {
+  highest = before + before * max_drift
+  lowest = before - before * (max_drift + max_sag)
+  strings.find_where(i => not (lowest.pounds[i] <= after.pounds[i] <= highest.pounds[i]))
+}

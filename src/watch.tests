@@ -76,3 +76,11 @@ test "a string may drift by five cents in a round, but not by six" {
   expect surprise_after([0.0, 0.0, 0.0, 0.0, 0.0, 5.0 * cent], 0) is none
   expect surprise_after([0.0, 0.0, 0.0, 0.0, 0.0, 6.0 * cent], 0) == 5
 }
+
+test "in a wait a string may also sag by 30 cents, but not rise" {
+  (cents, is_surprise) = each((-35.0, false), (-38.0, true), (5.0, false), (6.0, true))
+  before = electric().target()
+  after =
+    Tensions.of(i => before.pounds[i] * F64(2.0).pow(if i == 4 { cents / 600.0 } else { 0.0 }))
+  expect find_surprise_in_wait(before, after) == if is_surprise { 4 } else { none }
+}
