@@ -303,11 +303,14 @@ test "new strings may start under the minimum, but still have to be listed as sl
   })
 }
 
-test "the README's example is stretched and in tune within 15 seconds" with scenarios {
+test "the README's example is stretched and in tune within 15 seconds, or 30 in turns"
+    with scenarios {
+  (max_tension, time) = each((120, 15s), (106, 30s))
   with_tool(() => {
-    process =
-      start_command("{to_standard} --min-tension 60 --max-tension 120 {from_flat} --stretch 50")
-    expect process.wait_for_exit(15s) == 0
+    process = start_command(
+      "{to_standard} --min-tension 60 --max-tension {max_tension} {from_flat} --stretch 50"
+    )
+    expect process.wait_for_exit(time) == 0
     expect process.stdout().count("+50  in tune") == 6
   })
 }

@@ -87,7 +87,7 @@ fn scale_to_fit(gaps: Tensions, room: F64, reach: Tensions) -> Tensions {
   gaps * min(total_fraction_within(gaps, room), fraction_within(gaps, reach))
 }
 
-fn total_fraction_within(amounts: Tensions, room: F64) -> F64 {
+pub fn total_fraction_within(amounts: Tensions, room: F64) -> F64 {
   if amounts.total() > room { room / amounts.total() } else { 1.0 }
 }
 

@@ -1,52 +1,168 @@
 // Leads new strings up to their peaks, down to their dips and up to their notes, a move at a time.
 // It only says where each string should go. The budget still has the last word.
 import ./budget { StringIndex }
-import ./setup { Setup }
+import ./pace
+import ./setup { Setup, reading_error }
 import ./stretch
-import ./tensions { Tensions, strings }
+import ./tensions { Tensions, per_string, strings }
 import ./trail { Trail }
 
 // Every motor is still for a hold and for a rest.
 type Move = raise | hold | lower | settle | rest
 
-pub type Restring { setup: Setup, move: Move = :raise }
+// A string that's `due` is waiting for its turn to rise, and a `stretched` one for its turn to dip.
+type Stage = due | rising | stretched | dipping | settling
 
-pub fn Restring.new(setup: Setup) -> Restring { Restring { setup } }
+// The farthest that a string goes flat to make room for another's peak.
+const lowest_cents = -100.0
+
+// About what a neck loses when every string sags in a round.
+const sag_pounds = 0.5
+
+pub type Restring { setup: Setup, move: Move = :raise, stages: [Stage; 6] = [:due; 6] }
+
+pub fn Restring.new(setup: Setup, trails: [Trail; 6]) -> Restring {
+  var plan = Restring { setup }
+  plan.begin_move(trails)
+  plan
+}
 
 pub fn Restring.is_waiting(self) -> Bool { @move is :hold | :rest }
 
 // Goes on to the next move, however this one went. Returns false if there's none.
 pub fn Restring.advance(edit self, trails: [Trail; 6]) -> Bool {
-  @move = match @move {
-    :raise => if strings.any(i => @is_at_peak(trails, i)) { :hold } else { :lower }
-    :hold => :lower
-    :lower => :settle
-    :settle => :rest
+  match @move {
+    :raise if @at(:rising).any(string => @is_at_peak(trails, string)) => {
+      @move = :hold
+      return true
+    }
+    :raise | :hold => for string in @at(:rising) { @stages[string] = :stretched }
+    :lower => for string in @at(:dipping) { @stages[string] = :settling }
+    :settle => {
+      @move = :rest
+      return true
+    }
     :rest => return false
   }
 
+  @begin_move(trails)
   true
 }
 
+fn Restring.at(self, stage: Stage) -> List<StringIndex> { strings.filter(i => @stages[i] == stage) }
+
+// Strings wait at their dips until every one has had its turn. That leaves the most room for the
+// others' peaks, and strings that come up together only drag each other down.
+fn Restring.begin_move(edit self, trails: [Trail; 6]) {
+  if @stages.has(:stretched) {
+    @move = :lower
+    for string in @next_to_dip(trails) { @stages[string] = :dipping }
+  } else if @stages.has(:due) {
+    @move = :raise
+    for string in @next_to_rise(trails) { @stages[string] = :rising }
+  } else {
+    @move = :settle
+  }
+}
+
+// Every string that's due first gets room to come up to its note.
+fn Restring.next_to_rise(self, trails: [Trail; 6]) -> List<StringIndex> {
+  to_notes = @to_notes(trails, @at(:due))
+  needs = Tensions.of(string => max(@gap_to_peak(trails, string) - to_notes.pounds[string], 0.0))
+  take_turns(@at(:due), needs, @room_above(trails) - to_notes.total())
+}
+
+fn Restring.next_to_dip(self, trails: [Trail; 6]) -> List<StringIndex> {
+  needs = Tensions.of(string => -@gap_to_dip(trails, string))
+  take_turns(@at(:stretched), needs, @room_below(trails) - stretch.spare_pounds)
+}
+
+// As many of the waiting strings as there's room for. If that's none, the first goes by itself, and
+// the others make room for it.
+fn take_turns(waiting: [StringIndex], needs: Tensions, room: F64) -> List<StringIndex> {
+  var chosen = List<StringIndex>(), left = max(room, 0.0)
+  for string in waiting {
+    if needs.pounds[string] > left { continue }
+    chosen.push(string)
+    left -= needs.pounds[string]
+  }
+
+  if chosen.is_empty() { [waiting[0]] } else { chosen }
+}
+
+fn Restring.load(self, trails: [Trail; 6]) -> F64 {
+  @setup.tensions_at(per_string(string => trails[string].pitch())).total()
+}
+
+// The budget keeps a pickup's error from the maximum, and the next reading may be out the other
+// way.
+fn Restring.room_above(self, trails: [Trail; 6]) -> F64 {
+  @setup.max_total - @load(trails) * (1.0 + 3.0 * reading_error)
+}
+
+fn Restring.room_below(self, trails: [Trail; 6]) -> F64 { @load(trails) - @setup.min_total }
+
 // Whether this move has done all that it has to.
 pub fn Restring.has_arrived(self, trails: [Trail; 6]) -> Bool {
-  strings.all(string => match @move {
-    :raise => @is_at_peak(trails, string)
-    :lower => stretch.has_dipped(@setup, trails[string], string)
-    :settle => @is_near_note(trails, string)
+  match @move {
+    :raise => @at(:rising).all(string => @is_at_peak(trails, string))
+    :lower => @at(:dipping).all(string => stretch.has_dipped(@setup, trails[string], string))
+    :settle => @at(:settling).all(string => @is_near_note(trails, string))
     :hold | :rest => true
-  })
+  }
 }
 
 // The tension that each string has yet to gain in this move.
 pub fn Restring.gaps(self, trails: [Trail; 6], is_stalled: [Bool; 6] = [false; 6]) -> Tensions {
-  Tensions.of(string => match @move {
+  own = Tensions.of(string => match @stages[string] {
     _ if is_stalled[string] => 0.0
-    :raise => @gap_to_peak(trails, string)
-    :lower => @gap_to_dip(trails, string)
-    :settle => @gap_to_note(trails, string)
-    :hold | :rest => 0.0
+    :rising => @gap_to_peak(trails, string)
+    :dipping => @gap_to_dip(trails, string)
+    :settling if @move is :settle => @gap_to_note(trails, string)
+    else => 0.0
   })
+
+  waiting = strings.filter(i => not is_stalled[i] and @stages[i] is not :rising | :dipping)
+  gaps = own + @make_room(trails, own.total(), waiting)
+
+  // While any string is still coming up, the others leave room above the minimum for sag.
+  losses = Tensions.of(string => max(-gaps.pounds[string], 0.0))
+  gains = gaps + losses
+  if gains.total() == 0.0 { return gaps }
+  gains - share_out(@room_below(trails) - sag_pounds, losses)
+}
+
+// How the waiting strings should move, while the others change the neck's load by this much. Those
+// that are due use any room that's left to come up to their notes, so the neck is loaded evenly.
+fn Restring.make_room(self, trails: [Trail; 6], change: F64, waiting: [StringIndex]) -> Tensions {
+  spare = @room_above(trails) - change
+  gaps = if @move is :raise and spare >= 0.0 {
+    share_out(spare, @to_notes(trails, waiting.filter(string => @stages[string] is :due)))
+  } else if @move is :raise and change > 0.0 {
+    -share_out(-spare, only(waiting, string => max(-@gap_to(trails, string, lowest_cents), 0.0)))
+  } else if @move is :lower and change < 0.0 {
+    share_out(stretch.spare_pounds - @room_below(trails) - change, @to_notes(trails, waiting))
+  } else {
+    Tensions.of(_ => 0.0)
+  }
+
+  // Less than half a cent isn't worth a step.
+  least = @setup.target() * (reading_error / 2.0)
+  Tensions.of(i => if gaps.pounds[i].abs() < least.pounds[i] { 0.0 } else { gaps.pounds[i] })
+}
+
+// What these strings would gain by coming up to their notes, if they're flat.
+fn Restring.to_notes(self, trails: [Trail; 6], these: [StringIndex]) -> Tensions {
+  only(these, string => max(@gap_to(trails, string, 0.0), 0.0))
+}
+
+fn only(these: [StringIndex], pounds: fn(StringIndex) -> F64) -> Tensions {
+  Tensions.of(string => if these.has(string) { pounds(string) } else { 0.0 })
+}
+
+// Shares out this many pounds in proportion to the limits, as far as they go.
+fn share_out(pounds: F64, limits: Tensions) -> Tensions {
+  limits * pace.total_fraction_within(limits, max(pounds, 0.0))
 }
 
 fn Restring.gap_to_peak(self, trails: [Trail; 6], string: StringIndex) -> F64 {

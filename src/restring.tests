@@ -129,7 +129,7 @@ test "new strings are held once at their peaks, and come up to their notes"
 
 test "a sharp string isn't let down until the neck is in its range, and then it stays there" {
   with Simulated = guitar_at("G2,D2,G2,C3,E3,A3"), Pegs = motors {
-    expect watch(restring_setup(each(70.0, 100.0))).verdicts == all_in_tune
+    expect watch(restring_setup(each(70.0, 102.0))).verdicts == all_in_tune
     expect Pegs.turn.calls.any(call => call.args.step < 0)
   }
 }
@@ -141,4 +141,63 @@ test "nothing is loosened if the neck never reaches its range" {
     expect watch(restring_setup(102.0)).halt is none
     expect Pegs.turn.calls.all(call => call.args.step > 0)
   }
+}
+
+test "strings rise together where the neck has room for all six peaks"
+    with Simulated = guitar_at(flat), Pegs = motors {
+  began = Clock.monotonic()
+  expect watch(restring_setup(max_total: 110.3)).verdicts == all_in_tune
+  expect Clock.monotonic() - began < 8s
+}
+
+test "strings take turns at their peaks and dips in the narrowest range that's accepted"
+    with Simulated = guitar_at(each(fresh, standard, "F#2,A#2,D#3,F3,A3,D4")), Pegs = motors {
+  setup = restring_setup(102.35, 104.87)
+  expect setup.refusal() is none
+  expect watch(setup) == Ending { halt: none, verdicts: all_in_tune, holds: List.filled(6, 1) }
+}
+
+// A guitar on which each string is this many cents sharp.
+fn guitar_off_by(cents: [F64; 6]) -> Guitar {
+  var guitar = guitar_at(standard)
+  for string in 0..6 {
+    guitar.tensions.pounds[string] *= F64(2.0).pow(cents[string] / 600.0)
+  }
+
+  guitar
+}
+
+test "sharp strings that fill the neck make room for the first peak"
+    with Simulated = guitar_off_by([18.0; 6]), Pegs = motors {
+  expect watch(restring_setup(max_total: 106.0)).verdicts == all_in_tune
+}
+
+fn all_in_tune_but(string: StringIndex, verdict: Str) -> List<Text> {
+  strings.map(other => if other == string { verdict } else { "in tune" })
+}
+
+test "a slipping peg doesn't keep the others from finishing, wherever it's stuck" {
+  string = each(0, 5)
+  cents = each(-100.0, 0.0, 30.0, 90.0)
+  var guitar = guitar_off_by(per_string(i => if i == string { cents } else { -20.0 }))
+  guitar.pegs[string].grip = 0.0
+  with Simulated = take guitar, Pegs = motors {
+    expect watch(restring_setup(100.0, 106.0)).verdicts == all_in_tune_but(string, "WON'T SETTLE")
+  }
+}
+
+// The slipping string leaves the neck 0.25 lb over its minimum, once the others are on their notes.
+test "a string that has no room for its dip is still brought to its note" {
+  var guitar = guitar_off_by([0.0, 0.0, 0.0, -100.0, 0.0, 0.0])
+  guitar.pegs[3].grip = 0.0
+  with Simulated = take guitar, Pegs = motors {
+    ending = watch(restring_setup(101.58))
+    expect ending.halt is none and ending.verdicts.count(verdict => verdict == "WON'T SETTLE") > 1
+    for string in [0, 1, 2, 4, 5] { expect true_cents_off(string).abs() <= 3.0 }
+  }
+}
+
+fn true_cents_off(string: StringIndex) -> F64 {
+  tuning(standard).notes[string]
+    .cents_off(Simulated.pitch(string) else panic("the string is slack"))
 }

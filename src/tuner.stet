@@ -85,7 +85,7 @@ fn Tuner.run(edit self) {
   if @setup.find_too_flat(@heard()) is some(string) { fail Halt.too_flat(string) }
   @trails = trail.extend(@trails, [:stepped(0); 6], @heard())
 
-  if @setup.stretch is not none { @restring = Restring.new(@setup) }
+  if @setup.stretch is not none { @restring = Restring.new(@setup, @trails) }
   loop {
     invariant are_latest(@pitches, old @pitches)
     invariant identical(@setup, old @setup)
