@@ -5,7 +5,11 @@ import ./tensions { Tensions, per_string, strings }
 // Chooses which gaps to close in this round, and gives the rest as 0. While a string is crowded, no
 // other is let down, since the neck's spring back would drag it nearer to its limit.
 pub fn choose_gaps(budget: Budget, gaps: Tensions, is_on_note: [Bool; 6]) -> Tensions {
-  needed = needed_gaps(budget, gaps, is_on_note)
+  put_crowded_first(budget, gaps, needed_gaps(budget, gaps, is_on_note))
+}
+
+// Returns the needed gaps, unless a string is crowded by its own one in `gaps`.
+pub fn put_crowded_first(budget: Budget, gaps: Tensions, needed: Tensions) -> Tensions {
   crowded = most_crowded(budget, gaps) else return needed
   Tensions.of(string => {
     if string == crowded { gaps.pounds[string] } else { max(needed.pounds[string], 0.0) }
@@ -78,6 +82,17 @@ pub fn hedge_steps(budget: Budget, steps: [Step; 6]) -> [Step; 6] {
     ticks = F64(steps[string]) * fraction
     ticks.to_int(-max_step, max_step) else panic("a step only gets shorter")
   })
+}
+
+// Shortens each tightening step until its string gains no more than its headroom, even if the neck
+// springs back from the strings that are let down in the same round.
+pub fn stop_short(budget: Budget, steps: [Step; 6], headroom: [Load; 6]) -> [Step; 6] {
+  per_tick = budget.limits.per_tick
+  falls: [Int; 6] = per_string(string => max(-steps[string], 0) * per_tick[string])
+  spring_back = falls.sum().ceil_div(10)
+  per_string(
+    string => min(steps[string], max(headroom[string] - spring_back, 0) / per_tick[string])
+  )
 }
 
 fn pounds(load: Load) -> F64 { F64(load) / 1e6 }

@@ -78,6 +78,12 @@ test "steps are shortened alike, and only if a backward motor could do harm with
     == [-250, -125, -125, 0, 0, 0]
 }
 
+test "a tightening step leaves room for the spring back from the strings that are let down" {
+  headroom: [Load; 6] = [1_000_000, 1_000_000, 100_000, 0, 0, 0]
+  expect stop_short(budget_between(0, 200), [1000, 500, 100, 0, -1500, -500], headroom)
+    == [800, 500, 0, 0, -1500, -500]
+}
+
 type Millipounds = Int where -20_000 <= it <= 20_000
 
 test "no step passes its note, and the budget grants them all" (

@@ -1,8 +1,8 @@
 // Leads new strings up to their peaks, down to their dips and up to their notes, a move at a time.
 // It only says where each string should go. The budget still has the last word.
-import ./budget { StringIndex }
+import ./budget { Budget, Load, StringIndex }
 import ./pace
-import ./setup { Setup, reading_error }
+import ./setup { Setup, reading_error, round_down }
 import ./stretch
 import ./tensions { Tensions, per_string, strings }
 import ./trail { Trail }
@@ -11,7 +11,8 @@ import ./trail { Trail }
 type Move = raise | hold | lower | settle | rest
 
 // A string that's `due` is waiting for its turn to rise, and a `stretched` one for its turn to dip.
-type Stage = due | rising | stretched | dipping | settling
+// A `stuck` one has missed its dip.
+type Stage = due | rising | stretched | dipping | settling | stuck
 
 // The farthest that a string goes flat to make room for another's peak.
 const lowest_cents = -100.0
@@ -19,7 +20,15 @@ const lowest_cents = -100.0
 // About what a neck loses when every string sags in a round.
 const sag_pounds = 0.5
 
-pub type Restring { setup: Setup, move: Move = :raise, stages: [Stage; 6] = [:due; 6] }
+// Strings that dip again can drag others sharp in their turn, though by much less each time.
+const max_extra_dips = 2
+
+pub type Restring {
+  setup: Setup,
+  move: Move = :raise,
+  stages: [Stage; 6] = [:due; 6],
+  extra_dips: Int = 0,
+}
 
 pub fn Restring.new(setup: Setup, trails: [Trail; 6]) -> Restring {
   var plan = Restring { setup }
@@ -37,16 +46,32 @@ pub fn Restring.advance(edit self, trails: [Trail; 6]) -> Bool {
       return true
     }
     :raise | :hold => for string in @at(:rising) { @stages[string] = :stretched }
-    :lower => for string in @at(:dipping) { @stages[string] = :settling }
+    :lower => for string in @at(:dipping) {
+      @stages[string] = if @has_dipped(trails, string) { :settling } else { :stuck }
+    }
     :settle => {
-      @move = :rest
-      return true
+      astray = @at(:settling).filter(string => @is_astray(trails, string))
+      if astray.is_empty() or @extra_dips == max_extra_dips {
+        @move = :rest
+        return true
+      }
+
+      for string in astray { @stages[string] = :stretched }
+      @extra_dips += 1
     }
     :rest => return false
   }
 
   @begin_move(trails)
   true
+}
+
+// Whether a string needs another dip: it was let down to make room, or the others have dragged it
+// up, so that its own peg can't bring it to its note from below.
+fn Restring.is_astray(self, trails: [Trail; 6], string: StringIndex) -> Bool {
+  not @has_dipped(trails, string)
+    or trails[string].has_play
+    or @cents_off(trails, string) > @setup.tolerance
 }
 
 fn Restring.at(self, stage: Stage) -> List<StringIndex> { strings.filter(i => @stages[i] == stage) }
@@ -106,8 +131,8 @@ fn Restring.room_below(self, trails: [Trail; 6]) -> F64 { @load(trails) - @setup
 pub fn Restring.has_arrived(self, trails: [Trail; 6]) -> Bool {
   match @move {
     :raise => @at(:rising).all(string => @is_at_peak(trails, string))
-    :lower => @at(:dipping).all(string => stretch.has_dipped(@setup, trails[string], string))
-    :settle => @at(:settling).all(string => @is_near_note(trails, string))
+    :lower => @at(:dipping).all(string => @has_dipped(trails, string))
+    :settle => strings.all(string => @is_near_note(trails, string))
     :hold | :rest => true
   }
 }
@@ -118,7 +143,7 @@ pub fn Restring.gaps(self, trails: [Trail; 6], is_stalled: [Bool; 6] = [false; 6
     _ if is_stalled[string] => 0.0
     :rising => @gap_to_peak(trails, string)
     :dipping => @gap_to_dip(trails, string)
-    :settling if @move is :settle => @gap_to_note(trails, string)
+    :settling | :stuck if @move is :settle => @gap_to_note(trails, string)
     else => 0.0
   })
 
@@ -130,6 +155,29 @@ pub fn Restring.gaps(self, trails: [Trail; 6], is_stalled: [Bool; 6] = [false; 6
   gains = gaps + losses
   if gains.total() == 0.0 { return gaps }
   gains - share_out(@room_below(trails) - sag_pounds, losses)
+}
+
+// Chooses which gaps to close in this round. Before any string is let down, one that the neck's
+// spring back would crowd gives way, even out of its turn.
+pub fn Restring.choose_gaps(
+  self,
+  budget: Budget,
+  trails: [Trail; 6],
+  is_stalled: [Bool; 6],
+) -> Tensions {
+  needed = @gaps(trails, is_stalled)
+  if needed.pounds.all(gap => gap >= 0.0) { return needed }
+  movable = strings.filter(string => not is_stalled[string] and @stages[string] is not :rising)
+  gaps = only(movable, string => min(needed.pounds[string], @gap_to(trails, string, 0.0)))
+  pace.put_crowded_first(budget, gaps, needed)
+}
+
+// The most that its peg may add to each string: up to its peak in its turn, or else up to its note.
+pub fn Restring.headroom(self, trails: [Trail; 6]) -> [Load; 6] {
+  per_string(string => {
+    cents = if @stages[string] is :rising { stretch.peak(@setup, string) } else { 0 }
+    round_down(max(@gap_to(trails, string, F64(cents)), 0.0))
+  })
 }
 
 // How the waiting strings should move, while the others change the neck's load by this much. Those
@@ -179,7 +227,7 @@ fn Restring.gap_to_dip(self, trails: [Trail; 6], string: StringIndex) -> F64 {
 fn Restring.gap_to_note(self, trails: [Trail; 6], string: StringIndex) -> F64 {
   if @cents_off(trails, string).abs() <= @setup.aim() { return 0.0 }
   gap = @gap_to(trails, string, 0.0)
-  if stretch.has_dipped(@setup, trails[string], string) { max(gap, 0.0) } else { gap }
+  if @has_dipped(trails, string) { max(gap, 0.0) } else { gap }
 }
 
 fn Restring.gap_to(self, trails: [Trail; 6], string: StringIndex, cents: F64) -> F64 {
@@ -189,6 +237,10 @@ fn Restring.gap_to(self, trails: [Trail; 6], string: StringIndex, cents: F64) ->
 // This stays true until the hold is over, even if the string sags or is dragged down.
 fn Restring.is_at_peak(self, trails: [Trail; 6], string: StringIndex) -> Bool {
   trails[string].still_at is some(pitch) and stretch.is_peak(@setup, string, pitch)
+}
+
+fn Restring.has_dipped(self, trails: [Trail; 6], string: StringIndex) -> Bool {
+  stretch.has_dipped(@setup, trails[string], string)
 }
 
 fn Restring.cents_off(self, trails: [Trail; 6], string: StringIndex) -> F64 {

@@ -5,8 +5,8 @@ import ./guitars { electric, standard, stretched, tuning }
 import ./note { Hertz }
 import ./pegs { Pegs }
 import ./report
-import ./setup { Slack }
-import ./simulator { Guitar, Motors, Simulated }
+import ./setup { Slack, Stretch }
+import ./simulator { Guitar, Motors, Peg, Simulated }
 import ./steel { Steel }
 import ./tuner { Halt }
 
@@ -33,6 +33,7 @@ data Story {
   has_dipped: Bool = false,
   last_step: Step = 0,
   has_rested: Bool = false,
+  was_driven_past: Bool = false,  // its peak, or its note once it has been held
 }
 
 data Onlooker {
@@ -68,20 +69,31 @@ fn Onlooker.hear(edit self, string: StringIndex, pitch: Hertz, now: MonotonicTim
   if cents <= -@setup.tolerance - 7.0 { story.has_dipped = true }
 }
 
+fn Onlooker.see_tightened(edit self, string: StringIndex, pitch: Hertz) {
+  edit story = @stories[string]
+  is_from_dip = story.holds > 0 and story.has_dipped
+  highest = if is_from_dip { 0 } else { stretch.peak(@setup, string) }
+  if @setup.tuning.notes[string].cents_off(pitch) > F64(highest) + 0.05 {
+    story.was_driven_past = true
+  }
+}
+
 fn Onlooker.see_neck(edit self, pounds: F64) {
   if pounds >= @setup.min_total { @has_been_in_range = true }
 }
 
 fn Onlooker.seen(self) -> Onlooker { self }
 
-shared port Seen = Onlooker { see_turn, hear, see_neck, seen }
+shared port Seen = Onlooker { see_turn, see_tightened, hear, see_neck, seen }
 
 type Watched {}
 
 Watched is Pegs {
   fn turn(self, string: StringIndex, step: Step) -> Pegs.turn {
     Seen.see_turn(string, step)
-    Pegs.turn(string, step)
+    answer = Pegs.turn(string, step)
+    if step > 0 and Simulated.pitch(string) is some(pitch) { Seen.see_tightened(string, pitch) }
+    answer
   }
 
   fn listen(self, string: StringIndex) -> Pegs.listen {
@@ -111,9 +123,10 @@ fn watch(setup: Setup) -> Ending {
     rows = report.strings_table(setup, outcome).lines()
     verdicts: List<Text> = rows[1..].map(row => row.split_text("  ").last() else panic("no cells"))
     stories = Seen.seen().stories
+    expect stories.all(story => not story.was_driven_past)
     for string, story in stories {
       if verdicts[string] != "in tune" { continue }
-      expect story.holds > 0 and story.has_dipped and story.has_rested
+      expect story.holds > 0 and story.has_dipped and story.last_step > 0 and story.has_rested
     }
 
     Ending { halt: outcome.halt, verdicts, holds: stories.map(story => story.holds) }
@@ -200,4 +213,57 @@ test "a string that has no room for its dip is still brought to its note" {
 fn true_cents_off(string: StringIndex) -> F64 {
   tuning(standard).notes[string]
     .cents_off(Simulated.pitch(string) else panic("the string is slack"))
+}
+
+// The top string's peak is a pound short of breaking, and the others come down by 23 lb.
+test "a string near its limit gives way to the spring back, even out of its turn" {
+  setup = Setup {
+    ..restring_setup(max_total: each(134.0, 200.0)),
+    tuning: tuning("E2,A2,D3,G3,B3,G4"),
+  }
+
+  with Simulated = (Guitar { ..guitar_at("F#2,B2,E3,A3,C#4,G4"), flex: 0.1 }), Pegs = motors {
+    expect watch(setup).verdicts == all_in_tune
+  }
+}
+
+type Percent = Int where 0 <= it <= 100
+type Detuning = Int where -900 <= it <= 200  // in cents
+type Cents = Int where 1 <= it <= 50
+data OddString { detuning: Detuning, grip: Percent, backlash: Percent }
+
+// A guitar in a range that has up to ten pounds more at each end than its stretch needs.
+data OddGuitar {
+  strings: [OddString; 6],
+  flex: Percent,
+  stretch: Stretch,
+  tolerance: Cents,
+  below: Percent,
+  above: Percent,
+}
+
+fn OddGuitar.guitar(self, least_grip: F64) -> Guitar {
+  Guitar {
+    ..guitar_off_by(per_string(i => F64(@strings[i].detuning))),
+    pegs: per_string(i => Peg {
+      grip: least_grip + (1.0 - least_grip) * F64(@strings[i].grip) / 100.0,
+      backlash: F64(@strings[i].backlash) / 10.0,
+    }),
+    flex: F64(@flex) / 1000.0,
+  }
+}
+
+fn OddGuitar.setup(self) -> Setup {
+  deepest_dip = 19.47 * (1.0 - F64(2.0).pow(-F64(@tolerance + 10) / 600.0))
+  min_total = 102.63 - deepest_dip - F64(@below * @below) / 1000.0
+  max_total = max(104.87, @guitar(0.0).tensions.total() + 0.01) + F64(@above * @above) / 1000.0
+  Setup { ..restring_setup(min_total, max_total), stretch: @stretch, tolerance: F64(@tolerance) }
+}
+
+test "any new strings whose pegs work end in tune" (odd: OddGuitar) {
+  set_time_limit(120s)
+  expect odd.setup().refusal() is none
+  with Simulated = odd.guitar(least_grip: 0.2), Pegs = motors {
+    expect watch(odd.setup()).verdicts == all_in_tune
+  }
 }

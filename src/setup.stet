@@ -119,7 +119,7 @@ spec fn is_just_over(load: Load, pounds: F64) -> Bool {
   pounds * 1e6 <= F64(load) <= pounds * 1e6 + 2.0
 }
 
-fn round_down(pounds: F64) -> Load {
+pub fn round_down(pounds: F64) -> Load {
   require 0.0 <= pounds <= 2e8
   claim is_just_under(result, pounds)
 

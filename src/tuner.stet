@@ -163,8 +163,12 @@ fn Tuner.run_pass(edit self) {
     before = @tensions()
     budget = @open_budget()
     proposed = pace.propose_steps(budget, @gaps(budget, progress))
-    hedged = pace.hedge_steps(budget, proposed)
-    turned = @run_round(budget, hedged)
+    var steps = pace.hedge_steps(budget, proposed)
+    if @restring is some(plan) {
+      steps = pace.stop_short(budget, steps, plan.headroom(@trails))
+    }
+
+    turned = @run_round(budget, steps)
     if turned.unconfirmed is some(string) { fail Halt.unconfirmed(string) }
     if watch.find_surprise(turned.budget, before, @tensions()) is some(string) {
       fail Halt.surprise(string)
@@ -180,7 +184,7 @@ fn Tuner.run_pass(edit self) {
 
     if turned.steps.all(step => step == 0) { return }
     for string, cents in @cents_to_go() {
-      progress[string].record(turned.steps[string], cents, was_shortened: hedged != proposed)
+      progress[string].record(turned.steps[string], cents, was_shortened: steps != proposed)
     }
 
     // A string that keeps sagging stalls near its note, and would sag away while the pass went on.
@@ -214,7 +218,7 @@ fn Tuner.run_round(edit self, budget: Budget, wanted: [Step; 6]) -> round.Round 
 // The tension that each string should work toward gaining.
 fn Tuner.gaps(self, budget: Budget, progress: [Progress; 6]) -> Tensions {
   if @restring is some(plan) {
-    return plan.gaps(@trails, per_string(string => progress[string].is_stalled()))
+    return plan.choose_gaps(budget, @trails, per_string(string => progress[string].is_stalled()))
   }
 
   cents_off = @cents_off()
