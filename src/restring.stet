@@ -11,8 +11,10 @@ import ./trail { Trail }
 type Move = raise | hold | lower | settle | rest
 
 // A string that's `due` is waiting for its turn to rise, and a `stretched` one for its turn to dip.
-// A `stuck` one has missed its dip.
-type Stage = due | rising | stretched | dipping | settling | stuck
+// A `stuck` one has missed its dip, and a `done` one has no part in this try.
+type Stage = due | rising | stretched | dipping | settling | stuck | done
+
+const max_tries = 3
 
 // The farthest that a string goes flat to make room for another's peak.
 const lowest_cents = -100.0
@@ -27,7 +29,8 @@ pub type Restring {
   setup: Setup,
   move: Move = :raise,
   stages: [Stage; 6] = [:due; 6],
-  extra_dips: Int = 0,
+  tries: [Int; 6] = [1; 6],
+  extra_dips: Int = 0,  // since the last rest
 }
 
 pub fn Restring.new(setup: Setup, trails: [Trail; 6]) -> Restring {
@@ -50,7 +53,7 @@ pub fn Restring.advance(edit self, trails: [Trail; 6]) -> Bool {
       @stages[string] = if @has_dipped(trails, string) { :settling } else { :stuck }
     }
     :settle => {
-      astray = @at(:settling).filter(string => @is_astray(trails, string))
+      astray = (@at(:settling) + @at(:done)).filter(string => @is_astray(trails, string))
       if astray.is_empty() or @extra_dips == max_extra_dips {
         @move = :rest
         return true
@@ -59,7 +62,16 @@ pub fn Restring.advance(edit self, trails: [Trail; 6]) -> Bool {
       for string in astray { @stages[string] = :stretched }
       @extra_dips += 1
     }
-    :rest => return false
+    :rest => {
+      for string in 0..6 {
+        is_due = not @is_near_note(trails, string) and @tries[string] < max_tries
+        @stages[string] = if is_due { :due } else { :done }
+        if is_due { @tries[string] += 1 }
+      }
+
+      if not @stages.has(:due) { return false }
+      @extra_dips = 0
+    }
   }
 
   @begin_move(trails)
@@ -87,6 +99,9 @@ fn Restring.begin_move(edit self, trails: [Trail; 6]) {
     for string in @next_to_rise(trails) { @stages[string] = :rising }
   } else {
     @move = :settle
+    for string in @at(:done) {
+      if not @is_near_note(trails, string) { @stages[string] = :settling }
+    }
   }
 }
 
@@ -132,7 +147,7 @@ pub fn Restring.has_arrived(self, trails: [Trail; 6]) -> Bool {
   match @move {
     :raise => @at(:rising).all(string => @is_at_peak(trails, string))
     :lower => @at(:dipping).all(string => @has_dipped(trails, string))
-    :settle => strings.all(string => @is_near_note(trails, string))
+    :settle => strings.all(string => @stages[string] is :done or @is_near_note(trails, string))
     :hold | :rest => true
   }
 }

@@ -33,7 +33,8 @@ data Story {
   has_dipped: Bool = false,
   last_step: Step = 0,
   has_rested: Bool = false,
-  was_driven_past: Bool = false,  // its peak, or its note once it has been held
+  is_held_in_this_try: Bool = false,
+  was_driven_past: Bool = false,  // its peak, or its note when coming up from its dip
 }
 
 data Onlooker {
@@ -60,8 +61,13 @@ fn Onlooker.hear(edit self, string: StringIndex, pitch: Hertz, now: MonotonicTim
   edit story = @stories[string]
   story.has_rested = story.heard_at is some(earlier) and now - earlier >= 1s
   story.heard_at = now
+  if story.has_rested and story.last_step > 0 and cents.abs() > @setup.tolerance {
+    story.is_held_in_this_try = false
+  }
+
   if story.has_rested and story.peaked_at is not none {
     story.holds += 1
+    story.is_held_in_this_try = true
     story.peaked_at = none
   }
 
@@ -71,15 +77,17 @@ fn Onlooker.hear(edit self, string: StringIndex, pitch: Hertz, now: MonotonicTim
 
 fn Onlooker.see_tightened(edit self, string: StringIndex, pitch: Hertz) {
   edit story = @stories[string]
-  is_from_dip = story.holds > 0 and story.has_dipped
+  is_from_dip = story.is_held_in_this_try and story.has_dipped
   highest = if is_from_dip { 0 } else { stretch.peak(@setup, string) }
   if @setup.tuning.notes[string].cents_off(pitch) > F64(highest) + 0.05 {
     story.was_driven_past = true
   }
 }
 
+// The neck has only been heard once all six strings have.
 fn Onlooker.see_neck(edit self, pounds: F64) {
-  if pounds >= @setup.min_total { @has_been_in_range = true }
+  is_heard = @stories.all(story => story.heard_at == @stories[0].heard_at)
+  if is_heard and pounds >= @setup.min_total { @has_been_in_range = true }
 }
 
 fn Onlooker.seen(self) -> Onlooker { self }
@@ -97,9 +105,9 @@ Watched is Pegs {
   }
 
   fn listen(self, string: StringIndex) -> Pegs.listen {
-    Seen.see_neck(Simulated.true_tensions().total())
     :heard(pitch) = Pegs.listen(string) else return :silent
     Seen.hear(string, pitch, Clock.monotonic())
+    Seen.see_neck(Simulated.true_tensions().total())
     :heard(pitch)
   }
 }
@@ -266,4 +274,88 @@ test "any new strings whose pegs work end in tune" (odd: OddGuitar) {
   with Simulated = odd.guitar(least_grip: 0.2), Pegs = motors {
     expect watch(odd.setup()).verdicts == all_in_tune
   }
+}
+
+// A string loses `per_round` cents in each round, and the next of `per_wait` in each wait. The
+// waits are a hold and a rest by turns, where the neck has room.
+data Sag { per_round: F64 = 0.0, rounds: Int = 1_000_000, per_wait: List<F64> = [] }
+
+data Sags { each: [Sag; 6], heard_at: [MonotonicTime?; 6] = [none; 6] }
+
+fn Sags.cents_since_heard(edit self, string: StringIndex, now: MonotonicTime) -> F64 {
+  earlier = replace(edit @heard_at[string], now) else return 0.0
+  edit sag = @each[string]
+  if now - earlier >= 1s {
+    return if sag.per_wait.is_empty() { 0.0 } else { sag.per_wait.remove(0) }
+  }
+
+  sag.rounds -= 1
+  if sag.rounds >= 0 { sag.per_round } else { 0.0 }
+}
+
+shared port Sagging = Sags { cents_since_heard }
+
+type NewStrings {}
+
+NewStrings is Pegs {
+  forward turn
+
+  fn listen(self, string: StringIndex) -> Pegs.listen {
+    Simulated.sag(string, Sagging.cents_since_heard(string, Clock.monotonic()))
+    Pegs.listen(string)
+  }
+}
+
+fn watch_sagging(setup: Setup, each: [Sag; 6]) -> Ending {
+  with Sagging = (Sags { each }), Pegs = (NewStrings {}) { watch(setup) }
+}
+
+fn only_third(sag: Sag) -> [Sag; 6] {
+  per_string(i => if i == 3 { sag } else { Sag {} })
+}
+
+test "a string that sags in the rest is stretched again by itself, for three tries in all"
+    with Simulated = guitar_at(flat), Pegs = motors {
+  (bad_rests, holds, verdict) = each((1, 2, "in tune"), (2, 3, "in tune"), (3, 3, "WON'T HOLD"))
+  sag = Sag { per_wait: List.filled(2 * bad_rests, each(5.0, 30.0)) }
+  expect watch_sagging(restring_setup(), only_third(sag))
+    == Ending { halt: none, verdicts: all_in_tune_but(3, verdict), holds: [1, 1, 1, holds, 1, 1] }
+}
+
+test "a string that first sags in the third rest still has tries of its own"
+    with Simulated = guitar_at(flat), Pegs = motors {
+  var sags = only_third(Sag { per_wait: List.filled(10, 10.0) })
+  sags[0].per_wait = [0.0, 0.0, 0.0, 0.0, 0.0, 10.0, 0.0, 10.0]
+  expect watch_sagging(restring_setup(), sags)
+    == Ending { halt: none, verdicts: all_in_tune_but(3, "WON'T HOLD"), holds: [3, 1, 1, 3, 1, 1] }
+}
+
+test "strings that sag as fast as they may, and then stop, end in tune"
+    with Simulated = guitar_at(fresh), Pegs = motors {
+  sag = Sag { per_round: 3.0, rounds: 80, per_wait: [30.0, 30.0] }
+  expect watch_sagging(restring_setup(max_total: each(106.0, 120.0)), [sag; 6]).verdicts
+    == all_in_tune
+}
+
+test "a string that never stops sagging is reported, and the others finish"
+    with Simulated = guitar_at(flat), Pegs = motors {
+  (per_round, verdict) = each((1.0, "WON'T HOLD"), (3.0, "WON'T SETTLE"))
+  sag = Sag { per_round, per_wait: List.filled(6, 10.0 * per_round) }
+  ending = watch_sagging(restring_setup(), only_third(sag))
+  expect ending.halt is none and ending.verdicts == all_in_tune_but(3, verdict)
+}
+
+test "a string that falls or rises in a wait by more than sag can explain stops the run"
+    with Simulated = guitar_at(flat), Pegs = motors {
+  cents = each(40.0, -6.0)
+  sag = Sag { per_wait: if each(true, false) { [cents] } else { [0.0, cents] } }
+  ending = watch_sagging(restring_setup(), only_third(sag))
+  expect ending.halt == Halt.surprise(3) and ending.verdicts == List.filled(6, "UNFINISHED")
+}
+
+test "a neck that has been in its range stops the run if it sags back under its minimum"
+    with Simulated = guitar_at(fresh), Pegs = motors {
+  sags = Sags { each: [Sag { per_wait: [0.0, 30.0] }; 6] }
+  outcome = with Sagging = sags, Pegs = (NewStrings {}) { tuner.tune(restring_setup(101.0)) }
+  expect outcome.halt is some(:unsafe(:neck_too_slack, _))
 }

@@ -37,13 +37,17 @@ fn Guitar.wind(edit self, string: StringIndex, degrees: F64) {
   @tensions += Tensions.of(other => if other == string { gain } else { -@flex * gain })
 }
 
+fn Guitar.sag(edit self, string: StringIndex, cents: F64) {
+  @tensions.pounds[string] *= F64(2.0).pow(-cents / 600.0)
+}
+
 fn Guitar.pitch(self, string: StringIndex) -> Hertz? {
   @steel(string).pitch_at(@tensions.pounds[string])
 }
 
 fn Guitar.true_tensions(self) -> Tensions { @tensions }
 
-pub shared port Simulated = Guitar { wind, pitch, true_tensions }
+pub shared port Simulated = Guitar { wind, sag, pitch, true_tensions }
 
 pub data Motors {}
 
