@@ -73,5 +73,6 @@ With `--stretch`:
 - Strings that wait for their turn make room if it's needed: down to 100 cents flat for another's
   peak, and up to their notes for its dip. Half a pound over the minimum is kept for sag.
 - A string that the others drag too sharp, or that was let down to make room, goes by way of its dip
-  again before the rest. That isn't a try.
+  again before the rest, up to four times. That isn't a try.
+- A peg that's being rested is tried again at once if its string loses 100 cents meanwhile.
 - If a slipping peg keeps the neck under its minimum, the others can't be let down from their peaks.

@@ -22,8 +22,8 @@ const lowest_cents = -100.0
 // About what a neck loses when every string sags in a round.
 const sag_pounds = 0.5
 
-// Strings that dip again can drag others sharp in their turn, though by much less each time.
-const max_extra_dips = 2
+// Strings that dip again can drag others sharp in their turn, though by less each time.
+const max_extra_dips = 4
 
 pub type Restring {
   setup: Setup,

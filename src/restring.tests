@@ -276,6 +276,32 @@ test "any new strings whose pegs work end in tune" (odd: OddGuitar) {
   }
 }
 
+test "a slack string with a weak peg isn't dragged silent on a very flexible neck" {
+  var guitar = guitar_off_by([-830.0, -697.0, -899.0, -695.0, -697.0, -880.0])
+  guitar.flex = 0.088
+  for string, grip in [0.208, 0.352, 0.288, 0.208, 0.2, 0.904] {
+    guitar.pegs[string] = Peg { grip, backlash: 0.0 }
+  }
+
+  with Simulated = take guitar, Pegs = motors {
+    expect watch(restring_setup()).verdicts == all_in_tune
+  }
+}
+
+test "strings that drag each other sharp in a snug range get as many dips as they need" {
+  var guitar = guitar_off_by([145.0, 8.0, 175.0, 90.0, 48.0, 124.0])
+  guitar.flex = 0.1
+  pegs = [(0.256, 0.0), (1.0, 0.0), (0.2, 10.0), (0.552, 0.3), (0.84, 10.0), (1.0, 0.4)]
+  for string, (grip, backlash) in pegs { guitar.pegs[string] = Peg { grip, backlash } }
+  setup = Setup {
+    ..restring_setup(102.384, guitar.tensions.total() + 0.026),
+    stretch: 100,
+    tolerance: 1.0,
+  }
+
+  with Simulated = take guitar, Pegs = motors { expect watch(setup).verdicts == all_in_tune }
+}
+
 // A string loses `per_round` cents in each round, and the next of `per_wait` in each wait. The
 // waits are a hold and a rest by turns, where the neck has room.
 data Sag { per_round: F64 = 0.0, rounds: Int = 1_000_000, per_wait: List<F64> = [] }

@@ -7,7 +7,7 @@ import ./pace
 import ./restring { Restring }
 import ./round
 import ./setup { Setup }
-import ./tensions { Tensions, per_string }
+import ./tensions { Tensions, per_string, strings }
 import ./trail { Event, Trail }
 import ./watch { Progress }
 
@@ -187,11 +187,16 @@ fn Tuner.run_pass(edit self) {
       progress[string].record(turned.steps[string], cents, was_shortened: steps != proposed)
     }
 
-    // A string that keeps sagging stalls near its note, and would sag away while the pass went on.
-    if @restring is not none and progress.any(each => each.is_stalled()) and @has_arrived() {
-      return
-    }
+    if @restring is not none and @should_end_pass(progress) { return }
   }
+}
+
+// A new string can lose ground while its peg rests. One that keeps sagging would leave its note
+// again, and the others could drag a slack one down until it's silent.
+fn Tuner.should_end_pass(self, progress: [Progress; 6]) -> Bool {
+  cents = @cents_to_go()
+  (progress.any(each => each.is_stalled()) and @has_arrived())
+    or strings.any(string => progress[string].is_left_behind(cents[string]))
 }
 
 // Opens the next round's budget, or fails if no round may begin.

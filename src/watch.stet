@@ -28,6 +28,11 @@ pub fn Progress.is_stalled(self) -> Bool {
   @wasted_steps >= max_wasted_steps or @wasted_ticks >= max_step
 }
 
+// Whether a string whose peg is resting has been dragged a semitone back from its best.
+pub fn Progress.is_left_behind(self, cents_off: F64) -> Bool {
+  @is_stalled() and cents_off.abs() > @best_cents + 100.0
+}
+
 // Two readings may each be a cent out, and a new string may creep by a few more.
 const max_drift = 5.0 * reading_error
 
