@@ -34,6 +34,7 @@ data Story {
   last_step: Step = 0,
   has_rested: Bool = false,
   is_held_in_this_try: Bool = false,
+  is_from_dip: Bool = false,      // since that hold
   was_driven_past: Bool = false,  // its peak, or its note when coming up from its dip
 }
 
@@ -63,6 +64,7 @@ fn Onlooker.hear(edit self, string: StringIndex, pitch: Hertz, now: MonotonicTim
   story.heard_at = now
   if story.has_rested and story.last_step > 0 and cents.abs() > @setup.tolerance {
     story.is_held_in_this_try = false
+    story.is_from_dip = false
   }
 
   if story.has_rested and story.peaked_at is not none {
@@ -72,13 +74,15 @@ fn Onlooker.hear(edit self, string: StringIndex, pitch: Hertz, now: MonotonicTim
   }
 
   if cents >= F64(stretch.peak(@setup, string)) - 3.0 { story.peaked_at = now }
-  if cents <= -@setup.tolerance - 7.0 { story.has_dipped = true }
+  if cents <= -@setup.tolerance - 7.0 {
+    story.has_dipped = true
+    story.is_from_dip = story.is_held_in_this_try
+  }
 }
 
 fn Onlooker.see_tightened(edit self, string: StringIndex, pitch: Hertz) {
   edit story = @stories[string]
-  is_from_dip = story.is_held_in_this_try and story.has_dipped
-  highest = if is_from_dip { 0 } else { stretch.peak(@setup, string) }
+  highest = if story.is_from_dip and story.has_dipped { 0 } else { stretch.peak(@setup, string) }
   if @setup.tuning.notes[string].cents_off(pitch) > F64(highest) + 0.05 {
     story.was_driven_past = true
   }
@@ -384,4 +388,46 @@ test "a neck that has been in its range stops the run if it sags back under its 
   sags = Sags { each: [Sag { per_wait: [0.0, 30.0] }; 6] }
   outcome = with Sagging = sags, Pegs = (NewStrings {}) { tuner.tune(restring_setup(101.0)) }
   expect outcome.halt is some(:unsafe(:neck_too_slack, _))
+}
+
+test "any new strings are kept safe and judged fairly, however they slip" (odd: OddGuitar) {
+  set_time_limit(120s)
+  var guitar = odd.guitar(least_grip: 0.0)
+  for edit peg in guitar.pegs {
+    if peg.grip < 0.1 { peg.grip = 0.0 }
+  }
+
+  with Simulated = take guitar, Pegs = motors {
+    expect watch(odd.setup()).halt is none | some(:unheard(_))
+  }
+}
+
+type Tenths = Int where 0 <= it <= 30
+
+// There's no minimum, since sag alone may take a neck under one.
+test "no sag stops the run" (
+  odd: OddGuitar,
+  per_round: [Tenths; 6],
+  rounds: u8,
+  per_wait: [[Tenths; 4]; 6],
+) {
+  set_time_limit(120s)
+  sags = per_string(i => Sag {
+    per_round: F64(per_round[i]) / 10.0,
+    rounds: Int(rounds),
+    per_wait: per_wait[i].map(cents => F64(cents)),
+  })
+
+  with Simulated = odd.guitar(least_grip: 0.2), Pegs = motors {
+    expect watch_sagging(Setup { ..odd.setup(), min_total: 0.0 }, sags).halt is none
+  }
+}
+
+test "a backward motor stops a restring" {
+  var guitar = guitar_at(fresh)
+  string = each(0..6)
+  guitar.pegs[string].grip = -0.4
+  with Simulated = take guitar, Pegs = motors {
+    expect watch(restring_setup()).halt == Halt.surprise(string)
+  }
 }

@@ -1,7 +1,7 @@
 import sim
-import ./guitars { electric, standard, tuning }
+import ./guitars { electric, standard, stretched, tuning }
 import ./pegs { Pegs }
-import ./setup { Gauges, Slack, Tolerance, Tuning }
+import ./setup { Gauges, Slack, Stretch, Tolerance, Tuning }
 import ./wire { Scale }
 import ./simulator { Guitar, Motors, Peg, Simulated }
 import ./steel { Steel }
@@ -119,6 +119,18 @@ test "the neck stays in range when commands are lost, late or unanswered" {
   set_time_limit(120s)
   setup = electric(min_total: 103.0, max_total: 106.0)
   with Simulated = (Guitar { ..guitar_at(seesaw), pegs: [Peg { grip: 1.0 }; 6] }), Pegs = motors {
+    outcome = with Pegs = (FlakyRig {}) {
+      always(() => is_unharmed(setup), () => simulate(() => tune(setup)))
+    }
+
+    expect outcome.halt is some(:unconfirmed(_) | :unheard(_)) or out_of_tune(setup) == []
+  }
+}
+
+test "a restring keeps the neck in range when commands are reordered, lost, late or unanswered" {
+  set_time_limit(120s)
+  setup = stretched(electric(min_total: 102.0, max_total: 106.0), 10)
+  with Simulated = (Guitar { ..guitar_at(standard), pegs: [Peg { grip: 1.0 }; 6] }), Pegs = motors {
     outcome = with Pegs = (FlakyRig {}) {
       always(() => is_unharmed(setup), () => simulate(() => tune(setup)))
     }
@@ -429,6 +441,19 @@ test "any guitar is kept safe, however poor its pegs and narrow its range" (
   set_time_limit(120s)
   guitar = odd_guitar(odd, flex)
   setup = snug_setup(guitar, F64(spare) / 100.0)
+  with Simulated = take guitar, Pegs = motors {
+    with Pegs = (NoisyPickups {}) { expect tune_safely(setup).halt is none }
+  }
+}
+
+test "any guitar is kept safe in a restring, however noisy its pickups" (
+  odd: [OddString; 6],
+  flex: Percent,
+  cents: Stretch,
+) {
+  set_time_limit(120s)
+  guitar = odd_guitar(odd, flex)
+  setup = stretched(snug_setup(guitar, 1.3), cents)
   with Simulated = take guitar, Pegs = motors {
     with Pegs = (NoisyPickups {}) { expect tune_safely(setup).halt is none }
   }
