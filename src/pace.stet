@@ -87,12 +87,27 @@ pub fn hedge_steps(budget: Budget, steps: [Step; 6]) -> [Step; 6] {
 // Shortens each tightening step until its string gains no more than its headroom, even if the neck
 // springs back from the strings that are let down in the same round.
 pub fn stop_short(budget: Budget, steps: [Step; 6], headroom: [Load; 6]) -> [Step; 6] {
+  claim every i in 0..6 { min(steps[i], 0) <= result[i] <= steps[i] }
+  claim every i in 0..6 { stops_within(budget, result, i, headroom[i]) }
+
   per_tick = budget.limits.per_tick
   falls: [Int; 6] = per_string(string => max(-steps[string], 0) * per_tick[string])
   spring_back = falls.sum().ceil_div(10)
   per_string(
     string => min(steps[string], max(headroom[string] - spring_back, 0) / per_tick[string])
   )
+}
+
+// Whether a string isn't tightened, or else gains this much at most from its step and the neck.
+pub spec fn stops_within(
+  budget: Budget,
+  steps: [Step; 6],
+  string: StringIndex,
+  headroom: Int,
+) -> Bool {
+  per_tick = budget.limits.per_tick
+  falls = strings.sum(i => max(-steps[i], 0) * per_tick[i])
+  steps[string] <= 0 or 10 * steps[string] * per_tick[string] + falls <= 10 * headroom
 }
 
 fn pounds(load: Load) -> F64 { F64(load) / 1e6 }

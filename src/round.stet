@@ -9,6 +9,9 @@ import ./tensions { per_string, strings }
 const settling_time = 100ms
 const max_listens = 3
 
+// How long new strings are held at their peaks, and rested on their notes.
+const waiting_time = 1s
+
 // What the six motors share: one budget, and the step that each has taken from it.
 type Shares { budget: Budget, steps: [Step; 6] = [0; 6] }
   // Nothing is ever handed back, and the budget is never swapped for another.
@@ -69,6 +72,9 @@ pub fn turn_pegs(budget: Budget, wanted: [Step; 6]) -> Round {
     Round { budget: shares.budget, steps: shares.steps, unconfirmed }
   }
 }
+
+// Returns false if the wait was cut short.
+pub fn wait() -> Bool { tasks.sleep(waiting_time) is :woke }
 
 fn listen(string: StringIndex) -> Hertz? {
   claim if result is some(pitch) {

@@ -29,8 +29,28 @@ fn has_room_for_peak(setup: Setup, string: StringIndex, cents: Int) -> Bool {
     and load_at(setup, string, F64(cents)) + spare_pounds <= setup.max_total
 }
 
+fn has_room_for_dip(setup: Setup, string: StringIndex) -> Bool {
+  load_at(setup, string, dip(setup)) - spare_pounds >= setup.min_total
+}
+
+spec fn spares_a_pound(setup: Setup, string: StringIndex, cents: Stretch) -> Bool {
+  tension_at(setup, string, F64(cents)) + 1.0 <= setup.wire(string).breaking_tension()
+    and load_at(setup, string, F64(cents)) + 1.0 <= setup.max_total
+}
+
 // The highest peak that there's room for, up to the stretch that was asked for.
 fn find_peak(setup: Setup, string: StringIndex) -> Stretch? {
+  claim if result is some(found) {
+    setup.stretch is some(most) and found <= most and spares_a_pound(setup, string, found)
+  }
+
+  // No higher peak, up to the one that was asked for, would do.
+  claim every other: Stretch {
+    if setup.stretch is some(most) and (result else 0) < other <= most {
+      not spares_a_pound(setup, string, other)
+    }
+  }
+
   asked = try setup.stretch
   for cents in reverse least_peak..=asked {
     if has_room_for_peak(setup, string, cents) { return cents }
@@ -65,6 +85,12 @@ pub fn has_dipped(setup: Setup, trail: Trail, string: StringIndex) -> Bool {
 
 // Names the first string that has no room for its peak or its dip, if a stretch was asked for.
 pub fn refusal(setup: Setup) -> Text? {
+  claim (result is none)
+    == (setup.stretch is none or every i in 0..6 {
+      find_peak(setup, i) is not none
+        and load_at(setup, i, -(setup.tolerance + 10.0)) - 1.0 >= setup.min_total
+    })
+
   if setup.stretch is none { return none }
   for string in 0..6 {
     named = "--stretch has no room for string {string_number(string)}"
@@ -72,7 +98,7 @@ pub fn refusal(setup: Setup) -> Text? {
       return "{named}: a peak of {least_peak} cents would be within a pound of breaking it, or of the neck's maximum"
     }
 
-    if load_at(setup, string, dip(setup)) - spare_pounds < setup.min_total {
+    if not has_room_for_dip(setup, string) {
       return "{named}: its dip would leave the neck less than a pound over its minimum"
     }
   }

@@ -13,24 +13,73 @@ pub type Trail {
   pub readonly lowest: Hertz? = none,       // since its peg was last commanded to loosen
   pub readonly before_rest: Hertz? = none,  // if the last event was a wait
   pub readonly has_play: Bool = false,      // whether its peg's last turn was to loosen
+  history: ProofOnly<List<Entry>> = proof_only([]),
+}
+  claim @latest == @history.last()?.heard
+  claim if @still_at is some(pitch) {
+    any at in 0..@history.size { is_still_from(@history, at, @history.size, pitch) }
+  }
+  claim if @held_at is some(pitch) { was_held_at(@history, pitch) }
+  claim if @lowest is some(pitch) { was_heard_since_loosening(@history, pitch) }
+  claim if @before_rest is some(pitch) { ends_with_rest_from(@history, pitch) }
+
+data Entry { event: Event, heard: Hertz }
+
+// Whether this pitch was heard at `from`, and the peg wasn't turned between then and `to`.
+spec fn is_still_from(history: [Entry], from: Int, to: Int, pitch: Hertz) -> Bool {
+  0 <= from < to <= history.size
+    and history[from].heard == pitch
+    and every at in from + 1..to { history[at].event is :stepped(0) }
 }
 
-pub fn Trail.new() -> Trail { Trail {} }
+spec fn was_held_at(history: [Entry], pitch: Hertz) -> Bool {
+  any wait in 0..history.size {
+    history[wait].event is :waited and any at in 0..wait { is_still_from(history, at, wait, pitch) }
+  }
+}
+
+spec fn was_heard_since_loosening(history: [Entry], pitch: Hertz) -> Bool {
+  any at in 0..history.size {
+    history[at].heard == pitch and every later in at + 1..history.size {
+      not (history[later].event is :stepped(step) and step < 0)
+    }
+  }
+}
+
+spec fn ends_with_rest_from(history: [Entry], pitch: Hertz) -> Bool {
+  history.size >= 2
+    and history[history.size - 1].event is :waited
+    and history[history.size - 2].heard == pitch
+}
+
+pub fn Trail.new() -> Trail {
+  claim result.history.is_empty()
+
+  Trail {}
+}
 
 pub fn Trail.pitch(self) -> Hertz { @latest else panic("a trail begins before any peg turns") }
 
 fn Trail.after(self, event: Event, heard: Hertz) -> Trail {
-  lowest = if @lowest is some(pitch) and pitch < heard { pitch } else { heard }
-  next = Trail { ..self, latest: heard, still_at: heard, lowest, before_rest: none }
-  match event {
-    :waited => Trail { ..next, held_at: higher(@held_at, @still_at), before_rest: @latest }
-    :stepped(step) if step < 0 => Trail { ..next, lowest: heard, has_play: true }
-    :stepped(step) if step > 0 => Trail { ..next, has_play: false }
-    :stepped(_) => Trail { ..next, still_at: higher(@still_at, heard) }
+  claim identical(result.history, @history + [Entry { event, heard }])
+
+  step = if event is :stepped(ticks) { ticks } else { 0 }
+  Trail {
+    latest: heard,
+    still_at: if event is :stepped(0) { higher(@still_at, heard) } else { heard },
+    held_at: if event is :waited { higher(@held_at, @still_at) } else { @held_at },
+    lowest: if step >= 0 and @lowest is some(pitch) and pitch < heard { pitch } else { heard },
+    before_rest: if event is :waited { @latest } else { none },
+    has_play: if step == 0 { @has_play } else { step < 0 },
+    history: proof_only(@history + [Entry { event, heard }]),
   }
 }
 
 pub fn extend(trails: [Trail; 6], events: [Event; 6], heard: [Hertz; 6]) -> [Trail; 6] {
+  claim every i in 0..6 {
+    identical(result[i].history, trails[i].history + [Entry { event: events[i], heard: heard[i] }])
+  }
+
   per_string(string => trails[string].after(events[string], heard[string]))
 }
 

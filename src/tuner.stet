@@ -16,9 +16,6 @@ import ./watch { Progress }
 const max_wasted_passes = 2
 const min_gain_pounds = 0.1
 
-// How long new strings are held at their peaks, and rested on their notes.
-const waiting_time = 1s
-
 // Why every motor was stopped before the tuning was finished.
 pub type Halt =
   | unsafe(Danger, Tensions)
@@ -49,13 +46,12 @@ pub fn tune(setup: Setup) -> Outcome {
   }
 
   // No round begins, and no tuning ends without a halt, once anything has gone wrong.
-  claim before round.turn_pegs(_, _) { has_all_gone_well() }
-  claim if result.halt is none { has_all_gone_well() }
+  claim before round.turn_pegs(_, _) { has_all_gone_well() and have_waits_gone_well() }
+  claim if result.halt is none { has_all_gone_well() and have_waits_gone_well() }
 
   // No round begins if a string that isn't listed as slack is first heard over 650 cents flat.
-  claim before round.turn_pegs(_, _) {
-    round.turn_pegs called or has_first_heard_none_too_flat(setup)
-  }
+  claim before round.turn_pegs(_, _) { has_begun() or has_first_heard_none_too_flat(setup) }
+  claim before round.wait() { has_begun() or has_first_heard_none_too_flat(setup) }
 
   // No motor is trusted at first, and then just as each round and the pitches after it have shown.
   claim before round.turn_pegs(budget, _) { is_latest_trust(budget.is_trusted, [false; 6]) }
@@ -90,7 +86,8 @@ fn Tuner.run(edit self) {
     invariant are_latest(@pitches, old @pitches)
     invariant identical(@setup, old @setup)
     invariant is_latest_trust(@is_trusted, old @is_trusted)
-    invariant has_all_gone_well()
+    invariant has_all_gone_well() and have_waits_gone_well()
+    invariant has_begun() or round.listen_to_all never called
 
     if @restring is some(plan) and plan.is_waiting() { @wait() } else { @run_passes() }
     edit plan = @restring else return
@@ -102,9 +99,9 @@ fn Tuner.run(edit self) {
 fn Tuner.wait(edit self) {
   _ = @open_budget()
   before = @tensions()
-  ended = tasks.sleep(waiting_time)
+  was_whole = round.wait()
   @pitches = tasks.uncanceled(forever, round.listen_to_all)
-  if ended is not :woke { fail Halt.interrupted }
+  if not was_whole { fail Halt.interrupted }
   if watch.find_surprise_in_wait(before, @tensions()) is some(string) { fail Halt.surprise(string) }
   @trails = trail.extend(@trails, [:waited; 6], @heard())
   _ = @open_budget()  // The neck may have sagged out of its range.
@@ -201,6 +198,13 @@ fn Tuner.should_end_pass(self, progress: [Progress; 6]) -> Bool {
 
 // Opens the next round's budget, or fails if no round may begin.
 fn Tuner.open_budget(edit self) -> Budget {
+  claim identical(self, Tuner { ..old self, is_coming_up: @is_coming_up })
+  claim if succeeds {
+    is_budget_for(@setup, result, @pitches) and result.is_trusted == @is_trusted
+  }
+
+  claim if succeeds { result.limits.may_loosen != @is_coming_up }
+
   if not @setup.is_under_minimum(@heard()) { @is_coming_up = false }
   budget = @setup.open_budget(@heard(), @is_trusted, @is_coming_up) catch Danger(danger) {
     fail Halt.unsafe(danger, @tensions())
@@ -253,6 +257,8 @@ spec fn has_listened_since_last_round() -> Bool {
   after round.turn_pegs(_, _) returned _ { round.listen_to_all returned _ }
 }
 
+spec fn has_begun() -> Bool { round.turn_pegs called or round.wait called }
+
 spec fn has_first_heard_none_too_flat(setup: Setup) -> Bool {
   round.listen_to_all.calls.size == 1
     and last round.listen_to_all() returned pitches
@@ -288,6 +294,13 @@ spec fn has_all_gone_well() -> Bool {
     and (after round.turn_pegs(_, _) returned _ { watch.find_surprise returned none })
     and (every watch.find_surprise(_, _, _) returned string { string is none })
     and (after round.turn_pegs(_, _) returned _ { direction.find_backward returned none })
+}
+
+// Whether every wait lasted its full time, and no string was then found to have changed by
+// surprise.
+spec fn have_waits_gone_well() -> Bool {
+  (every round.wait() returned was_whole { was_whole })
+    and (after round.wait() returned _ { watch.find_surprise_in_wait returned none })
 }
 
 // Whether these are the last pitches that this call heard, or else the ones that it began with.
