@@ -65,6 +65,38 @@ pub fn tune(setup: Setup) -> Outcome {
       }
   }
 
+  // A budget has the minimum, and lets a peg loosen, just if there's no stretch or the neck has
+  // been heard to reach it. The neck is weighed each time that the strings are heard.
+  claim before round.turn_pegs(budget, _) {
+    budget.limits.may_loosen == (setup.stretch is none or has_reached_minimum())
+      and has_weighed_neck()
+  }
+
+  claim before round.wait() { has_weighed_neck() }
+  claim before Setup.is_under_minimum(guitar, heard) {
+    identical(guitar, setup) and was_last_heard(heard)
+  }
+
+  // The trails begin empty, and get each round's steps and each wait in turn, with the pitches that
+  // were heard after it.
+  claim before round.turn_pegs(_, _) { are_trails_up_to_date() }
+  claim before round.wait() { are_trails_up_to_date() }
+  claim before trail.extend(trails, events, heard) {
+    are_latest_trails(trails, [Trail.new(); 6]) and is_news(events) and was_last_heard(heard)
+  }
+
+  claim if result.halt is none {
+    are_trails_up_to_date() and are_latest_trails(result.trails, [Trail.new(); 6])
+  }
+
+  // With a stretch, no step could take a string past the peak or the note that it's rising to.
+  claim before round.turn_pegs(budget, steps) {
+    setup.stretch is none
+      or (last Restring.headroom(_, trails) returned headroom
+        and are_latest_trails(trails, [Trail.new(); 6])
+        and every i in 0..6 { pace.stops_within(budget, steps, i, headroom[i]) })
+  }
+
   claim ends_with_last_pitches(result)
 
   first_heard = tasks.uncanceled(forever, round.listen_to_all)
@@ -83,11 +115,11 @@ fn Tuner.run(edit self) {
 
   if @setup.stretch is not none { @restring = Restring.new(@setup, @trails) }
   loop {
-    invariant are_latest(@pitches, old @pitches)
-    invariant identical(@setup, old @setup)
-    invariant is_latest_trust(@is_trusted, old @is_trusted)
+    invariant @has_kept_track_since(old self)
     invariant has_all_gone_well() and have_waits_gone_well()
     invariant has_begun() or round.listen_to_all never called
+    invariant are_trails_up_to_date()
+    invariant @setup.stretch is none or @restring is not none
 
     if @restring is some(plan) and plan.is_waiting() { @wait() } else { @run_passes() }
     edit plan = @restring else return
@@ -111,10 +143,10 @@ fn Tuner.wait(edit self) {
 fn Tuner.run_passes(edit self) {
   var best = @distance(), wasted_passes = 0
   while wasted_passes < max_wasted_passes {
-    invariant are_latest(@pitches, old @pitches)
-    invariant identical(@setup, old @setup)
-    invariant is_latest_trust(@is_trusted, old @is_trusted)
-    invariant has_all_gone_well()
+    invariant @has_kept_track_since(old self)
+    invariant has_all_gone_well() and are_rounds_in_trails()
+    invariant round.turn_pegs called or round.listen_to_all never called
+    invariant (@restring is none) == (old @restring is none)
 
     @run_pass()
     if @has_arrived() { return }
@@ -152,10 +184,10 @@ fn Tuner.run_pass(edit self) {
   start = @cents_to_go()
   var progress = per_string(string => Progress.new(start[string]))
   loop {
-    invariant are_latest(@pitches, old @pitches)
-    invariant identical(@setup, old @setup)
-    invariant is_latest_trust(@is_trusted, old @is_trusted)
-    invariant has_all_gone_well()
+    invariant @has_kept_track_since(old self)
+    invariant has_all_gone_well() and are_rounds_in_trails()
+    invariant round.turn_pegs called or round.listen_to_all never called
+    invariant (@restring is none) == (old @restring is none)
 
     before = @tensions()
     budget = @open_budget()
@@ -204,6 +236,8 @@ fn Tuner.open_budget(edit self) -> Budget {
   }
 
   claim if succeeds { result.limits.may_loosen != @is_coming_up }
+  claim @is_coming_up == (old @is_coming_up and not has_reached_minimum())
+  claim if succeeds { Setup.is_under_minimum returned _ }
 
   if not @setup.is_under_minimum(@heard()) { @is_coming_up = false }
   budget = @setup.open_budget(@heard(), @is_trusted, @is_coming_up) catch Danger(danger) {
@@ -303,6 +337,14 @@ spec fn have_waits_gone_well() -> Bool {
     and (after round.wait() returned _ { watch.find_surprise_in_wait returned none })
 }
 
+spec fn Tuner.has_kept_track_since(self, start: Tuner) -> Bool {
+  identical(@setup, start.setup)
+    and are_latest(@pitches, start.pitches)
+    and is_latest_trust(@is_trusted, start.is_trusted)
+    and are_latest_trails(@trails, start.trails)
+    and @is_coming_up == (start.is_coming_up and not has_reached_minimum())
+}
+
 // Whether these are the last pitches that this call heard, or else the ones that it began with.
 spec fn are_latest(pitches: [Hertz?; 6], at_start: [Hertz?; 6]) -> Bool {
   if round.listen_to_all called {
@@ -317,5 +359,47 @@ spec fn is_latest_trust(is_trusted: [Bool; 6], at_start: [Bool; 6]) -> Bool {
     last direction.trusted_after(_, _) returned judged and judged == is_trusted
   } else {
     at_start == is_trusted
+  }
+}
+
+spec fn has_reached_minimum() -> Bool { Setup.is_under_minimum returned false }
+
+spec fn has_weighed_neck() -> Bool {
+  after round.listen_to_all() returned _ { Setup.is_under_minimum returned _ }
+}
+
+spec fn was_last_heard(heard: [Hertz; 6]) -> Bool {
+  has_listened_since_last_round()
+    and last round.listen_to_all() returned pitches
+    and every i in 0..6 { pitches[i] is some(pitch) and identical(pitch, heard[i]) }
+}
+
+spec fn are_latest_trails(trails: [Trail; 6], at_start: [Trail; 6]) -> Bool {
+  if trail.extend called {
+    last trail.extend(_, _, _) returned extended and identical(extended, trails)
+  } else {
+    identical(at_start, trails)
+  }
+}
+
+spec fn are_trails_up_to_date() -> Bool {
+  are_rounds_in_trails() and after round.wait() returned _ { trail.extend returned _ }
+}
+
+spec fn are_rounds_in_trails() -> Bool {
+  after round.turn_pegs(_, _) returned _ { trail.extend returned _ }
+}
+
+// Whether these events are what has happened since the trails were last extended.
+spec fn is_news(events: [Event; 6]) -> Bool {
+  if not has_begun() {
+    events == [:stepped(0); 6]
+  } else if events == [:waited; 6] {
+    (after trail.extend(_, _, _) returned _ { round.wait returned true })
+      and (after round.wait() returned _ { round.listen_to_all returned _ })
+  } else {
+    (after trail.extend(_, _, _) returned _ { round.turn_pegs returned _ })
+      and last round.turn_pegs(_, _) returned turned
+      and every i in 0..6 { events[i] == :stepped(turned.steps[i]) }
   }
 }
