@@ -5,6 +5,7 @@ The guitar here shares no code with the program. It has a string maker's own
 weights, works in metric units, and records the extremes that its neck and strings go through.
 """
 import contextlib
+import itertools
 import math
 import os
 import random
@@ -117,23 +118,26 @@ class Server(socketserver.ThreadingTCPServer):
     request_queue_size = 16
 
 
-def command(port, low, high, target=(0,) * 6, gauges=GAUGES):
+def command(port, low, high, target=(0,) * 6, gauges=GAUGES, options=""):
     return [os.environ["PROGRAM"]] + (
         f"--scale 25.5 --gauges {gauges} --tuning {tuning(target)} "
-        f"--min-tension {low} --max-tension {high} --rig 127.0.0.1:{port}"
+        f"--min-tension {low} --max-tension {high} --rig 127.0.0.1:{port} {options}"
     ).split()
 
 
-def tune(guitar, low, high, target=(0,) * 6, gauges=GAUGES):
+def tune(guitar, low, high, target=(0,) * 6, gauges=GAUGES, options=""):
     """Returns the exit code, the report's rows by string number, and the messages."""
     with Server(("127.0.0.1", 0), Handler) as server:
         server.guitar = guitar
         threading.Thread(target=server.serve_forever, args=[0.01], daemon=True).start()
-        arguments = command(server.server_address[1], low, high, target, gauges)
+        arguments = command(server.server_address[1], low, high, target, gauges, options)
         ended = subprocess.run(arguments, capture_output=True, text=True, timeout=50)
         server.shutdown()
     print(ended.stdout, ended.stderr)
-    assert low <= min(guitar.totals) and max(guitar.totals) <= high, guitar.totals
+    totals = guitar.totals
+    if "--stretch" in options:
+        totals = list(itertools.dropwhile(lambda total: total < low, totals))
+    assert low <= min(totals) and max(totals) <= high, totals
     assert all(guitar.peaks[n] <= breaking_newtons(n) for n in STRINGS), guitar.peaks
     rows = {int(line[0]): line for line in ended.stdout.splitlines()[1:]}
     return ended.returncode, rows, ended.stderr
@@ -212,6 +216,39 @@ def test_a_slipping_peg_is_reported_with_its_pitch():
     assert [n for n in STRINGS if not rows[n].endswith("in tune")] == [3]
     assert rows[3].endswith("WON'T SETTLE")
     assert abs(float(rows[3].split()[2]) - guitar.hertz(3)) < 0.1
+
+
+def test_new_strings_are_stretched_and_one_that_keeps_sagging_is_reported():
+    class NewStrings(Guitar):
+        """String 2 sags 20 cents in every wait, and string 4 only in the first hold and rest."""
+
+        def __init__(self):
+            super().__init__([-7] * 6)
+            self.sags = {2: [20] * 6, 4: [20, 20]}
+            self.heard_at, self.last_ticks, self.holds = {}, {}, dict.fromkeys(STRINGS, 0)
+
+        def listen(self, n):
+            with self.lock:
+                if time.monotonic() - self.heard_at.get(n, math.inf) >= 1:
+                    self.holds[n] += self.cents_off(n) > 45
+                    if self.sags.get(n):
+                        self.newtons[n] *= 2 ** (-self.sags[n].pop() / 600)
+                self.heard_at[n] = time.monotonic()
+            return super().listen(n)
+
+        def turn(self, n, ticks):
+            self.last_ticks[n] = ticks
+            self.heard_at.clear()  # However slow a round is, it isn't a wait.
+            return super().turn(n, ticks)
+
+    guitar = NewStrings()
+    code, rows, messages = tune(guitar, 90, 120, options="--stretch 50 --slack 1,2,3,4,5,6")
+    assert (code, messages) == (1, "")
+    assert [n for n in STRINGS if not rows[n].endswith("+50  in tune")] == [2]
+    assert rows[2].endswith("+50  WON'T HOLD")
+    assert guitar.holds == {6: 1, 5: 1, 4: 2, 3: 1, 2: 3, 1: 1}
+    assert all(ticks > 0 for ticks in guitar.last_ticks.values())
+    assert all(guitar.peaks[n] <= newtons_at(n, 0.5) for n in STRINGS)
 
 
 def test_a_motor_that_jams_hangs_or_is_cut_off_stops_them_all():
