@@ -71,7 +71,8 @@ With `--stretch`:
 - Steps are never lengthened to make up for sag, since a strong peg could then pass the peak. So a
   string that keeps sagging by over a cent a round may miss its peak, and be WON'T SETTLE.
 - Strings that wait for their turn make room if it's needed: down to 100 cents flat for another's
-  peak, and up to their notes for its dip. Half a pound over the minimum is kept for sag.
+  peak, and up to their notes for its dip, or for the sag in its hold. While any string is coming
+  up, the others are let down no nearer than half a pound to the minimum, which is for sag too.
 - A string that the others drag too sharp, or that was let down to make room, goes by way of its dip
   again before the rest, up to four times. That isn't a try.
 - A peg that's being rested is tried again at once if its string loses 100 cents meanwhile.

@@ -6,6 +6,7 @@ import ./setup { Setup, reading_error, round_down }
 import ./stretch
 import ./tensions { Tensions, per_string, strings }
 import ./trail { Trail }
+import ./watch { max_sag }
 
 // Every motor is still for a hold and for a rest.
 type Move = raise | hold | lower | settle | rest
@@ -134,8 +135,7 @@ fn Restring.load(self, trails: [Trail; 6]) -> F64 {
   @setup.tensions_at(per_string(string => trails[string].pitch())).total()
 }
 
-// The budget keeps a pickup's error from the maximum, and the next reading may be out the other
-// way.
+// The budget stays a pickup's error under the maximum, and two readings can differ by twice that.
 fn Restring.room_above(self, trails: [Trail; 6]) -> F64 {
   @setup.max_total - @load(trails) * (1.0 + 3.0 * reading_error)
 }
@@ -197,10 +197,15 @@ pub fn Restring.headroom(self, trails: [Trail; 6]) -> [Load; 6] {
 
 // How the waiting strings should move, while the others change the neck's load by this much. Those
 // that are due use any room that's left to come up to their notes, so the neck is loaded evenly.
+// The others only come up if the neck could otherwise sag under its minimum in the hold.
 fn Restring.make_room(self, trails: [Trail; 6], change: F64, waiting: [StringIndex]) -> Tensions {
   spare = @room_above(trails) - change
   gaps = if @move is :raise and spare >= 0.0 {
-    share_out(spare, @to_notes(trails, waiting.filter(string => @stages[string] is :due)))
+    due = waiting.filter(string => @stages[string] is :due)
+    others = waiting.filter(string => @stages[string] is not :due)
+    rises = share_out(spare, @to_notes(trails, due))
+    for_hold = max_sag * @load(trails) + stretch.spare_pounds - @room_below(trails) - change
+    rises + share_out(min(for_hold, spare) - rises.total(), @to_notes(trails, others))
   } else if @move is :raise and change > 0.0 {
     -share_out(-spare, only(waiting, string => max(-@gap_to(trails, string, lowest_cents), 0.0)))
   } else if @move is :lower and change < 0.0 {

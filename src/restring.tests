@@ -367,6 +367,16 @@ test "strings that sag as fast as they may, and then stop, end in tune"
     == all_in_tune
 }
 
+// The neck has room for 30 cents of sag below the tuning, but not below the dips.
+test "strings that wait at their dips come up before their sag can take the neck under its minimum"
+    with Simulated = guitar_at(flat), Pegs = motors {
+  sag = each(
+    Sag { per_wait: List.filled(8, 30.0) },
+    Sag { per_round: 1.0, per_wait: List.filled(8, 10.0) },
+  )
+  expect watch_sagging(restring_setup(99.5, 107.0), [sag; 6]).halt is none
+}
+
 test "a string that never stops sagging is reported, and the others finish"
     with Simulated = guitar_at(flat), Pegs = motors {
   (per_round, verdict) = each((1.0, "WON'T HOLD"), (3.0, "WON'T SETTLE"))

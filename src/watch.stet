@@ -47,7 +47,7 @@ pub fn find_surprise(spent: Budget, before: Tensions, after: Tensions) -> String
 }
 
 // A new string may sag by 30 cents more in a second's wait.
-const max_sag = 30.0 * reading_error
+pub const max_sag = 30.0 * reading_error
 
 // Finds a string that changed by more than sag can explain, while every motor was still.
 pub fn find_surprise_in_wait(before: Tensions, after: Tensions) -> StringIndex? {
