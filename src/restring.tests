@@ -33,6 +33,9 @@ data Story {
   has_dipped: Bool = false,
   last_step: Step = 0,
   has_rested: Bool = false,
+  is_just_tightened: Bool = false,
+  // whether a peg has brought any string to its peak since the last wait
+  is_hold_next: Bool = false,
   is_held_in_this_try: Bool = false,
   is_from_dip: Bool = false,      // since that hold
   was_driven_past: Bool = false,  // its peak, or its note when coming up from its dip
@@ -62,7 +65,7 @@ fn Onlooker.hear(edit self, string: StringIndex, pitch: Hertz, now: MonotonicTim
   edit story = @stories[string]
   story.has_rested = story.heard_at is some(earlier) and now - earlier >= 1s
   story.heard_at = now
-  if story.has_rested and story.last_step > 0 and cents.abs() > @setup.tolerance {
+  if story.has_rested and not story.is_hold_next and cents.abs() > @setup.tolerance {
     story.is_held_in_this_try = false
     story.is_from_dip = false
   }
@@ -73,15 +76,22 @@ fn Onlooker.hear(edit self, string: StringIndex, pitch: Hertz, now: MonotonicTim
     story.peaked_at = none
   }
 
-  if cents >= F64(stretch.peak(@setup, string)) - 3.0 { story.peaked_at = now }
+  if story.has_rested { story.is_hold_next = false }
+  is_at_peak = cents >= F64(stretch.peak(@setup, string)) - 3.0
+  if is_at_peak { story.peaked_at = now }
   if cents <= -@setup.tolerance - 7.0 {
     story.has_dipped = true
     story.is_from_dip = story.is_held_in_this_try
+  }
+
+  if replace(edit story.is_just_tightened, false) and is_at_peak {
+    for edit other in @stories { other.is_hold_next = true }
   }
 }
 
 fn Onlooker.see_tightened(edit self, string: StringIndex, pitch: Hertz) {
   edit story = @stories[string]
+  story.is_just_tightened = true
   highest = if story.is_from_dip and story.has_dipped { 0 } else { stretch.peak(@setup, string) }
   if @setup.tuning.notes[string].cents_off(pitch) > F64(highest) + 0.05 {
     story.was_driven_past = true
