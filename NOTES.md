@@ -12,8 +12,8 @@
 2. No string is ever driven past its breaking tension.
 3. A motor only takes a step that the current tensions leave room for. If a tension isn't known, no
    motor takes another step.
-4. The strings come to pitch together and gently, and none is driven past its note. With
-   `--stretch`, no peg drives its string past its peak, or past its note when coming up from its dip.
+4. The strings come to pitch together and gently, and none is driven past its note unless it's being
+   stretched. Then no peg drives it past its peak, or past its note when coming up from its dip.
 5. Every string finishes within the tolerance, or I'm told about it, with its final pitch.
 6. No peg turns if a string that I haven't listed as slack is first heard more than 650 cents flat.
 7. A backward motor never breaks a string, and never takes the neck past an end in a round that
@@ -62,8 +62,8 @@
 
 With `--stretch`:
 - Peaks, dips and the neck's entry into its range go by the pitches that are heard, as notes do.
-- A hold or a rest stops every motor. A string that falls more than 35 cents in one, or rises more
-  than five, stops the run. That's the sag, and the drift that any round is allowed.
+- A hold or a rest stops every motor. A string that falls more than about 35 cents in one, or rises
+  more than five, stops the run. That's the sag, and the drift that any round is allowed.
 - A string that starts above its peak is held where it is. One that was held in any try counts as
   stretched.
 - Each string's three tries are its own. One that's within the tolerance after a rest gets no
@@ -75,5 +75,7 @@ With `--stretch`:
   up, the others are let down no nearer than half a pound to the minimum, which is for sag too.
 - A string that the others drag too sharp, or that was let down to make room, goes by way of its dip
   again before the rest, up to four times. That isn't a try.
+- A tightening step is shortened by the spring back that the round's loosening could cause. Such a
+  round only counts toward a peg's 45 degrees.
 - A peg that's being rested is tried again at once if its string loses 100 cents meanwhile.
 - If a slipping peg keeps the neck under its minimum, the others can't be let down from their peaks.

@@ -31,10 +31,42 @@ ends by that signal, with none of the codes below. A second Ctrl-C ends it at on
 | Exit code | Meaning |
 |-|-|
 | 0 | Every string is in tune. |
-| 1 | Some string won't settle. |
-| 2 | An option is wrong, or the tuning isn't safe for this guitar. Nothing was turned. |
+| 1 | Some string won't settle, or won't hold. |
+| 2 | An option is wrong, or the tuning or its stretch isn't safe for this guitar. Nothing was turned. |
 | 3 | The motors were stopped early, and a message says why. |
 | 4 | The report couldn't be written. A message still says why any motors were stopped early. |
+
+## Restringing
+`--stretch` takes a whole number of cents from 10 to 100. This brings up a fresh set, which starts
+under the neck's minimum, stretches it and sees that it holds, in about ten seconds:
+
+    tmp/main --scale 25.5 --gauges 46w,36w,26w,17,13,10 --tuning E2,A2,D3,G3,B3,E4 \
+      --min-tension 60 --max-tension 120 --simulate A1,D2,G2,C3,E3,A3 \
+      --slack 6,5,4,3,2,1 --stretch 50
+
+    string  note      Hz  cents    lb  peak
+    6       E2     82.36   -0.9  17.8   +50  in tune
+    5       A2    109.95   -0.8  19.5   +50  in tune
+    4       D3    146.76   -0.8  18.1   +50  in tune
+    3       G3    195.89   -0.9  16.5   +50  in tune
+    2       B3    246.82   -0.8  15.4   +50  in tune
+    1       E4    329.48   -0.8  16.2   +50  in tune
+
+1. Until the neck is first heard in its range, it has no minimum, and no peg is loosened.
+2. Each string is brought to within 3 cents of its peak, and held there for a second.
+3. It's let down to within 3 cents of its dip, which is the tolerance plus 10 cents under its note,
+   and then brought up to its note.
+4. Every motor rests for a second. A string that's then out of tune goes back to step 2, for three
+   tries in all.
+
+The strings take turns where the neck has no room for them all. A peak is lowered if it wouldn't
+leave a pound to spare on its string, or on the neck with the other five on their notes. The stretch
+is refused if that makes a peak under 10 cents, or if a dip wouldn't leave a pound over the minimum.
+
+A string that was stretched and dipped, but left its note in the last rest, is `WON'T HOLD`. Any
+other that isn't in tune is `WON'T SETTLE`. Leave the minimum about 4% under the tuning's total,
+since the run stops if the strings sag until the neck is under it. A signal cuts a hold or a rest
+short.
 
 ## Real motors
 Give `--rig HOST:PORT` in place of `--simulate`. For each command, the tuner opens a TCP connection,
@@ -59,7 +91,7 @@ The tuner can harm a guitar if one of these doesn't hold.
   That string would be tightened an octave too high, which snaps most strings.
 - Each motor turns through gears of 12:1 or slower, on a post of a quarter inch or less. Nothing
   else turns the pegs, so run one tuner at a time on a rig. A string creeps by three cents a round
-  at most.
+  at most, and a new one sags by 30 in a second's wait.
 - No motor is on backward while the neck is within half a pound of an end. See below.
 - One string's change moves each other string by a tenth of it at most. Block a floating tremolo.
 
@@ -78,13 +110,17 @@ The proofs take the list above as given. They also trust the code that finds eac
 note, works out its tension, strength and stiffness, and adds up a tuning's total.
 
 **Before anything turns**
-- The tuner works from just the scale, gauges, tuning, range, tolerance and slack strings that were
-  read from the command line.
+- The tuner works from just the scale, gauges, tuning, range, tolerance, slack strings and stretch
+  that were read from the command line.
 - It only starts on a tuning that's inside the range, and leaves each string half a pound to spare.
 - No round begins if a string that isn't listed as slack is first heard over 650 cents flat.
+- Each peak is the highest, from 10 cents up to the stretch, that leaves its string and the neck a
+  pound. A stretch is refused just if a string has no such peak, or its dip doesn't leave a pound.
 
 **Each round**
 - Its budget has the range that was entered and each string's own limits, rounded toward safety.
+  With `--stretch`, until the neck is first heard at its minimum or over, the budget has no minimum
+  and grants no step that loosens.
 - It's opened from pitches that each string's own pickup gave after the last step, and allows for
   any true pitch within a cent of those.
 - The steps that a budget grants never carry the total out of the safe range or move it by more than
@@ -99,20 +135,28 @@ note, works out its tension, strength and stiffness, and adds up a tuning's tota
 - The budget holds a motor back only when one more hundredth of a degree wouldn't fit.
 - A motor is sent just the step that it was granted, and only once.
 - No round begins after a string went unheard, a step went unconfirmed, or the check below found a
-  surprise. Only the rig's answer `done` confirms a step.
+  surprise. Only the rig's answer `done` confirms a step. Nor does one begin after a wait that was
+  cut short.
+- With `--stretch`, a tightening step and the spring back from the round's loosening steps together
+  fit the room that was worked out for that string. That this is the room up to its peak or its note
+  is only tested.
 
 **The report**
 - The table has a row for each string, with the pitch that was heard after the last step, or a dash
   if it wasn't heard. A motor that didn't confirm its step may have moved the string since.
 - Unless a signal ends the tuner, the table is printed, or else the exit code is 4.
-- A row says "in tune" just if that pitch is within the tolerance, and the motors weren't stopped
-  early. The pitch is the pickup's, so the string may be a cent farther out.
+- Without `--stretch`, a row says "in tune" just if that pitch is within the tolerance, and the
+  motors weren't stopped early. The pitch is the pickup's, so the string may be a cent farther out.
+- With `--stretch`, a row says so only if all of that is true, and the string was heard at its peak
+  and then got no step until after a wait, has been heard at its dip since its last loosening step,
+  and had no round after its last wait. The steps are those that each round reported.
 - A tuning exits with 0 only if every row says so.
 
 ## What's checked as it runs
 After every round, the tuner checks that each string moved no more than the steps can explain, and
 that no peg moved its own string the wrong way. It stops if one did. By then, that round's step has
-been taken, so a peg that's stronger than the tuner allows for can already have done harm.
+been taken, so a peg that's stronger than the tuner allows for can already have done harm. After a
+hold or a rest, it checks that no string moved more than sag can explain.
 
 ## What's only tested
 - The formulas for tension, breaking tension, a step's greatest effect, notes and cents. They're
@@ -126,7 +170,11 @@ been taken, so a peg that's stronger than the tuner allows for can already have 
   should.
 - That the strings arrive together and end in tune, even near their limits or the neck's, that
   rounds are a tenth of a second apart, and that tuning ends.
-- That no peg drives its own string past its note.
+- That no peg drives its own string past its note, or in a restring past its peak.
+- That a restring's waits last a second, that its strings take turns, get three tries and end in
+  tune, that sag doesn't stop it, and which strings are `WON'T HOLD`.
+- Turning a peak's or a dip's cents into pounds, and that a round reports the steps that its motors
+  were sent.
 - Whole tunings, with the true tensions checked at every moment, under reordered motors, jams, lost
   and late commands, noisy or octave-low pickups, worn pegs and backward motors.
 - Parsing the command line, signals, the table's layout and other columns, the messages, exit codes
