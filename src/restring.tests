@@ -56,6 +56,7 @@ fn Onlooker.see_turn(edit self, string: StringIndex, step: Step) {
     peaked_at: none,
     has_dipped: story.has_dipped and step > 0,
     last_step: step,
+    is_just_tightened: step > 0,
     has_rested: false,
   }
 }
@@ -63,6 +64,10 @@ fn Onlooker.see_turn(edit self, string: StringIndex, step: Step) {
 fn Onlooker.hear(edit self, string: StringIndex, pitch: Hertz, now: MonotonicTime) {
   cents = 1200.0 * (pitch / @setup.tuning.notes[string].pitch()).log2()
   edit story = @stories[string]
+  peak = F64(stretch.peak(@setup, string))
+  highest = if story.is_from_dip and story.has_dipped { 0.0 } else { peak }
+  if story.is_just_tightened and cents > highest + 0.05 { story.was_driven_past = true }
+
   story.has_rested = story.heard_at is some(earlier) and now - earlier >= 1s
   story.heard_at = now
   if story.has_rested and not story.is_hold_next and cents.abs() > @setup.tolerance {
@@ -77,7 +82,7 @@ fn Onlooker.hear(edit self, string: StringIndex, pitch: Hertz, now: MonotonicTim
   }
 
   if story.has_rested { story.is_hold_next = false }
-  is_at_peak = cents >= F64(stretch.peak(@setup, string)) - 3.0
+  is_at_peak = cents >= peak - 3.0
   if is_at_peak { story.peaked_at = now }
   if cents <= -@setup.tolerance - 7.0 {
     story.has_dipped = true
@@ -89,15 +94,6 @@ fn Onlooker.hear(edit self, string: StringIndex, pitch: Hertz, now: MonotonicTim
   }
 }
 
-fn Onlooker.see_tightened(edit self, string: StringIndex, pitch: Hertz) {
-  edit story = @stories[string]
-  story.is_just_tightened = true
-  highest = if story.is_from_dip and story.has_dipped { 0 } else { stretch.peak(@setup, string) }
-  if @setup.tuning.notes[string].cents_off(pitch) > F64(highest) + 0.05 {
-    story.was_driven_past = true
-  }
-}
-
 // The neck has only been heard once all six strings have.
 fn Onlooker.see_neck(edit self, pounds: F64) {
   is_heard = @stories.all(story => story.heard_at == @stories[0].heard_at)
@@ -106,16 +102,14 @@ fn Onlooker.see_neck(edit self, pounds: F64) {
 
 fn Onlooker.seen(self) -> Onlooker { self }
 
-shared port Seen = Onlooker { see_turn, see_tightened, hear, see_neck, seen }
+shared port Seen = Onlooker { see_turn, hear, see_neck, seen }
 
 type Watched {}
 
 Watched is Pegs {
   fn turn(self, string: StringIndex, step: Step) -> Pegs.turn {
     Seen.see_turn(string, step)
-    answer = Pegs.turn(string, step)
-    if step > 0 and Simulated.pitch(string) is some(pitch) { Seen.see_tightened(string, pitch) }
-    answer
+    Pegs.turn(string, step)
   }
 
   fn listen(self, string: StringIndex) -> Pegs.listen {
@@ -235,6 +229,15 @@ test "a string that has no room for its dip is still brought to its note" {
 fn true_cents_off(string: StringIndex) -> F64 {
   tuning(standard).notes[string]
     .cents_off(Simulated.pitch(string) else panic("the string is slack"))
+}
+
+// In a snug range, some strings come up to their notes while another is let down from its peak.
+test "the strongest pegs don't pass a peak or a note as the neck springs back" {
+  pegs = [Peg { grip: 1.0, backlash: 0.0 }; 6]
+  guitar = Guitar { ..guitar_off_by([each(0.0, 18.0); 6]), pegs, flex: 0.1 }
+  with Simulated = take guitar, Pegs = motors {
+    expect watch(restring_setup(102.35, each(106.0, 120.0))).verdicts == all_in_tune
+  }
 }
 
 // The top string's peak is a pound short of breaking, and the others come down by 23 lb.
