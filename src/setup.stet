@@ -92,6 +92,8 @@ pub fn Setup.is_near_note(self, string: StringIndex, pitch: Hertz) -> Bool {
 pub fn Setup.aim(self) -> F64 { @tolerance / 3.0 }
 
 pub fn Setup.is_under_minimum(self, heard: [Hertz; 6]) -> Bool {
+  claim result == (@tensions_at(heard).total() < @min_total)
+
   @tensions_at(heard).total() < @min_total
 }
 

@@ -61,6 +61,8 @@ fn find_peak(setup: Setup, string: StringIndex) -> Stretch? {
 
 // In cents above the string's note.
 pub fn peak(setup: Setup, string: StringIndex) -> Stretch {
+  claim find_peak(setup, string) == result
+
   find_peak(setup, string) else panic("a stretch is refused unless every string has a peak")
 }
 

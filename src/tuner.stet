@@ -238,6 +238,9 @@ fn Tuner.open_budget(edit self) -> Budget {
   claim if succeeds { result.limits.may_loosen != @is_coming_up }
   claim @is_coming_up == (old @is_coming_up and not has_reached_minimum())
   claim if succeeds { Setup.is_under_minimum returned _ }
+  claim before Setup.is_under_minimum(guitar, heard) {
+    identical(guitar, old @setup) and are_all_heard_as(old @pitches, heard)
+  }
 
   if not @setup.is_under_minimum(@heard()) { @is_coming_up = false }
   budget = @setup.open_budget(@heard(), @is_trusted, @is_coming_up) catch Danger(danger) {
@@ -371,7 +374,11 @@ spec fn has_weighed_neck() -> Bool {
 spec fn was_last_heard(heard: [Hertz; 6]) -> Bool {
   has_listened_since_last_round()
     and last round.listen_to_all() returned pitches
-    and every i in 0..6 { pitches[i] is some(pitch) and identical(pitch, heard[i]) }
+    and are_all_heard_as(pitches, heard)
+}
+
+spec fn are_all_heard_as(pitches: [Hertz?; 6], heard: [Hertz; 6]) -> Bool {
+  every i in 0..6 { pitches[i] is some(pitch) and identical(pitch, heard[i]) }
 }
 
 spec fn are_latest_trails(trails: [Trail; 6], at_start: [Trail; 6]) -> Bool {
