@@ -1,10 +1,13 @@
 # Notes
 
 ## Open questions
-- **Should a restring go on if sag alone takes the neck back under its minimum?** The ticket says
-  that sag doesn't stop the run, but also that the minimum holds once the neck is in range. For now
-  the run stops and names the minimum. Six light strings that sag 30 cents lose 3.6 lb, so it takes
-  a minimum that's about that near to the tuning, or to where the neck is first heard in range.
+- **Should a string that `--only` leaves alone stop the run if it's over 650 cents flat?** The
+  ticket says that such strings may be flat, but rule 6 covers every string. For now the run stops
+  unless the string is in `--slack`. If its pickup is an octave low, the neck has three quarters of
+  that string's tension more on it than the tuner knows.
+- **What should happen if the strings that are left alone leave the neck no room for a listed one's
+  note, peak or dip?** The ticket says that they don't keep it from being tuned, but rules 1, 8 and
+  10 leave no way there. For now it goes as far as the neck allows, and is WON'T SETTLE.
 
 ## Rules that must always hold
 1. The total tension on my neck stays in its safe range at every moment, whichever motor moves
@@ -19,9 +22,12 @@
 7. A backward motor never breaks a string, and never takes the neck past an end in a round that
    began with half a pound of room there. Any number of rounds may risk the half pound.
 8. With `--stretch`, the neck may start under its minimum. No peg is commanded to loosen until it's
-   first heard inside its range, and from then on the minimum holds.
+   first heard inside its range, and from then on the minimum holds. If sag alone takes the neck
+   back under it, the run stops.
 9. With `--stretch`, no string is called in tune unless it was stretched, came up to its note from
    below, and held through the rest.
+10. With `--only`, the peg of a string that I haven't listed never turns.
+11. A run with `--only` exits with 0 only if every listed string is in tune.
 
 ## Other rules
 - The gauges are trusted as they're entered.
@@ -44,7 +50,8 @@
   several such strings, the first in the table is named. `--slack` lifts no other stop or limit.
 - A string that can't be heard in three tries stops every motor, so wind fresh strings until they
   sound. So does a motor that doesn't answer `done`, once the others have taken that round's steps.
-- After an early stop, no string is called in tune. Each is UNFINISHED, or NOT HEARD.
+- After an early stop, no string is called in tune. Each is UNFINISHED, or NOT HEARD, unless it's
+  left alone.
 - A step is 45 degrees at most, and the tuner aims for a third of the tolerance. A string that's
   already that near is only turned if it's taking room that another needs, or is near its limit.
 - The tuner keeps a pickup's error (0.12%) away from each end of the range. A tuning that's closer
@@ -79,3 +86,12 @@ With `--stretch`:
   round only counts toward a peg's 45 degrees.
 - A peg that's being rested is tried again at once if its string loses 100 cents meanwhile.
 - If a slipping peg keeps the neck under its minimum, the others can't be let down from their peaks.
+
+With `--only`:
+- A string that's left alone stops the run like any other if it can't be heard, is within half a
+  pound of breaking, or moves by more than the neck's flex or sag can explain.
+- Its row says `left alone` even if it can't be heard, and then has dashes for its measurements.
+- It never makes room for a listed string, and never comes down first. If it's near breaking, the
+  listed ones only come down until the neck's spring back has taken it to its last half pound.
+- If the strings that are left alone keep the neck under its minimum in a restring, the listed ones
+  can't be let down from their peaks.
