@@ -8,7 +8,7 @@ import ./pegs { Pegs }
 import ./report
 import ./rig { Rig }
 import ./round
-import ./setup { Gauges, Pounds, Setup, Slack, Stretch, Tolerance, Tuning }
+import ./setup { Gauges, Pounds, Setup, StringSet, Stretch, Tolerance, Tuning }
 import ./simulator { Guitar, Motors, Simulated }
 import ./tuner { Outcome }
 import ./wire { Scale }
@@ -28,7 +28,7 @@ data Options {
   min_tension: Pounds,         // the least total tension that's safe for the neck, in pounds
   max_tension: Pounds,         // the most, in pounds
   tolerance: Tolerance = 3.0,  // how many cents a string may be out
-  slack: Slack?,               // the strings that really are over 650 cents flat, as in 6,1
+  slack: StringSet?,           // the strings that really are over 650 cents flat, as in 6,1
   stretch: Stretch?,           // stretch new strings this many cents sharp, and see that they hold
   rig: settings.Peer?,         // the address of the motors' controller
   simulate: Tuning?,           // or, tune a simulated guitar that starts at these notes

@@ -5,7 +5,7 @@ import ./guitars { electric, standard, stretched, tuning }
 import ./note { Hertz }
 import ./pegs { Pegs }
 import ./report
-import ./setup { Slack, Stretch }
+import ./setup { StringSet, Stretch }
 import ./simulator { Guitar, Motors, Peg, Simulated }
 import ./steel { Steel }
 import ./tuner { Halt }
@@ -19,7 +19,7 @@ const all_in_tune: List<Text> = List.filled(6, "in tune")
 fn restring_setup(min_total: F64 = 60.0, max_total: F64 = 120.0) -> Setup {
   Setup {
     ..stretched(electric(standard, min_total, max_total)),
-    slack: Slack { is_listed: [true; 6] },
+    slack: StringSet { is_listed: [true; 6] },
   }
 }
 

@@ -39,13 +39,13 @@ pub Tuning is Shown {
 
 pub fn Tuning.pitches(self) -> [Hertz; 6] { per_string(string => @notes[string].pitch()) }
 
-// The strings that the technician knows to be far below their notes.
-pub data Slack { is_listed: [Bool; 6] }
+// Some of the six strings, which the technician lists by their numbers.
+pub data StringSet { is_listed: [Bool; 6] }
 
-pub Slack is FromText {
+pub StringSet is FromText {
   misfit = "must be different string numbers from 1 to 6, such as 6,1"
 
-  fn read(text: Str) -> Slack? {
+  fn read(text: Str) -> StringSet? {
     var is_listed = [false; 6]
     for word in text.split(',') {
       string = try strings.first_where(string => word.trim() == "{string_number(string)}")
@@ -53,11 +53,11 @@ pub Slack is FromText {
       is_listed[string] = true
     }
 
-    Slack { is_listed }
+    StringSet { is_listed }
   }
 }
 
-pub Slack is Shown {
+pub StringSet is Shown {
   fn text(self) -> Text {
     strings.filter(string => @is_listed[string]).map(string => "{string_number(string)}").join(",")
   }
@@ -70,7 +70,7 @@ pub data Setup {
   min_total: Pounds,
   max_total: Pounds,
   tolerance: Tolerance,
-  slack: Slack? = none,
+  slack: StringSet? = none,  // the strings that are known to be far below their notes
   stretch: Stretch? = none,
 }
 

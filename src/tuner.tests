@@ -1,7 +1,7 @@
 import sim
 import ./guitars { electric, standard, stretched, tuning }
 import ./pegs { Pegs }
-import ./setup { Gauges, Slack, Stretch, Tolerance, Tuning }
+import ./setup { Gauges, StringSet, Stretch, Tolerance, Tuning }
 import ./wire { Scale }
 import ./simulator { Guitar, Motors, Peg, Simulated }
 import ./steel { Steel }
@@ -15,7 +15,7 @@ const seesaw = "F#2,A#2,E3,F3,A3,D4"
 
 const motors = Motors {}
 
-fn all_slack(setup: Setup) -> Setup { Setup { ..setup, slack: Slack { is_listed: [true; 6] } } }
+fn all_slack(setup: Setup) -> Setup { Setup { ..setup, slack: StringSet { is_listed: [true; 6] } } }
 
 fn guitar_at(start: Str, setup: Setup = electric()) -> Guitar { Guitar.new(setup, tuning(start)) }
 
@@ -341,7 +341,7 @@ test "a string may begin 650 cents flat, and no more unless it's listed" {
     each((649.9, false, true), (650.1, false, false), (650.1, true, true))
   setup = Setup {
     ..electric(),
-    slack: Slack { is_listed: per_string(i => (i == string) == is_listed) },
+    slack: StringSet { is_listed: per_string(i => (i == string) == is_listed) },
   }
 
   var guitar = guitar_at(standard)
@@ -480,7 +480,7 @@ test "no pickups that read an octave low harm a guitar, unless their strings are
   is_listed: [Bool; 6],
 ) {
   set_time_limit(120s)
-  listed = Slack { is_listed: per_string(i => is_listed[i] and not is_low[i]) }
+  listed = StringSet { is_listed: per_string(i => is_listed[i] and not is_low[i]) }
   var guitar = odd_guitar(odd, flex)
   for i in 0..6 {
     if not is_low[i] { continue }
