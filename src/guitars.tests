@@ -2,7 +2,8 @@
 import tasks
 import ./budget { Step, StringIndex }
 import ./pegs { Pegs }
-import ./setup { Gauges, Pounds, Setup, Stretch, Tuning }
+import ./setup { Gauges, Pounds, Setup, Stretch, StringSet, Tuning }
+import ./tensions { per_string }
 
 pub const standard = "E2,A2,D3,G3,B3,E4"
 
@@ -19,6 +20,16 @@ pub fn electric(
 }
 
 pub fn stretched(setup: Setup, cents: Stretch = 50) -> Setup { Setup { ..setup, stretch: cents } }
+
+pub fn with_only(setup: Setup, numbers: Str) -> Setup {
+  Setup { ..setup, only: StringSet.read(numbers) else panic("not string numbers") }
+}
+
+// Any one to six strings.
+pub data Chosen { one: StringIndex, others: [Bool; 6] }
+
+pub fn Chosen.has(self, string: StringIndex) -> Bool { string == @one or @others[string] }
+pub fn Chosen.set(self) -> StringSet { StringSet { is_listed: per_string(string => @has(string)) } }
 
 // A rig that takes this long over every command.
 pub data SlowRig { delay: Duration }

@@ -72,6 +72,11 @@ pub data Setup {
   tolerance: Tolerance,
   slack: StringSet? = none,  // the strings that are known to be far below their notes
   stretch: Stretch? = none,
+  only: StringSet? = none,  // the strings to tune, if it isn't all six
+}
+
+pub fn Setup.is_left_alone(self, string: StringIndex) -> Bool {
+  @only is some(only) and not only.is_listed[string]
 }
 
 pub fn Setup.wire(self, string: StringIndex) -> Wire {

@@ -166,7 +166,9 @@ fn Tuner.has_arrived(self) -> Bool {
 
 // The tension that each string has yet to gain.
 fn Tuner.to_go(self) -> Tensions {
-  @restring?.gaps(@trails) else (@setup.target() - @tensions())
+  if @restring is some(plan) { return plan.gaps(@trails) }
+  gaps = @setup.target() - @tensions()
+  Tensions.of(string => if @setup.is_left_alone(string) { 0.0 } else { gaps.pounds[string] })
 }
 
 fn Tuner.cents_to_go(self) -> [F64; 6] {
@@ -269,7 +271,7 @@ fn Tuner.gaps(self, budget: Budget, progress: [Progress; 6]) -> Tensions {
 
   cents_off = @cents_off()
   is_on_note = per_string(string => cents_off[string].abs() <= @setup.aim())
-  gaps = pace.choose_gaps(budget, @setup.target() - @tensions(), is_on_note)
+  gaps = pace.choose_gaps(budget, @to_go(), is_on_note)
   Tensions.of(string => if progress[string].is_stalled() { 0.0 } else { gaps.pounds[string] })
 }
 
@@ -285,9 +287,14 @@ fn Tuner.heard(self) -> [Hertz; 6] {
 
 fn Tuner.tensions(self) -> Tensions { @setup.tensions_at(@heard()) }
 
+// A string that's left alone is already where it should be.
 fn Tuner.cents_off(self) -> [F64; 6] {
   heard = @heard()
-  per_string(string => @setup.tuning.notes[string].cents_off(heard[string]))
+  per_string(i => if @setup.is_left_alone(i) {
+    0.0
+  } else {
+    @setup.tuning.notes[i].cents_off(heard[i])
+  })
 }
 
 spec fn has_listened_since_last_round() -> Bool {

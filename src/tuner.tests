@@ -1,5 +1,5 @@
 import sim
-import ./guitars { electric, standard, stretched, tuning }
+import ./guitars { Chosen, electric, standard, stretched, tuning, with_only }
 import ./pegs { Pegs }
 import ./setup { Gauges, StringSet, Stretch, Tolerance, Tuning }
 import ./wire { Scale }
@@ -680,5 +680,108 @@ test "each string's trail follows its own steps and pitches"
   expect outcome.trails.map(trail => trail.has_play) == [true, true, true, false, false, false]
   for string in 0..6 {
     expect outcome.trails[string].latest == outcome.pitches[string]
+  }
+}
+
+fn turned_strings() -> List<StringIndex> {
+  strings.filter(string => Pegs.turn.calls.any(call => call.args.string == string))
+}
+
+test "only the listed strings are turned, though the others are sharp and flat"
+    with Simulated = guitar_at(seesaw), Pegs = motors {
+  setup = with_only(electric(), "1,6")
+  expect tune_safely(setup).halt is none
+  expect turned_strings() == [0, 5] and out_of_tune(setup) == [1, 2, 3, 4]
+}
+
+test "a listed string that's in tune takes one round, wherever the others are"
+    with Simulated = guitar_at("E2,A#2,E3,F3,A3,D4"), Pegs = motors {
+  expect tune(with_only(electric(), "6")).halt is none
+  expect Pegs.turn never called and Pegs.listen.calls.size == 12
+}
+
+// The top string has 0.1 lb of room, so it would come down first if it were listed.
+test "a listed string doesn't wait for one that's left alone near its limit" {
+  setup = with_only(Setup { ..electric("D2,A2,D3,G3,B3,E4"), scale: 26.08 }, "6")
+  with Simulated = guitar_at("E2,A2,D3,G3,B3,G4", setup), Pegs = motors {
+    expect tune_safely(setup).halt is none
+    expect turned_strings() == [0] and out_of_tune(setup).all(string => string != 0)
+  }
+}
+
+test "the spring back doesn't take a string that's left alone into its last half pound" {
+  setup = with_only(Setup { ..electric("D2,A2,D3,G3,B3,E4"), scale: 26.08 }, "6")
+  with Simulated = (Guitar { ..guitar_at("E2,A2,D3,G3,B3,G4", setup), flex: 0.1 }), Pegs = motors {
+    expect tune_safely(setup).halt is none
+    expect turned_strings() == [0] and out_of_tune(setup).has(0)
+    expect Simulated.true_tensions().pounds[5] + 0.5 <= Steel.new(setup.wire(5)).snaps_at_pounds()
+  }
+}
+
+test "a listed string stops at the end of the range, and the others don't make room for it" {
+  (start, setup) = each(
+    ("F#2,A2,D3,G3,B3,D4", electric(max_total: 105.5)),
+    ("D2,A2,D3,G3,B3,F#4", electric(min_total: 102.0)),
+  )
+  with Simulated = guitar_at(start), Pegs = motors {
+    expect tune_safely(with_only(setup, "1")).halt is none
+    expect turned_strings() == [5] and out_of_tune(setup).has(5)
+    expect true_cents_off(setup, 5).abs() < 190.0
+  }
+}
+
+// The neck would be heard at 91.5 lb with the sixth string on its note, and truly be at 103.6.
+test "a pickup that reads an octave low stops the run even under a string that's left alone"
+    with Simulated = guitar_at("D2,A2,D3,G3,B3,E4"), Pegs = motors {
+  setup = with_only(electric(max_total: 101.0), "6")
+  pickups = OctaveLowPickups { is_low: per_string(string => string == 5) }
+  with Pegs = pickups { expect tune_safely(setup).halt is some(:too_flat(5)) }
+  expect Pegs.turn never called
+}
+
+test "a string that's left alone stops the run if it's silent or about to break" {
+  var guitar = guitar_at(flat)
+  is_silent = each(true, false)
+  guitar.tensions.pounds[5] = if is_silent { 0.0 } else { 24.4 }
+  with Simulated = take guitar, Pegs = motors {
+    halt = tune(with_only(electric(), "6")).halt
+    expect if is_silent {
+      halt is some(:unheard(5))
+    } else {
+      halt is some(:unsafe(:near_breaking(5), _))
+    }
+
+    expect Pegs.turn never called
+  }
+}
+
+test "any listed strings whose pegs work end in tune, and no other peg turns" (
+  odd: [OddString; 6],
+  flex: Percent,
+  chosen: Chosen,
+) {
+  set_time_limit(120s)
+  var guitar = odd_guitar(odd, flex)
+  for edit peg in guitar.pegs { peg.grip = 0.2 + 0.8 * peg.grip }
+  setup = Setup { ..electric(max_total: 140.0), only: chosen.set() }
+  with Simulated = take guitar, Pegs = motors {
+    expect tune_safely(setup).halt is none
+    expect turned_strings().all(string => chosen.has(string))
+    expect out_of_tune(setup).all(string => not chosen.has(string))
+  }
+}
+
+test "any guitar is kept safe and no other peg turns, whichever strings are listed" (
+  odd: [OddString; 6],
+  flex: Percent,
+  spare: Percent,
+  chosen: Chosen,
+) {
+  set_time_limit(120s)
+  guitar = odd_guitar(odd, flex)
+  setup = Setup { ..snug_setup(guitar, F64(spare) / 100.0), only: chosen.set() }
+  with Simulated = take guitar, Pegs = motors {
+    with Pegs = (NoisyPickups {}) { expect tune_safely(setup).halt is none }
+    expect turned_strings().all(string => chosen.has(string))
   }
 }
