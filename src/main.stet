@@ -82,7 +82,9 @@ fn print_report(setup: Setup, outcome: Outcome) -> u8 {
   claim (result == 4) == (io.write_stdout failed _)
   claim result == 4 or io.printed() == report.strings_table(setup, outcome).bytes
   claim if result == 0 {
-    every i in 0..6 { report.ended_in_tune(setup, outcome, i) }
+    every i in 0..6 {
+      if setup.is_to_be_tuned(i) { report.ended_in_tune(setup, outcome, i) }
+    }
   }
 
   // Unlike a buffered print, this leaves the exit code to us if the reader has gone.

@@ -13,10 +13,12 @@ table Verdict | words: Str {
   unheld      | "WON'T HOLD"
   unfinished  | "UNFINISHED"
   unheard     | "NOT HEARD"
+  left_alone  | "left alone"
 }
 
 pub spec fn ended_in_tune(setup: Setup, outcome: Outcome, string: StringIndex) -> Bool {
-  outcome.halt is none
+  setup.is_to_be_tuned(string)
+    and outcome.halt is none
     and outcome.pitches[string] is some(pitch)
     and setup.tuning.notes[string].cents_off(pitch).abs() <= setup.tolerance
     and (setup.stretch is none or went_through_stretch(setup, outcome.trails[string], string))
@@ -35,7 +37,9 @@ spec fn went_through_stretch(setup: Setup, trail: Trail, string: StringIndex) ->
 // After a halt no string is called in tune, since a motor may have moved after it was heard.
 fn verdict(setup: Setup, outcome: Outcome, string: StringIndex) -> Verdict {
   claim (result is :in_tune) == ended_in_tune(setup, outcome, string)
+  claim (result is :left_alone) != setup.is_to_be_tuned(string)
 
+  if setup.is_left_alone(string) { return :left_alone }
   pitch = outcome.pitches[string] else return :unheard
   if outcome.halt is not none { return :unfinished }
   is_near = setup.is_near_note(string, pitch)
@@ -52,22 +56,27 @@ fn verdict(setup: Setup, outcome: Outcome, string: StringIndex) -> Verdict {
 }
 
 pub fn exit_code(setup: Setup, outcome: Outcome) -> u8 {
-  claim (result == 0) == every string in 0..6 { ended_in_tune(setup, outcome, string) }
+  claim (result == 0)
+    == (outcome.halt is none and every string in 0..6 {
+      if setup.is_to_be_tuned(string) { ended_in_tune(setup, outcome, string) }
+    })
 
   if outcome.halt is not none { return 3 }
   for string in 0..6 {
-    if verdict(setup, outcome, string) is not :in_tune { return 1 }
+    if verdict(setup, outcome, string) is not :in_tune | :left_alone { return 1 }
   }
 
   0
 }
 
-// Whether a row names this string, gives its last pitch, and says "in tune" just if it ended so.
+// Whether a row names this string, gives its last pitch, and says "in tune" just if it ended so, or
+// "left alone" just if it wasn't to be tuned.
 spec fn is_row_for(cells: [Text], setup: Setup, outcome: Outcome, string: StringIndex) -> Bool {
   cells.size == (if setup.stretch is none { 6 } else { 7 })
     and cells[0] == ["6", "5", "4", "3", "2", "1"][string]
     and cells[2] == (if outcome.pitches[string] is some(pitch) { pitch.to_fixed(2) } else { "-" })
     and (cells[cells.size - 1] == "in tune") == ended_in_tune(setup, outcome, string)
+    and (cells[cells.size - 1] == "left alone") != setup.is_to_be_tuned(string)
 }
 
 fn row(setup: Setup, outcome: Outcome, string: StringIndex) -> List<Text> {
@@ -84,8 +93,12 @@ fn row(setup: Setup, outcome: Outcome, string: StringIndex) -> List<Text> {
   }
 
   named: List<Text> = ["{string_number(string)}", note.text()]
-  planned: List<Text> = if setup.stretch is none { [] } else { ["+{stretch.peak(setup, string)}"] }
+  planned: List<Text> = if setup.stretch is none { [] } else { [peak_cell(setup, string)] }
   named + measured + planned + [verdict(setup, outcome, string).words]
+}
+
+fn peak_cell(setup: Setup, string: StringIndex) -> Text {
+  if setup.is_left_alone(string) { "-" } else { "+{stretch.peak(setup, string)}" }
 }
 
 fn signed(cents: F64) -> Text {

@@ -1,4 +1,4 @@
-import ./guitars { electric, stretched }
+import ./guitars { electric, stretched, with_only }
 import ./note { Hertz }
 import ./tensions { per_string }
 import ./trail { Event }
@@ -32,6 +32,33 @@ test "after a halt, no string is called in tune" {
   lines = strings_table(electric(), outcome).lines()
   expect lines[1..6].all(line => line.ends_with("UNFINISHED"))
   expect lines[6] == "1       E4         -      -     -  NOT HEARD"
+}
+
+test "only the listed strings get verdicts, and count toward the exit code" {
+  outcome = ended_off_by([-2.9, 2.9, -0.01, -3.1, 3.1, -200.0])
+  expect exit_code(with_only(electric(), "6,5"), outcome) == 0
+  expect exit_code(with_only(electric(), "6,2"), outcome) == 1
+  expect strings_table(with_only(electric(), "6,2"), outcome) == """
+    string  note      Hz   cents    lb
+    6       E2     82.27    -2.9  17.8  in tune
+    5       A2    110.18    +2.9  19.6  left alone
+    4       D3    146.83     0.0  18.1  left alone
+    3       G3    195.65    -3.1  16.5  left alone
+    2       B3    247.38    +3.1  15.4  WON'T SETTLE
+    1       E4    293.66  -200.0  12.9  left alone
+
+    """
+}
+
+test "a string is still said to be left alone if it stopped the run by going unheard" {
+  var outcome = Outcome { ..ended_off_by([0.0; 6]), halt: :unheard(5) }
+  outcome.pitches[5] = none
+  setup = with_only(stretched(electric()), "6")
+  expect exit_code(setup, outcome) == 3
+
+  lines = strings_table(setup, outcome).lines()
+  expect lines[1] == "6       E2     82.41    0.0  17.9   +50  UNFINISHED"
+  expect lines[6] == "1       E4         -      -     -     -  left alone"
 }
 
 test "a stop names the string as a guitarist counts it" {

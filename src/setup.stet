@@ -79,6 +79,10 @@ pub fn Setup.is_left_alone(self, string: StringIndex) -> Bool {
   @only is some(only) and not only.is_listed[string]
 }
 
+pub spec fn Setup.is_to_be_tuned(self, string: StringIndex) -> Bool {
+  if @only is some(only) { only.is_listed[string] } else { true }
+}
+
 pub fn Setup.wire(self, string: StringIndex) -> Wire {
   Wire { gauge: @gauges.each[string], scale: @scale }
 }
