@@ -12,8 +12,9 @@ import ./watch { max_sag }
 type Move = raise | hold | lower | settle | rest
 
 // A string that's `due` is waiting for its turn to rise, and a `stretched` one for its turn to dip.
-// A `stuck` one has missed its dip, and a `done` one has no part in this try.
-type Stage = due | rising | stretched | dipping | settling | stuck | done
+// A `stuck` one has missed its dip, and a `done` one has no part in this try. One that's
+// `left_alone` has no part in any, and doesn't make room for the others.
+type Stage = due | rising | stretched | dipping | settling | stuck | done | left_alone
 
 const max_tries = 3
 
@@ -29,13 +30,14 @@ const max_extra_dips = 4
 pub type Restring {
   setup: Setup,
   move: Move = :raise,
-  stages: [Stage; 6] = [:due; 6],
+  stages: [Stage; 6],
   tries: [Int; 6] = [1; 6],
   extra_dips: Int = 0,  // since the last rest
 }
 
 pub fn Restring.new(setup: Setup, trails: [Trail; 6]) -> Restring {
-  var plan = Restring { setup }
+  stages = per_string(i => if setup.is_left_alone(i) { Stage.left_alone } else { Stage.due })
+  var plan = Restring { setup, stages }
   plan.begin_move(trails)
   plan
 }
@@ -65,6 +67,7 @@ pub fn Restring.advance(edit self, trails: [Trail; 6]) -> Bool {
     }
     :rest => {
       for string in 0..6 {
+        if @stages[string] is :left_alone { continue }
         is_due = not @is_near_note(trails, string) and @tries[string] < max_tries
         @stages[string] = if is_due { :due } else { :done }
         if is_due { @tries[string] += 1 }
@@ -109,7 +112,8 @@ fn Restring.begin_move(edit self, trails: [Trail; 6]) {
 // Every string that's due first gets room to come up to its note.
 fn Restring.next_to_rise(self, trails: [Trail; 6]) -> List<StringIndex> {
   to_notes = @to_notes(trails, @at(:due))
-  needs = Tensions.of(string => max(@gap_to_peak(trails, string) - to_notes.pounds[string], 0.0))
+  needs =
+    only(@at(:due), string => max(@gap_to_peak(trails, string) - to_notes.pounds[string], 0.0))
   take_turns(@at(:due), needs, @room_above(trails) - to_notes.total())
 }
 
@@ -147,7 +151,7 @@ pub fn Restring.has_arrived(self, trails: [Trail; 6]) -> Bool {
   match @move {
     :raise => @at(:rising).all(string => @is_at_peak(trails, string))
     :lower => @at(:dipping).all(string => @has_dipped(trails, string))
-    :settle => strings.all(string => @stages[string] is :done or @is_near_note(trails, string))
+    :settle => strings.all(i => @stages[i] is :done | :left_alone or @is_near_note(trails, i))
     :hold | :rest => true
   }
 }
@@ -162,7 +166,8 @@ pub fn Restring.gaps(self, trails: [Trail; 6], is_stalled: [Bool; 6] = [false; 6
     else => 0.0
   })
 
-  waiting = strings.filter(i => not is_stalled[i] and @stages[i] is not :rising | :dipping)
+  waiting =
+    strings.filter(i => not is_stalled[i] and @stages[i] is not :rising | :dipping | :left_alone)
   gaps = own + @make_room(trails, own.total(), waiting)
 
   // While any string is still coming up, the others leave room above the minimum for sag.
@@ -182,7 +187,7 @@ pub fn Restring.choose_gaps(
 ) -> Tensions {
   needed = @gaps(trails, is_stalled)
   if needed.pounds.all(gap => gap >= 0.0) { return needed }
-  movable = strings.filter(string => not is_stalled[string] and @stages[string] is not :rising)
+  movable = strings.filter(i => not is_stalled[i] and @stages[i] is not :rising | :left_alone)
   gaps = only(movable, string => min(needed.pounds[string], @gap_to(trails, string, 0.0)))
   pace.put_crowded_first(budget, gaps, needed)
 }

@@ -1,7 +1,7 @@
 // Whole runs with --stretch, as an onlooker sees them.
 import sim
 import ./budget { Step }
-import ./guitars { electric, standard, stretched, tuning }
+import ./guitars { Chosen, electric, standard, stretched, tuning, with_only }
 import ./note { Hertz }
 import ./pegs { Pegs }
 import ./report
@@ -46,10 +46,12 @@ data Onlooker {
   stories: [Story; 6] = [Story {}; 6],
   has_been_in_range: Bool = false,
   was_loosened_early: Bool = false,
+  was_unlisted_turned: Bool = false,
 }
 
 fn Onlooker.see_turn(edit self, string: StringIndex, step: Step) {
   if step < 0 and not @has_been_in_range { @was_loosened_early = true }
+  if @setup.only is some(listed) and not listed.is_listed[string] { @was_unlisted_turned = true }
   story = @stories[string]
   @stories[string] = Story {
     ..story,
@@ -64,7 +66,12 @@ fn Onlooker.see_turn(edit self, string: StringIndex, step: Step) {
 fn Onlooker.hear(edit self, string: StringIndex, pitch: Hertz, now: MonotonicTime) {
   cents = 1200.0 * (pitch / @setup.tuning.notes[string].pitch()).log2()
   edit story = @stories[string]
-  peak = F64(stretch.peak(@setup, string))
+  peak = if @setup.is_left_alone(string) {
+    F64.infinity()
+  } else {
+    F64(stretch.peak(@setup, string))
+  }
+
   highest = if story.is_from_dip and story.has_dipped { 0.0 } else { peak }
   if story.is_just_tightened and cents > highest + 0.05 { story.was_driven_past = true }
 
@@ -127,6 +134,7 @@ fn is_unharmed() -> Bool {
     and tensions.total() <= seen.setup.max_total
     and strings.all(i => tensions.pounds[i] <= Steel.new(seen.setup.wire(i)).snaps_at_pounds())
     and not seen.was_loosened_early
+    and not seen.was_unlisted_turned
 }
 
 data Ending { halt: Halt?, verdicts: List<Text>, holds: List<Int> }
@@ -452,5 +460,96 @@ test "a backward motor stops a restring" {
   guitar.pegs[string].grip = -0.4
   with Simulated = take guitar, Pegs = motors {
     expect watch(restring_setup()).halt == Halt.surprise(string)
+  }
+}
+
+fn left_alone_but(string: StringIndex, verdict: Str) -> List<Text> {
+  strings.map(other => if other == string { verdict } else { "left alone" })
+}
+
+test "one new string is stretched, beside others that are sharp and flat"
+    with Simulated = guitar_at("F2,G2,D3,G#3,A#3,A3"), Pegs = motors {
+  expect watch(with_only(restring_setup(each(60.0, 100.0)), "1"))
+    == Ending { halt: none, verdicts: left_alone_but(5, "in tune"), holds: [0, 0, 0, 0, 0, 1] }
+}
+
+// The top string is on its note, and too near its limit for any peak.
+test "a string that's left alone needs no peak, and isn't waited for near its limit" {
+  setup = Setup {
+    ..with_only(restring_setup(max_total: 130.0), "6"),
+    scale: 26.08,
+    tuning: tuning(each(standard, "E2,A2,D3,G3,B3,G4")),
+  }
+
+  expect setup.refusal() is none
+  with Simulated = Guitar.new(setup, tuning("E2,A2,D3,G3,B3,G4")), Pegs = motors {
+    expect watch(setup).verdicts == left_alone_but(0, "in tune")
+  }
+}
+
+test "a listed string gets its three tries, and one that's left alone none however it sags"
+    with Simulated = guitar_at(flat), Pegs = motors {
+  sag = Sag { per_wait: List.filled(6, 10.0) }
+  expect watch_sagging(with_only(restring_setup(), "3"), [sag; 6])
+    == Ending { halt: none, verdicts: left_alone_but(3, "WON'T HOLD"), holds: [0, 0, 0, 3, 0, 0] }
+}
+
+// With the top string on its note, the neck has 0.3 lb of room above it, or 0.15 lb below.
+test "a string that the unlisted ones leave no room for its peak or its dip ends on its note" {
+  (start, setup) = each(
+    ("F2,A2,D3,G3,B3,D4", restring_setup(max_total: 106.0)),
+    ("D#2,A2,D3,G3,B3,F4", restring_setup(min_total: 101.54)),
+  )
+  with Simulated = (Guitar { ..guitar_at(start), flex: 0.0 }), Pegs = motors {
+    ending = watch(with_only(setup, "1"))
+    expect ending.halt is none and ending.verdicts == left_alone_but(5, "WON'T SETTLE")
+    expect true_cents_off(5).abs() <= 3.0
+  }
+}
+
+test "a listed string isn't let down while the unlisted ones keep the neck under its minimum"
+    with Simulated = guitar_at(fresh), Pegs = motors {
+  ending = watch(with_only(restring_setup(), "1"))
+  expect ending.halt is none and ending.verdicts == left_alone_but(5, "WON'T SETTLE")
+  expect Pegs.turn.calls.all(call => call.args.step > 0)
+}
+
+// The neck's load once the chosen strings are on their notes, and have dragged the others.
+fn load_when_tuned(guitar: Guitar, chosen: Chosen) -> F64 {
+  listed = strings.filter(string => chosen.has(string))
+  gain = listed.sum(string => electric().target().pounds[string] - guitar.tensions.pounds[string])
+  by_pegs = gain / (1.0 - guitar.flex * F64(listed.size - 1))
+  guitar.tensions.total() + by_pegs * (1.0 - 5.0 * guitar.flex)
+}
+
+// The range is widened to where the unlisted strings leave room for one peak or dip at a time.
+test "any listed strings whose pegs work are restrung, if the neck has room" (
+  odd: OddGuitar,
+  chosen: Chosen,
+) {
+  set_time_limit(120s)
+  var guitar = odd.guitar(least_grip: 0.2)
+  guitar.flex /= 2.0  // Any more can drag a slack string silent, whose peg may not turn.
+  whole = odd.setup()
+  shift = load_when_tuned(guitar, chosen) - whole.target().total()
+  setup = Setup {
+    ..whole,
+    min_total: whole.min_total + min(shift, 0.0),
+    max_total: whole.max_total + max(shift, 0.0),
+    only: chosen.set(),
+  }
+
+  expect setup.refusal() is none
+  expected: List<Text> = strings.map(i => if chosen.has(i) { "in tune" } else { "left alone" })
+  with Simulated = take guitar, Pegs = motors { expect watch(setup).verdicts == expected }
+}
+
+test "any listed strings are kept safe and judged fairly, whatever room the others leave" (
+  odd: OddGuitar,
+  chosen: Chosen,
+) {
+  set_time_limit(120s)
+  with Simulated = odd.guitar(least_grip: 0.0), Pegs = motors {
+    expect watch(Setup { ..odd.setup(), only: chosen.set() }).halt is none | some(:unheard(_))
   }
 }

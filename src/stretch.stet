@@ -63,7 +63,7 @@ fn find_peak(setup: Setup, string: StringIndex) -> Stretch? {
 pub fn peak(setup: Setup, string: StringIndex) -> Stretch {
   claim find_peak(setup, string) == result
 
-  find_peak(setup, string) else panic("a stretch is refused unless every string has a peak")
+  find_peak(setup, string) else panic("a stretch is refused unless each listed string has a peak")
 }
 
 // In cents above each string's note, so it's negative.
@@ -85,16 +85,19 @@ pub fn has_dipped(setup: Setup, trail: Trail, string: StringIndex) -> Bool {
   trail.lowest is some(pitch) and is_dip(setup, string, pitch)
 }
 
-// Names the first string that has no room for its peak or its dip, if a stretch was asked for.
+// Names the first string that's to be stretched, and has no room for its peak or its dip.
 pub fn refusal(setup: Setup) -> Text? {
   claim (result is none)
     == (setup.stretch is none or every i in 0..6 {
-      find_peak(setup, i) is not none
-        and load_at(setup, i, -(setup.tolerance + 10.0)) - 1.0 >= setup.min_total
+      if setup.is_to_be_tuned(i) {
+        find_peak(setup, i) is not none
+          and load_at(setup, i, -(setup.tolerance + 10.0)) - 1.0 >= setup.min_total
+      }
     })
 
   if setup.stretch is none { return none }
   for string in 0..6 {
+    if setup.is_left_alone(string) { continue }
     named = "--stretch has no room for string {string_number(string)}"
     if find_peak(setup, string) is none {
       return "{named}: a peak of {least_peak} cents would be within a pound of breaking it, or of the neck's maximum"

@@ -1,4 +1,4 @@
-import ./guitars { electric, stretched }
+import ./guitars { electric, stretched, with_only }
 import ./steel { Steel }
 import ./tensions { strings }
 
@@ -23,6 +23,12 @@ test "a stretch is refused just if a peak of ten cents or a dip doesn't leave a 
 test "the first string in the table is named, whichever it has no room for" {
   reason = refusal(stretched(electric(min_total: 102.5, max_total: 104.86))) else panic("accepted")
   expect reason.contains("string 6: its dip")
+}
+
+test "only a listed string's peak or dip can get the stretch refused" {
+  setup = stretched(each(electric(max_total: 104.86), electric(min_total: 102.36)))
+  expect refusal(with_only(setup, "6,4,3,2,1")) is none
+  expect refusal(with_only(setup, "5,1")) == refusal(setup) and refusal(setup) is not none
 }
 
 // This goes by the simulator's physics, whose constants differ from the tuner's in the fifth place.
