@@ -30,6 +30,7 @@ data Options {
   tolerance: Tolerance = 3.0,  // how many cents a string may be out
   slack: StringSet?,           // the strings that really are over 650 cents flat, as in 6,1
   stretch: Stretch?,           // stretch new strings this many cents sharp, and see that they hold
+  only: StringSet?,            // tune just these strings, as in 6,1, and turn no other peg
   rig: settings.Peer?,         // the address of the motors' controller
   simulate: Tuning?,           // or, tune a simulated guitar that starts at these notes
 }
@@ -47,6 +48,7 @@ spec fn Options.entered(self, setup: Setup) -> Bool {
     and setup.tolerance == @tolerance
     and setup.slack == @slack
     and setup.stretch == @stretch
+    and setup.only == @only
 }
 
 fn Options.setup(self) -> Setup {
@@ -61,6 +63,7 @@ fn Options.setup(self) -> Setup {
     tolerance: @tolerance,
     slack: @slack,
     stretch: @stretch,
+    only: @only,
   }
 }
 

@@ -175,6 +175,9 @@ test "a wrong option is refused, with what it should be" with scenarios {
     ("--stretch 101", "--stretch"),
     ("--stretch 50.5", "--stretch"),
     ("--stretch=", "--stretch"),
+    ("--only 7", "--only"),
+    ("--only 6,6", "--only"),
+    ("--only=", "--only"),
     ("--rig localhost:7000", "either --rig or --simulate"),
   )
   with_tool(() => {
@@ -326,5 +329,121 @@ test "a signal cuts a wait short" with scenarios {
     expect process.wait_for_exit(200ms) == 130
     expect process.stdout().count("+100.0") == 6 and process.stdout().count("+50  UNFINISHED") == 6
     expect process.stderr() == "tuner: stopped: interrupted\n"
+  })
+}
+
+const only_the_sixth = """
+  string  note      Hz   cents    lb
+  6       D2     73.42     0.0  14.2  in tune
+  5       A2     98.00  -200.0  15.5  left alone
+  4       D3    146.83     0.0  18.1  left alone
+  3       G3    207.65  +100.0  18.6  left alone
+  2       B3    246.94     0.0  15.4  left alone
+  1       E4    311.13  -100.0  14.4  left alone
+
+  """
+
+const only_three = """
+  string  note      Hz   cents    lb
+  6       E2     82.41     0.0  17.9  in tune
+  5       A2    116.54  +100.0  21.9  left alone
+  4       D3    146.83     0.0  18.1  left alone
+  3       G3    185.00  -100.0  14.8  left alone
+  2       B3    246.94     0.0  15.4  in tune
+  1       E4    329.63     0.0  16.2  in tune
+
+  """
+
+const all_six = """
+  string  note      Hz  cents    lb
+  6       E2     82.41    0.0  17.9  in tune
+  5       A2    110.00    0.0  19.5  in tune
+  4       D3    146.83    0.0  18.1  in tune
+  3       G3    196.00    0.0  16.6  in tune
+  2       B3    246.94    0.0  15.4  in tune
+  1       E4    329.63    0.0  16.2  in tune
+
+  """
+
+test "strings that --only doesn't list are left alone, sharp or flat" with scenarios {
+  (start, options, stdout) = each(
+    ("D2,G2,D3,G#3,B3,D#4", "--tuning D2,A2,D3,G3,B3,E4 --only 6", only_the_sixth),
+    ("E2,A#2,D3,F#3,B3,E4", "--only 1,6,2", only_three),
+    ("E2,A2,D3,G3,B3,E4", "--only 3,1,2,6,5,4", all_six),
+  )
+  with_tool(() => { expect run_from(start, options) == CommandResult { stdout } })
+}
+
+test "listing all six strings changes nothing" with scenarios {
+  options = each("", "--stretch 50")
+  with_tool(() => {
+    expect run_from("F2,G2,D3,G#3,A3,D4", "{options} --only 3,1,2,6,5,4")
+      == run_from("F2,G2,D3,G#3,A3,D4", options)
+  })
+}
+
+const two_unfinished = """
+  string  note      Hz   cents    lb
+  6       E2     82.41     0.0  17.9  left alone
+  5       A2    110.00     0.0  19.5  left alone
+  4       D3    138.59  -100.0  16.1  left alone
+  3       G3    196.00     0.0  16.6  left alone
+  2       B3    246.94     0.0  15.4  UNFINISHED
+  1       E4    220.00  -700.0   7.2  UNFINISHED
+
+  """
+
+const one_peak = """
+  string  note      Hz   cents    lb  peak
+  6       E2     82.41     0.0  17.9     -  left alone
+  5       A2    110.00     0.0  19.5     -  left alone
+  4       D3    146.83     0.0  18.1     -  left alone
+  3       G3    196.00     0.0  16.6     -  left alone
+  2       B3    246.94     0.0  15.4     -  left alone
+  1       E4    220.00  -700.0   7.2   +50  UNFINISHED
+
+  """
+
+test "unlisted strings are left alone after an early stop too, and have no peak" with scenarios {
+  (start, options, stdout) = each(
+    ("E2,A2,C#3,G3,B3,A3", "--only 1,2", two_unfinished),
+    ("E2,A2,D3,G3,B3,A3", "--only 1 --stretch 50", one_peak),
+  )
+  with_tool(() => {
+    expect run_from(start, options) == CommandResult { exit_code: 3, stdout, stderr: too_flat(1) }
+  })
+}
+
+test "a string that's left alone still has to be listed as slack if it's that flat" with scenarios {
+  with_tool(() => {
+    stopped = run_from("D2,A2,D3,G3,B3,E3", "--only 6")
+    expect stopped.exit_code == 3 and stopped.stderr == too_flat(1)
+
+    ended = run_from("D2,A2,D3,G3,B3,E3", "--only 6 --slack 1")
+    expect ended.exit_code == 0 and ended.stdout.count("left alone") == 5
+  })
+}
+
+test "with --only, the whole tuning can be refused, but just a listed string's stretch"
+    with scenarios {
+  (options, message) = each(
+    ("--max-tension 104.8 --only 2,4", "--stretch has no room for string 4"),
+    ("--tuning E2,A2,D3,G3,B3,A4 --only 6", "this tuning would have 28.9 lb on string 1"),
+  )
+  with_tool(() => {
+    ended = run_stretch(options)
+    expect ended.exit_code == 2 and ended.stdout == "" and ended.stderr.contains(message)
+  })
+}
+
+test "the README's examples of --only end in tune within 15 seconds" with scenarios {
+  options = each(
+    "--tuning D2,A2,D3,G3,B3,E4 --simulate E2,A2,D3,G3,B3,E4 --only 6",
+    "--tuning E2,A2,D3,G3,B3,E4 --simulate E2,A2,D3,G3,B3,A3 --only 1 --slack 1 --stretch 50",
+  )
+  with_tool(() => {
+    process = start_command("{electric} --min-tension 60 --max-tension 120 {options}")
+    expect process.wait_for_exit(15s) == 0
+    expect process.stdout().count("in tune") == 1 and process.stdout().count("left alone") == 5
   })
 }

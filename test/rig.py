@@ -66,6 +66,7 @@ class Guitar:
         self.peaks = dict(self.newtons)
         self.totals = [self.total_pounds()]
         self.turns = self.turning = self.most_turning = 0
+        self.turned = set()
 
     def total_pounds(self):
         return sum(self.newtons.values()) / NEWTONS_PER_POUND
@@ -83,6 +84,7 @@ class Guitar:
     def turn(self, n, ticks):
         with self.lock:
             self.turns += 1
+            self.turned.add(n)
             self.turning += 1
             self.most_turning = max(self.most_turning, self.turning)
         time.sleep(0.2 if self.turns <= 6 else 0.005 * n)
@@ -249,6 +251,15 @@ def test_new_strings_are_stretched_and_one_that_keeps_sagging_is_reported():
     assert guitar.holds == {6: 1, 5: 1, 4: 2, 3: 1, 2: 3, 1: 1}
     assert all(ticks > 0 for ticks in guitar.last_ticks.values())
     assert all(guitar.peaks[n] <= newtons_at(n, 0.5) for n in STRINGS)
+
+
+def test_only_the_listed_motors_get_commands():
+    for options in ["--only 1,6", "--only 1,6 --stretch 20"]:
+        guitar = Guitar([1, -1, 0.5, 0, 1, -1])
+        code, rows, messages = tune(guitar, 60, 120, options=options)
+        assert (code, messages, guitar.turned) == (0, "", {6, 1})
+        assert all(abs(guitar.cents_off(n)) <= 3.5 for n in [6, 1])  # The pickups are noisy.
+        assert [n for n in STRINGS if rows[n].endswith("left alone")] == [5, 4, 3, 2]
 
 
 def test_a_motor_that_jams_hangs_or_is_cut_off_stops_them_all():
