@@ -39,10 +39,13 @@ fn turn_peg(string: StringIndex, wanted: Step) -> Bool {
   // The motor gets one command at most, for just the step that the budget granted. A command that
   // got no answer may have been carried out, so it's never sent again.
   claim before Pegs.turn(turned, step) { last Ledger.take_share(turned, _) returned step }
+  claim before Pegs.turn(turned, _) { turned == string and wanted != 0 }
   claim Pegs.turn.calls.size <= 1
-  claim last Ledger.take_share(string, wanted) returned step and (step == 0 or Pegs.turn called)
+  claim wanted == 0
+    or (last Ledger.take_share(string, wanted) returned step and (step == 0 or Pegs.turn called))
   claim result == is_every_step_confirmed()
 
+  if wanted == 0 { return true }
   step = atomic Ledger {
     share = Ledger.take_share(string, wanted)
     Ledger.record_step(string, share)
@@ -62,6 +65,7 @@ pub data Round { budget: Budget, steps: [Step; 6], unconfirmed: StringIndex? }
 pub fn turn_pegs(budget: Budget, wanted: [Step; 6]) -> Round {
   claim before Shares.new(shared) { shared == budget and Shares.new never called }
   claim before turn_peg(_, _) { Shares.new returned _ }
+  claim before Pegs.turn(string, _) { wanted[string] != 0 }
   claim if result.unconfirmed is none { is_every_step_confirmed() }
 
   with Ledger = Shares.new(budget) {

@@ -4,6 +4,7 @@ import ./budget { Budget, Danger, Step, StringIndex }
 import ./direction
 import ./note { Hertz }
 import ./pace
+import ./pegs { Pegs }
 import ./restring { Restring }
 import ./round
 import ./setup { Setup }
@@ -38,6 +39,9 @@ type Tuner {
 }
 
 pub fn tune(setup: Setup) -> Outcome {
+  // A motor gets no command to turn if --only doesn't list its string.
+  claim before Pegs.turn(string, _) { setup.is_to_be_tuned(string) }
+
   // Each round's budget is for this guitar, at pitches that were heard after the last step.
   claim before round.turn_pegs(budget, _) {
     has_listened_since_last_round()
@@ -194,7 +198,10 @@ fn Tuner.run_pass(edit self) {
     before = @tensions()
     budget = @open_budget()
     proposed = pace.propose_steps(budget, @gaps(budget, progress))
-    var steps = pace.hedge_steps(budget, proposed)
+    hedged = pace.hedge_steps(budget, proposed)
+
+    // Whatever was planned, an unlisted string gets no step.
+    var steps: [Step; 6] = per_string(i => if @setup.is_left_alone(i) { 0 } else { hedged[i] })
     if @restring is some(plan) {
       steps = pace.stop_short(budget, steps, plan.headroom(@trails))
     }
