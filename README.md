@@ -30,7 +30,7 @@ ends by that signal, with none of the codes below. A second Ctrl-C ends it at on
 
 | Exit code | Meaning |
 |-|-|
-| 0 | Every string is in tune. |
+| 0 | Every string is in tune, apart from any that `--only` leaves alone. |
 | 1 | Some string won't settle, or won't hold. |
 | 2 | An option is wrong, or the tuning or its stretch isn't safe for this guitar. Nothing was turned. |
 | 3 | The motors were stopped early, and a message says why. |
@@ -68,6 +68,42 @@ other that isn't in tune is `WON'T SETTLE`. Leave the minimum about 4% under the
 since the run stops if the strings sag until the neck is under it. A signal cuts a hold or a rest
 short.
 
+## Tuning only some strings
+`--only` lists the strings to tune, as in `--only 6,1`, and no other peg turns. `--gauges` and
+`--tuning` still give all six, and the whole tuning has to be safe. This drops the sixth string to
+D, in under two seconds:
+
+    tmp/main --scale 25.5 --gauges 46w,36w,26w,17,13,10 --tuning D2,A2,D3,G3,B3,E4 \
+      --min-tension 60 --max-tension 120 --simulate E2,A2,D3,G3,B3,E4 --only 6
+
+    string  note      Hz  cents    lb
+    6       D2     73.45   +0.9  14.2  in tune
+    5       A2    110.10   +1.6  19.5  left alone
+    4       D3    146.98   +1.8  18.2  left alone
+    3       G3    196.21   +1.9  16.6  left alone
+    2       B3    247.24   +2.1  15.4  left alone
+    1       E4    330.00   +2.0  16.2  left alone
+
+With `--stretch`, just the listed strings are stretched, and just their peaks and dips can get it
+refused. This brings up one new first string and stretches it, in about eight seconds:
+
+    tmp/main --scale 25.5 --gauges 46w,36w,26w,17,13,10 --tuning E2,A2,D3,G3,B3,E4 \
+      --min-tension 60 --max-tension 120 --simulate E2,A2,D3,G3,B3,A3 \
+      --only 1 --slack 1 --stretch 50
+
+    string  note      Hz  cents    lb  peak
+    6       E2     82.20   -4.4  17.8     -  left alone
+    5       A2    109.75   -4.0  19.4     -  left alone
+    4       D3    146.47   -4.3  18.0     -  left alone
+    3       G3    195.47   -4.7  16.5     -  left alone
+    2       B3    246.22   -5.1  15.3     -  left alone
+    1       E4    329.51   -0.6  16.2   +50  in tune
+
+The other strings' pitches move a little, as they do here, because the neck flexes. They may be
+sharp or flat, but they still load the neck. So each has to be heard, and to be in `--slack` if it's
+over 650 cents flat. If they leave the neck no room for a listed string's note, peak or dip, that
+string goes as far as is safe, and is `WON'T SETTLE`.
+
 ## Real motors
 Give `--rig HOST:PORT` in place of `--simulate`. For each command, the tuner opens a TCP connection,
 sends one line and reads one line. Six may be open at once. test/rig.py has a small controller.
@@ -88,7 +124,8 @@ The tuner can harm a guitar if one of these doesn't hold.
   tensions are cautious estimates for sound steel strings.
 - Each pickup is right to a cent. One that's an octave low stops the tuner before anything turns,
   but still goes unnoticed on a string that's listed in `--slack`, or is 550 cents or more sharp.
-  That string would be tightened an octave too high, which snaps most strings.
+  That string would be tightened an octave too high, which snaps most strings. If it's left alone,
+  the neck bears more than the tuner knows.
 - Each motor turns through gears of 12:1 or slower, on a post of a quarter inch or less. Nothing
   else turns the pegs, so run one tuner at a time on a rig. A string creeps by three cents a round
   at most, and a new one sags by 30 in a second's wait.
@@ -110,12 +147,13 @@ The proofs take the list above as given. They also trust the code that finds eac
 note, works out its tension, strength and stiffness, and adds up a tuning's total.
 
 **Before anything turns**
-- The tuner works from just the scale, gauges, tuning, range, tolerance, slack strings and stretch
-  that were read from the command line.
+- The tuner works from just the scale, gauges, tuning, range, tolerance, slack strings, stretch and
+  `--only` list that were read from the command line.
 - It only starts on a tuning that's inside the range, and leaves each string half a pound to spare.
 - No round begins if a string that isn't listed as slack is first heard over 650 cents flat.
 - Each peak is the highest, from 10 cents up to the stretch, that leaves its string and the neck a
-  pound. A stretch is refused just if a string has no such peak, or its dip doesn't leave a pound.
+  pound. A stretch is refused just if a string that's to be tuned has no such peak, or its dip
+  doesn't leave a pound.
 
 **Each round**
 - Its budget has the range that was entered and each string's own limits, rounded toward safety.
@@ -134,6 +172,7 @@ note, works out its tension, strength and stiffness, and adds up a tuning's tota
   string the way that it was commanded, whatever the backlash and the other motors did.
 - The budget holds a motor back only when one more hundredth of a degree wouldn't fit.
 - A motor is sent just the step that it was granted, and only once.
+- With `--only`, an unlisted string's motor is never sent a command to turn.
 - No round begins after a string went unheard, a step went unconfirmed, or the check below found a
   surprise. Only the rig's answer `done` confirms a step. Nor does one begin after a wait that was
   cut short.
@@ -145,12 +184,14 @@ note, works out its tension, strength and stiffness, and adds up a tuning's tota
 - The table has a row for each string, with the pitch that was heard after the last step, or a dash
   if it wasn't heard. A motor that didn't confirm its step may have moved the string since.
 - Unless a signal ends the tuner, the table is printed, or else the exit code is 4.
-- Without `--stretch`, a row says "in tune" just if that pitch is within the tolerance, and the
-  motors weren't stopped early. The pitch is the pickup's, so the string may be a cent farther out.
+- A row says "left alone" just if `--only` was given, and doesn't list its string.
+- Without `--stretch`, any other row says "in tune" just if that pitch is within the tolerance, and
+  the motors weren't stopped early. The pitch is the pickup's, so the string may be a cent farther
+  out.
 - With `--stretch`, a row says so only if all of that is true, and the string was heard at its peak
   and then got no step until after a wait, has been heard at its dip since its last loosening step,
   and had no round after its last wait. The steps are those that each round reported.
-- A tuning exits with 0 only if every row says so.
+- A tuning exits with 0 only if every row that isn't left alone says so.
 
 ## What's checked as it runs
 After every round, the tuner checks that each string moved no more than the steps can explain, and
@@ -170,6 +211,7 @@ hold or a rest, it checks that no string moved more than sag can explain.
   should.
 - That the strings arrive together and end in tune, even near their limits or the neck's, that
   rounds are a tenth of a second apart, and that tuning ends.
+- That with `--only`, the listed strings end in tune wherever the others leave the neck room.
 - That no peg drives its own string past its note, or in a restring past its peak.
 - That a restring's waits last a second, that its strings take turns, get three tries and end in
   tune, that sag doesn't stop it, and which strings are `WON'T HOLD`.
