@@ -494,7 +494,7 @@ test "a listed string gets its three tries, and one that's left alone none howev
     == Ending { halt: none, verdicts: left_alone_but(3, "WON'T HOLD"), holds: [0, 0, 0, 3, 0, 0] }
 }
 
-// With the top string on its note, the neck has 0.3 lb of room above it, or 0.15 lb below.
+// With the top string on its note, the neck has under 0.2 lb of room above it, or below.
 test "a string that the unlisted ones leave no room for its peak or its dip ends on its note" {
   (start, setup) = each(
     ("F2,A2,D3,G3,B3,D4", restring_setup(max_total: 106.0)),
@@ -504,6 +504,17 @@ test "a string that the unlisted ones leave no room for its peak or its dip ends
     ending = watch(with_only(setup, "1"))
     expect ending.halt is none and ending.verdicts == left_alone_but(5, "WON'T SETTLE")
     expect true_cents_off(5).abs() <= 3.0
+  }
+}
+
+// The peak needs 1.11 lb. The sharp strings and a pickup's error leave 1.10.
+test "a peak isn't lowered for unlisted strings that are sharp, even if they take its spare pound" {
+  setup = with_only(Setup { ..restring_setup(max_total: 105.84), stretch: 51 }, "5")
+  expect stretch.peak(setup, 1) == 51
+  guitar = Guitar { ..guitar_off_by([0.0, 0.0, 0.0, 0.0, 20.0, 32.0]), flex: 0.0 }
+  with Simulated = take guitar, Pegs = motors {
+    expect watch(setup).verdicts == left_alone_but(1, "WON'T SETTLE")
+    expect true_cents_off(1).abs() <= 3.0
   }
 }
 
@@ -531,11 +542,15 @@ test "any listed strings whose pegs work are restrung, if the neck has room" (
   var guitar = odd.guitar(least_grip: 0.2)
   guitar.flex /= 2.0  // Any more can drag a slack string silent, whose peg may not turn.
   whole = odd.setup()
-  shift = load_when_tuned(guitar, chosen) - whole.target().total()
+  tuned = load_when_tuned(guitar, chosen)
+  shift = tuned - whole.target().total()
+
+  // A higher maximum raises the planned peaks too, so it has to hold the whole stretch.
+  highest = tuned + 19.47 * (F64(2.0).pow(F64(odd.stretch) / 600.0) - 1.0) + 1.0
   setup = Setup {
     ..whole,
     min_total: whole.min_total + min(shift, 0.0),
-    max_total: whole.max_total + max(shift, 0.0),
+    max_total: if shift > 0.0 { max(whole.max_total, highest) } else { whole.max_total },
     only: chosen.set(),
   }
 
