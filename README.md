@@ -126,6 +126,8 @@ The tuner can harm a guitar if one of these doesn't hold.
   but still goes unnoticed on a string that's listed in `--slack`, or is 550 cents or more sharp.
   That string would be tightened an octave too high, which snaps most strings. If it's left alone,
   the neck bears more than the tuner knows.
+- Each motor is on its own string's peg. Two that are swapped can take the neck out of its range, or
+  turn a peg that `--only` leaves alone, before the tuner notices.
 - Each motor turns through gears of 12:1 or slower, on a post of a quarter inch or less. Nothing
   else turns the pegs, so run one tuner at a time on a rig. A string creeps by three cents a round
   at most, and a new one sags by 30 in a second's wait.
@@ -143,17 +145,22 @@ less isn't, so it can bring the neck near an end and then past it. The tuner sto
 neck outside its range, which is by half a pound and twice a pickup's error (0.24%) at most.
 
 ## What's proved
-The proofs take the list above as given. They also trust the code that finds each string's gauge and
-note, works out its tension, strength and stiffness, and adds up a tuning's total.
+The proofs take "What its safety rests on" as given. They also trust the code that finds each
+string's gauge and note, works out its cents, tension, strength and stiffness, and adds up a total.
+
+Each round has a *budget*: the tension that the neck and the strings have room for, which grants
+each motor its step. The rules on steps are proved of the budget. That the six motors all draw on
+the same one, and that a round records the steps that they were sent, is only tested.
 
 **Before anything turns**
 - The tuner works from just the scale, gauges, tuning, range, tolerance, slack strings, stretch and
   `--only` list that were read from the command line.
 - It only starts on a tuning that's inside the range, and leaves each string half a pound to spare.
 - No round begins if a string that isn't listed as slack is first heard over 650 cents flat.
-- Each peak is the highest, from 10 cents up to the stretch, that leaves its string and the neck a
-  pound. A stretch is refused just if a string that's to be tuned has no such peak, or its dip
-  doesn't leave a pound.
+- Each planned peak is the highest, from 10 cents up to the stretch, that leaves its string and the
+  neck a pound to spare. A stretch is refused just if a string that's to be tuned has no such peak,
+  or its dip doesn't leave the neck a pound. Both suppose that the other five are on their notes,
+  which with `--only` they may not be.
 
 **Each round**
 - Its budget has the range that was entered and each string's own limits, rounded toward safety.
@@ -173,12 +180,10 @@ note, works out its tension, strength and stiffness, and adds up a tuning's tota
 - The budget holds a motor back only when one more hundredth of a degree wouldn't fit.
 - A motor is sent just the step that it was granted, and only once.
 - With `--only`, an unlisted string's motor is never sent a command to turn.
-- No round begins after a string went unheard, a step went unconfirmed, or the check below found a
-  surprise. Only the rig's answer `done` confirms a step. Nor does one begin after a wait that was
-  cut short.
-- With `--stretch`, a tightening step and the spring back from the round's loosening steps together
-  fit the room that was worked out for that string. That this is the room up to its peak or its note
-  is only tested.
+- No round begins after a string went unheard, a motor didn't answer `done`, a hold or a rest was
+  cut short, or a check under "What's checked as it runs" failed.
+- With `--stretch`, no step tightens a string past the limit that the tuner set for it, even as the
+  neck springs back. That this limit is its peak or its note is only tested.
 
 **The report**
 - The table has a row for each string, with the pitch that was heard after the last step, or a dash
@@ -188,10 +193,15 @@ note, works out its tension, strength and stiffness, and adds up a tuning's tota
 - Without `--stretch`, any other row says "in tune" just if that pitch is within the tolerance, and
   the motors weren't stopped early. The pitch is the pickup's, so the string may be a cent farther
   out.
-- With `--stretch`, a row says so only if all of that is true, and the string was heard at its peak
-  and then got no step until after a wait, has been heard at its dip since its last loosening step,
-  and had no round after its last wait. The steps are those that each round reported.
-- A tuning exits with 0 only if every row that isn't left alone says so.
+- With `--stretch`, a row says "in tune" only if that's so, and these three are too:
+  - The string was heard at its peak, and its peg then stayed still through a hold. It may have
+    sagged or been dragged below its peak before the hold began.
+  - It has been heard as low as its dip, and its peg hasn't been loosened since. That the dip came
+    after the peak isn't proved: a string that started flat and was never let down can pass
+    (REVIEWS.md, bug 1).
+  - No peg turned after the last rest.
+- A tuning exits with 0 only if every row says "in tune" or "left alone". With `--stretch`, that
+  doesn't show that the neck ever reached its minimum.
 
 ## What's checked as it runs
 After every round, the tuner checks that each string moved no more than the steps can explain, and
