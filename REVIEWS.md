@@ -4,8 +4,9 @@
 I ran the built program on 2,000 random simulated guitars, and on 2,600 more behind a TCP rig of my
 own. That had flex up to a tenth, backlash, noise, sag, and weak, slipping and backward pegs. I also
 tried odd and extreme options, signals, a full or closed output, and the gaps that README.md names.
-No run panicked. With sound pickups and motors, no step broke a string, took the neck out of its
-range, or went to an unlisted string's motor.
+No run panicked. With sound pickups and motors, no string broke, no unlisted string's motor got a
+step, and the neck only left its range in runs where strings sagged, as rule 8 allows. I cut off
+three runs at 200 s, all with strings that never stop sagging.
 
 Unless it says otherwise, each case below has
 `--scale 25.5 --gauges 46w,36w,26w,17,13,10 --tuning E2,A2,D3,G3,B3,E4 --max-tension 120`.
