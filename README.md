@@ -193,7 +193,7 @@ the same one, and that a round records the steps that they were sent, is only te
 - Without `--stretch`, any other row says "in tune" just if that pitch is within the tolerance, and
   the motors weren't stopped early. The pitch is the pickup's, so the string may be a cent farther
   out.
-- With `--stretch`, a row says "in tune" only if that's so, and these three are too:
+- With `--stretch`, "in tune" needs all of that, and three more things:
   - The string was heard at its peak, and its peg then stayed still through a hold. It may have
     sagged or been dragged below its peak before the hold began.
   - It has been heard as low as its dip, and its peg hasn't been loosened since. That the dip came
