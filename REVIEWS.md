@@ -62,3 +62,66 @@ README.md or NOTES.md already names the first five, wholly or in part. Each coul
   it's heard there, but the others go on and drag it down. With a flex of 0.05 and one quick peg,
   `--stretch 20` held that string at +10. With a flex of a tenth, a string that began a semitone
   sharp was held 247 cents flat.
+
+## 2027-01-07, a second review, of commit c3beab7
+I looked where the review above didn't, and number my bugs on from its three.
+- **The rig's protocol,** in 29 runs: slow, dripped, split, oversized and garbled answers, reset and
+  lingering connections, a controller that serves one command at a time, pickups that drop out or
+  jump an octave, a string that snaps, and signals in the slowest rounds. I found no bug there.
+- **Over 80,000 random guitars,** on a scratch copy with its sleeps taken out. They had eleven sets
+  of strings, odd scales and gauges, notes near breaking, up to 40 degrees of backlash, pegs that
+  only turn one way, and sag that springs the neck back. Some were killed midway and run again. No
+  run panicked, and none took the neck over its maximum.
+
+I saw everything below on the program as it's committed. Unless it says otherwise, each case has the
+scale, gauges, tuning and maximum that are given above, and `--min-tension 60`. "My rig" has
+src/simulator.stet's physics and default pegs, over TCP. A fresh string starts 700 cents flat.
+
+### Bugs, worst first
+**4. Sag that's allowed stops a restring, and a sound string's motor is blamed.**
+- Input: `--only 6,5,4 --slack 6,5,4 --stretch 50`, on my rig with a flex of 0.05. Those three
+  strings are fresh, and each sags 30 cents, once, in the hold. The neck springs back from that as
+  it does from a loosened peg, which neither the simulator nor test/rig.py models.
+- Right answer: all three in tune, and exit code 0, as with a flex of 0.04. The restring ticket says
+  that 30 cents of sag in a wait doesn't stop the run. README.md lets one string's change move each
+  other by a tenth of it, and NOTES.md only has a string that's left alone stop the run if it moves
+  by more than flex or sag can explain. NOTES.md's line that a rise of five cents in a hold stops
+  the run is at odds with all three.
+- It stopped after the hold, with exit code 3 and `string 3 moved in a way that its step can't
+  explain; check its motor and gauge`. Motor 3 never got a step. The new strings were left 21 cents
+  sharp.
+- It happens without `--only` too: six fresh strings, all slack, with a flex of 0.04, where all but
+  string 1 sag. String 1 is blamed, and left 54 cents sharp.
+
+**5. One string that won't hold gets sound strings left flat, and called `WON'T SETTLE`.**
+- Input: six fresh strings, all slack, with `--stretch 50`, on my rig with a flex of 0.03. String 3
+  sags 20 cents in every hold and rest, as the simulator's `sag` does it, with no spring back. The
+  other five never sag, and their pegs and pickups are perfect.
+- Right answer: string 3 is `WON'T HOLD` and the other five are in tune, so that the technician
+  knows which string to replace. The neck has 10 lb of room either way.
+- Strings 6, 4 and 1 were `WON'T SETTLE` too, at -3.2, -3.1 and -3.3 cents. The run had 18 holds and
+  rests where six would do, and took 44 s. A flex of 0.02 is enough, with string 2 sagging 30 cents.
+  With a flex of 0.05 and string 3 sagging 30, a sound string was left 5.1 cents flat.
+- If the neck does spring back from the sag, the first case comes out right.
+
+**6. A sound guitar takes three minutes to tune down beside a string that's near its limit.**
+- Input: `--scale 26 --gauges 49w,38w,28w,18,14,11 --tuning D2,G2,C3,F3,A3,G4 --min-tension 60
+  --max-tension 160 --simulate E2,A2,D3,G3,B3,G4`.
+- Right answer: the same report in seconds. It takes 7 s with `--scale 25.9`, and 3 s if string 1
+  starts at E4. NOTES.md says that the others come down "more slowly" beside such a string, but
+  this tuning is accepted, and SPEC.md's job is one of seconds.
+- It took 175 s, printing nothing meanwhile, and ended in tune. It's a narrow case: string 1's note
+  is 0.55 lb from breaking, and under half a pound is refused.
+
+### For the owner to decide
+- **A pickup that freezes is taken for a slipping peg, which is turned again and again.** README.md
+  supposes that pickups are right, but only warns of the octave. Take `Guitar([-2] * 6)` with
+  `--stretch 50`, and have pickup 3 repeat its first answer. That string went to 47.4 lb, where its
+  note is 16.6, and the neck to 134 lb. The row said 13.1 lb and `WON'T SETTLE`, with exit code 1
+  and no message. Without `--stretch`, the string only went to 19.1 lb.
+- **README.md's 4% under the tuning's total isn't enough for strings that keep sagging.** On my rig,
+  six fresh strings that each lose 2 cents a round, with `--min-tension 99.4 --stretch 50`, took the
+  neck to 99.2 lb. The run stopped there, as rule 8 says, with three strings 58 to 78 cents flat.
+- **If `--only` is given twice, the first is dropped with no message.** With `--only 6 --only 1
+  --tuning D2,A2,D3,G3,B3,D4`, from standard tuning, string 6 was `left alone` at 202 cents sharp,
+  and the exit code was 0.
