@@ -785,3 +785,35 @@ test "any guitar is kept safe and no other peg turns, whichever strings are list
     expect turned_strings().all(string => chosen.has(string))
   }
 }
+
+// A pickup that has an `answers_left` gives that many true answers, and then repeats the last.
+data Freezes { answers_left: [Int?; 6], answers: [Hertz?; 6] = [none; 6] }
+
+fn Freezes.answer(edit self, string: StringIndex, pitch: Hertz?) -> Hertz? {
+  if @answers_left[string] != 0 { @answers[string] = pitch }
+  if @answers_left[string] is some(left) and left > 0 { @answers_left[string] = left - 1 }
+  @answers[string]
+}
+
+shared port Freezing = Freezes { answer }
+
+type FreezingPickups {}
+
+FreezingPickups is Pegs {
+  forward turn
+
+  fn listen(self, string: StringIndex) -> Pegs.listen {
+    pitch = Freezing.answer(string, Simulated.pitch(string)) else return :silent
+    :heard(pitch)
+  }
+}
+
+fn frozen_from_the_start(string: StringIndex) -> Freezes {
+  Freezes { answers_left: per_string(i => if i == string { 1 } else { none }) }
+}
+
+test "a frozen pickup doesn't get the neck overloaded in a restring"
+    with Simulated = guitar_at(flat), Freezing = frozen_from_the_start(3), Pegs = motors {
+  setup = stretched(electric(min_total: 60.0, max_total: 120.0))
+  with Pegs = (FreezingPickups {}) { expect tune_safely(setup).halt is none }
+}
