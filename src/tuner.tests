@@ -817,3 +817,72 @@ test "a frozen pickup doesn't get the neck overloaded in a restring"
   setup = stretched(electric(min_total: 60.0, max_total: 120.0))
   with Pegs = (FreezingPickups {}) { expect tune_safely(setup).halt is none }
 }
+
+// Where each peg stands, and where it stood when its string was last heard to move. This goes by
+// the commands and the answers alone, and shares nothing with the tuner's own marks.
+data Protractor {
+  ticks: [Int; 6] = [0; 6],
+  marks: [(Int, Hertz)?; 6] = [none; 6],
+  farthest: Int = 0,
+}
+
+fn Protractor.see_turn(edit self, string: StringIndex, step: Step) {
+  (mark, _) = @marks[string] else panic("a peg turned before its string was heard")
+  @ticks[string] += step
+  @farthest = max(@farthest, (@ticks[string] - mark).abs())
+}
+
+fn Protractor.hear(edit self, string: StringIndex, pitch: Hertz) {
+  if @marks[string] is some((_, marked)) and 1200.0 * (pitch / marked).log2().abs() <= 5.0 {
+    return
+  }
+
+  @marks[string] = (@ticks[string], pitch)
+}
+
+fn Protractor.most_degrees(self) -> F64 { F64(@farthest) / 100.0 }
+
+shared port Measured = Protractor { see_turn, hear, most_degrees }
+
+type MeasuredPegs {}
+
+MeasuredPegs is Pegs {
+  fn turn(self, string: StringIndex, step: Step) -> Pegs.turn {
+    Measured.see_turn(string, step)
+    Pegs.turn(string, step)
+  }
+
+  fn listen(self, string: StringIndex) -> Pegs.listen {
+    :heard(pitch) = Pegs.listen(string) else return :silent
+    Measured.hear(string, pitch)
+    :heard(pitch)
+  }
+}
+
+type Answers = Int where 1 <= it <= 60
+type Fault = sound | slips | freezes_after(Answers)
+
+test "no peg turns more than 90 degrees from where its string was last heard to move" (
+  odd: [OddString; 6],
+  flex: Percent,
+  faults: [Fault; 6],
+  stretch: Stretch?,
+) {
+  set_time_limit(120s)
+  var guitar = odd_guitar(odd, flex)
+  for i in 0..6 {
+    if faults[i] is :slips { guitar.pegs[i].grip = 0.0 }
+  }
+
+  answers_left = per_string(i => if faults[i] is :freezes_after(count) { Int(count) } else { none })
+  with Simulated = take guitar,
+      Freezing = (Freezes { answers_left }),
+      Measured = (Protractor {}),
+      Pegs = motors {
+    with Pegs = (FreezingPickups {}) {
+      with Pegs = (MeasuredPegs {}) { _ = tune(Setup { ..electric(max_total: 140.0), stretch }) }
+    }
+
+    expect Measured.most_degrees() <= 90.0
+  }
+}
