@@ -406,6 +406,12 @@ test "a string that never stops sagging is reported, and the others finish"
   expect ending.halt is none and ending.verdicts == all_in_tune_but(3, verdict)
 }
 
+test "a string that won't hold doesn't get the sound ones left flat"
+    with Simulated = (Guitar { ..guitar_at(fresh), flex: 0.03 }), Pegs = motors {
+  ending = watch_sagging(restring_setup(), only_third(Sag { per_wait: List.filled(18, 20.0) }))
+  expect ending.halt is none and ending.verdicts == all_in_tune_but(3, "WON'T HOLD")
+}
+
 test "a string that falls or rises in a wait by more than sag can explain stops the run"
     with Simulated = guitar_at(flat), Pegs = motors {
   cents = each(40.0, -6.0)
