@@ -440,6 +440,7 @@ test "any new strings are kept safe and judged fairly, however they slip" (odd: 
 }
 
 type Tenths = Int where 0 <= it <= 30
+type SagCents = Int where 0 <= it <= 30
 
 // There's no minimum, since sag alone may take a neck under one.
 test "no sag stops the run" (
@@ -457,6 +458,20 @@ test "no sag stops the run" (
 
   with Simulated = odd.guitar(least_grip: 0.2), Pegs = motors {
     expect watch_sagging(Setup { ..odd.setup(), min_total: 0.0 }, sags).halt is none
+  }
+}
+
+test "any sound strings end in tune beside one that sags in every wait" (
+  odd: OddGuitar,
+  string: StringIndex,
+  cents: SagCents,
+) {
+  set_time_limit(120s)
+  sags =
+    per_string(i => Sag { per_wait: List.filled(if i == string { 100 } else { 0 }, F64(cents)) })
+  with Simulated = odd.guitar(least_grip: 0.2), Pegs = motors {
+    verdicts = watch_sagging(Setup { ..odd.setup(), min_total: 0.0 }, sags).verdicts
+    expect verdicts == all_in_tune_but(string, verdicts[string])
   }
 }
 
