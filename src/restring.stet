@@ -57,13 +57,15 @@ pub fn Restring.advance(edit self, trails: [Trail; 6]) -> Bool {
     }
     :settle => {
       astray = (@at(:settling) + @at(:done)).filter(string => @is_astray(trails, string))
-      if astray.is_empty() or @extra_dips == max_extra_dips {
+
+      // If this move has dragged a finished string off its note, another one brings it back.
+      if not astray.is_empty() and @extra_dips < max_extra_dips {
+        for string in astray { @stages[string] = :stretched }
+        @extra_dips += 1
+      } else if @at(:done).all(string => @is_near_note(trails, string)) {
         @move = :rest
         return true
       }
-
-      for string in astray { @stages[string] = :stretched }
-      @extra_dips += 1
     }
     :rest => {
       for string in 0..6 {
