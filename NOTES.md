@@ -28,6 +28,7 @@
    below, and held through the rest.
 10. With `--only`, the peg of a string that I haven't listed never turns.
 11. A run with `--only` exits with 0 only if every listed string is in tune.
+12. No peg turns more than 90 degrees from where its string was last heard to move.
 
 ## Other rules
 - The gauges are trusted as they're entered.
@@ -63,6 +64,8 @@
 - A peg is rested after 45 degrees or 25 steps that bring its string no nearer, and the others go
   on. It's tried again when they're done, until two passes in a row gain less than a tenth of a
   pound. A step that's shortened in case a motor is on backward only counts toward the 45 degrees.
+- A peg that's 45 degrees from its mark waits until the others are done, and then goes on by itself.
+  One that stands at the limit, or had a step cut short by it, counts as held back for the whole run.
 - The scale is from 10 to 50 inches and a gauge from 5 to 200, which catches the wrong unit. A
   plain string's gauge is 30 at most, which catches a set that's typed without its `w` or `b`.
 - Notes are from C0 to B9, with A4 at 440 Hz. The tolerance is from 1 to 50 cents.

@@ -125,7 +125,7 @@ The tuner can harm a guitar if one of these doesn't hold.
 - Each pickup is right to a cent. One that's an octave low stops the tuner before anything turns,
   but still goes unnoticed on a string that's listed in `--slack`, or is 550 cents or more sharp.
   That string would be tightened an octave too high, which snaps most strings. If it's left alone,
-  the neck bears more than the tuner knows.
+  the neck bears more than the tuner knows. For one that freezes, see "A peg that turns unheard".
 - Each motor is on its own string's peg. Two that are swapped can take the neck out of its range, or
   turn a peg that `--only` leaves alone, before the tuner notices.
 - Each motor turns through gears of 12:1 or slower, on a post of a quarter inch or less. Nothing
@@ -143,6 +143,23 @@ pound toward that end in a round. Nothing is ever risked past a string's breakin
 A backward motor stops the run once it's noticed. One that moves its string by five cents a round or
 less isn't, so it can bring the neck near an end and then past it. The tuner stops when it hears the
 neck outside its range, which is by half a pound and twice a pickup's error (0.24%) at most.
+
+## A peg that turns unheard
+A frozen pickup can't be told from a slipping peg, so both have one limit. Each peg has a *mark*:
+where it stood when its string was first heard. The mark moves to where the peg stands whenever the
+string is heard over five cents from its pitch at the mark. No peg is turned more than 90 degrees
+either way from its mark, which leaves room for 40 degrees of backlash. If that holds a peg back and
+its string ends `WON'T SETTLE`, a message names the string, and says to check its peg and pickup.
+
+With a frozen pickup, those 90 degrees still add or take off load that the tuner doesn't hear, and
+the report doesn't show. On the quickest pegs, with the light set above, that's at most:
+
+| String | 6 | 5 | 4 | 3 | 2 | 1 |
+|-|-|-|-|-|-|-|
+| Pounds | 8.0 | 6.2 | 4.7 | 7.0 | 4.0 | 2.4 |
+
+It's more with heavier strings or a shorter scale, and each frozen pickup adds its own. It can take
+the neck out of its range, or break a string, if either has less room than that.
 
 ## What's proved
 The proofs take "What its safety rests on" as given. They also trust the code that finds each
@@ -179,6 +196,8 @@ the same one, and that a round records the steps that they were sent, is only te
   string the way that it was commanded, whatever the backlash and the other motors did.
 - The budget holds a motor back only when one more hundredth of a degree wouldn't fit.
 - A motor is sent just the step that it was granted, and only once.
+- The budget is never asked for a step that would leave a peg over 90 degrees from its mark. Keeping
+  the marks is only tested.
 - With `--only`, an unlisted string's motor is never sent a command to turn.
 - No round begins after a string went unheard, a motor didn't answer `done`, a hold or a rest was
   cut short, or a check under "What's checked as it runs" failed.
@@ -229,5 +248,7 @@ hold or a rest, it checks that no string moved more than sag can explain.
   were sent.
 - Whole tunings, with the true tensions checked at every moment, under reordered motors, jams, lost
   and late commands, noisy or octave-low pickups, worn pegs and backward motors.
+- That no peg turns over 90 degrees unheard, whichever pegs slip or pickups freeze, and that sound
+  pegs with up to 40 degrees of backlash end in tune.
 - Parsing the command line, signals, the table's layout and other columns, the messages, exit codes
   1 to 3, and the rest of the rig's protocol.

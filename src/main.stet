@@ -92,17 +92,18 @@ fn print_report(setup: Setup, outcome: Outcome) -> u8 {
 
   // Unlike a buffered print, this leaves the exit code to us if the reader has gone.
   io.write_stdout(report.strings_table(setup, outcome)) catch e {
-    explain_halt(setup, outcome)
+    log_messages(setup, outcome)
     return complain(4, "the report was lost: {e}")
   }
 
-  explain_halt(setup, outcome)
+  log_messages(setup, outcome)
   report.exit_code(setup, outcome)
 }
 
-fn explain_halt(setup: Setup, outcome: Outcome) {
-  halt = outcome.halt else return
-  Log.line("tuner: stopped: {system.unquoted_line(report.explain(setup, halt))}")
+fn log_messages(setup: Setup, outcome: Outcome) {
+  for message in report.messages(setup, outcome) {
+    Log.line("tuner: {system.unquoted_line(message)}")
+  }
 }
 
 // This is longer than a round in which every command times out.

@@ -1,6 +1,7 @@
 // Tells the technician how each string ended up.
 import unicode
 import ./budget { StringIndex }
+import ./mark { max_unheard }
 import ./setup { Setup, max_flat_cents }
 import ./stretch
 import ./tensions { string_number, strings }
@@ -125,7 +126,21 @@ pub fn strings_table(setup: Setup, outcome: Outcome) -> Text {
   unicode.format_table(rows, alignments)
 }
 
-pub fn explain(setup: Setup, halt: Halt) -> Text {
+// What the technician has to know that the table doesn't show.
+pub fn messages(setup: Setup, outcome: Outcome) -> List<Text> {
+  if outcome.halt is some(halt) { return ["stopped: {explain(setup, halt)}"] }
+  strings
+    .filter(
+      string => outcome.was_held_back[string] and verdict(setup, outcome, string) is :unsettled
+    )
+    .map(string => explain_holding_back(string))
+}
+
+fn explain_holding_back(string: StringIndex) -> Text {
+  "string {string_number(string)} wasn't heard to move in {max_unheard / 100} degrees of turning; check its peg and pickup"
+}
+
+fn explain(setup: Setup, halt: Halt) -> Text {
   match halt {
     :unsafe(danger, tensions) => "the guitar has {setup.describe(danger, tensions)}"
     :unheard(string) => "string {string_number(string)} can't be heard"

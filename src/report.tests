@@ -68,6 +68,19 @@ test "a stop names the string as a guitarist counts it" {
     == "string 1 moved in a way that its step can't explain; check its motor and gauge"
 }
 
+test "a peg that was held back is named just if its string won't settle" {
+  outcome = Outcome {
+    ..ended_off_by([0.0, -50.0, 0.0, -200.0, 0.0, 9.0]),
+    was_held_back: [true, false, false, true, false, true],
+  }
+
+  expect messages(electric(), outcome) == [
+    "string 3 wasn't heard to move in 90 degrees of turning; check its peg and pickup",
+    "string 1 wasn't heard to move in 90 degrees of turning; check its peg and pickup",
+  ]
+  expect messages(electric(), Outcome { ..outcome, halt: :interrupted }) == ["stopped: interrupted"]
+}
+
 // Takes all six strings through these events, each with how many cents sharp they were then heard.
 fn restrung(events: [(Event, F64)]) -> Outcome {
   var outcome = ended_off_by([0.0; 6])

@@ -1,5 +1,6 @@
 // Remembers what a string has been through, so that its verdict doesn't rest on the plan.
 import ./budget { Step }
+import ./mark { Mark }
 import ./note { Hertz }
 import ./tensions { per_string }
 
@@ -13,6 +14,7 @@ pub type Trail {
   pub readonly lowest: Hertz? = none,       // since its peg was last commanded to loosen
   pub readonly before_rest: Hertz? = none,  // if the last event was a wait
   pub readonly has_play: Bool = false,      // whether its peg's last turn was to loosen
+  pub readonly mark: Mark? = none,
   history: ProofOnly<List<Entry>> = proof_only([]),
 }
   claim @latest == @history.last()?.heard
@@ -60,6 +62,8 @@ pub fn Trail.new() -> Trail {
 
 pub fn Trail.pitch(self) -> Hertz { @latest else panic("a trail begins before any peg turns") }
 
+pub fn Trail.peg_mark(self) -> Mark { @mark else panic("a trail begins before any peg turns") }
+
 fn Trail.after(self, event: Event, heard: Hertz) -> Trail {
   claim identical(result.history, @history + [Entry { event, heard }])
 
@@ -71,6 +75,7 @@ fn Trail.after(self, event: Event, heard: Hertz) -> Trail {
     lowest: if step >= 0 and @lowest is some(pitch) and pitch < heard { pitch } else { heard },
     before_rest: if event is :waited { @latest } else { none },
     has_play: if step == 0 { @has_play } else { step < 0 },
+    mark: if @mark is some(earlier) { earlier.after(step, heard) } else { Mark { pitch: heard } },
     history: proof_only(@history + [Entry { event, heard }]),
   }
 }

@@ -2,6 +2,7 @@
 import tasks
 import ./budget { Budget, Danger, Step, StringIndex }
 import ./direction
+import ./mark { Reach, max_unheard }
 import ./note { Hertz }
 import ./pace
 import ./pegs { Pegs }
@@ -17,6 +18,10 @@ import ./watch { Progress }
 const max_wasted_passes = 2
 const min_gain_pounds = 0.1
 
+// For the same reason, a sound peg can use up its turn from its mark before it's heard. So it only
+// takes the second half by itself, once the others are done.
+const max_unheard_together = max_unheard / 2
+
 // Why every motor was stopped before the tuning was finished.
 pub type Halt =
   | unsafe(Danger, Tensions)
@@ -27,13 +32,19 @@ pub type Halt =
   | interrupted
 
 // `pitches` were heard after the last step. It has none for a string that couldn't be heard then.
-pub data Outcome { pitches: [Hertz?; 6], halt: Halt?, trails: [Trail; 6] = [Trail.new(); 6] }
+pub data Outcome {
+  pitches: [Hertz?; 6],
+  halt: Halt?,
+  trails: [Trail; 6] = [Trail.new(); 6],
+  was_held_back: [Bool; 6] = [false; 6],  // by the limit on turning from its mark, at any time
+}
 
 type Tuner {
   setup: Setup,
   pitches: [Hertz?; 6],
   is_trusted: [Bool; 6] = [false; 6],
   trails: [Trail; 6] = [Trail.new(); 6],
+  was_held_back: [Bool; 6] = [false; 6],
   restring: Restring? = none,
   is_coming_up: Bool,  // whether these are new strings, and the neck has yet to reach its minimum
 }
@@ -101,15 +112,23 @@ pub fn tune(setup: Setup) -> Outcome {
         and every i in 0..6 { pace.stops_within(budget, steps, i, headroom[i]) })
   }
 
+  // No step would leave a peg more than 90 degrees from its mark.
+  claim before round.turn_pegs(_, steps) {
+    last trail.extend(_, _, _) returned trails and every i in 0..6 {
+      trails[i].mark is some(mark) and (mark.offset + steps[i]).abs() <= 9000
+    }
+  }
+
   claim ends_with_last_pitches(result)
 
   first_heard = tasks.uncanceled(forever, round.listen_to_all)
   var tuner = Tuner { setup, pitches: first_heard, is_coming_up: setup.stretch is not none }
-  tuner.run() catch halt {
-    return Outcome { pitches: tuner.pitches, halt, trails: tuner.trails }
-  }
+  tuner.run() catch halt { return tuner.outcome(halt) }
+  tuner.outcome(none)
+}
 
-  Outcome { pitches: tuner.pitches, halt: none, trails: tuner.trails }
+fn Tuner.outcome(self, halt: Halt?) -> Outcome {
+  Outcome { pitches: @pitches, halt, trails: @trails, was_held_back: @was_held_back }
 }
 
 fn Tuner.run(edit self) {
@@ -197,11 +216,12 @@ fn Tuner.run_pass(edit self) {
 
     before = @tensions()
     budget = @open_budget()
-    proposed = pace.propose_steps(budget, @gaps(budget, progress))
+    proposed = @propose_steps(budget, per_string(string => progress[string].is_stalled()))
     hedged = pace.hedge_steps(budget, proposed)
 
-    // Whatever was planned, an unlisted string gets no step.
-    var steps: [Step; 6] = per_string(i => if @setup.is_left_alone(i) { 0 } else { hedged[i] })
+    // Whatever was planned, no peg passes its limit, and an unlisted string gets no step.
+    allowed = @shorten(hedged, max_unheard)
+    var steps: [Step; 6] = per_string(i => if @setup.is_left_alone(i) { 0 } else { allowed[i] })
     if @restring is some(plan) {
       steps = pace.stop_short(budget, steps, plan.headroom(@trails))
     }
@@ -219,6 +239,9 @@ fn Tuner.run_pass(edit self) {
 
     @is_trusted = direction.trusted_after(turned.budget, reading)
     @trails = trail.extend(@trails, per_string(i => Event.stepped(turned.steps[i])), @heard())
+    @was_held_back = per_string(i => {
+      @was_held_back[i] or allowed[i] != hedged[i] or @trails[i].peg_mark().is_at_limit()
+    })
 
     if turned.steps.all(step => step == 0) { return }
     for string, cents in @cents_to_go() {
@@ -270,16 +293,35 @@ fn Tuner.run_round(edit self, budget: Budget, wanted: [Step; 6]) -> round.Round 
   })
 }
 
-// The tension that each string should work toward gaining.
-fn Tuner.gaps(self, budget: Budget, progress: [Progress; 6]) -> Tensions {
-  if @restring is some(plan) {
-    return plan.choose_gaps(budget, @trails, per_string(string => progress[string].is_stalled()))
-  }
+fn Tuner.propose_steps(self, budget: Budget, is_stalled: [Bool; 6]) -> [Step; 6] {
+  wanted = @steps_in_reach(budget, is_stalled, max_unheard_together)
+  together = @shorten(wanted, max_unheard_together)
+  if together.any(step => step != 0) { return together }
 
+  alone = @steps_in_reach(budget, is_stalled, max_unheard)
+  first = strings.first_where(string => alone[string] != 0)
+  per_string(string => if first == string { alone[string] } else { 0 })
+}
+
+// A peg that can go no farther counts as stalled, so that the others don't wait for it.
+fn Tuner.steps_in_reach(self, budget: Budget, is_stalled: [Bool; 6], reach: Reach) -> [Step; 6] {
+  gaps = @gaps(budget, is_stalled)
+  is_resting =
+    per_string(i => is_stalled[i] or @trails[i].peg_mark().is_out_of_reach(gaps.pounds[i], reach))
+  pace.propose_steps(budget, @gaps(budget, is_resting))
+}
+
+fn Tuner.shorten(self, steps: [Step; 6], reach: Reach) -> [Step; 6] {
+  per_string(string => @trails[string].peg_mark().shorten(steps[string], reach))
+}
+
+// The tension that each string should work toward gaining.
+fn Tuner.gaps(self, budget: Budget, is_stalled: [Bool; 6]) -> Tensions {
+  if @restring is some(plan) { return plan.choose_gaps(budget, @trails, is_stalled) }
   cents_off = @cents_off()
   is_on_note = per_string(string => cents_off[string].abs() <= @setup.aim())
   gaps = pace.choose_gaps(budget, @to_go(), is_on_note)
-  Tensions.of(string => if progress[string].is_stalled() { 0.0 } else { gaps.pounds[string] })
+  Tensions.of(string => if is_stalled[string] { 0.0 } else { gaps.pounds[string] })
 }
 
 // Without every string's pitch the neck's load is unknown, so nothing can go on.

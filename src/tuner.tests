@@ -1,6 +1,7 @@
 import sim
 import ./guitars { Chosen, electric, standard, stretched, tuning, with_only }
 import ./pegs { Pegs }
+import ./report
 import ./setup { Gauges, StringSet, Stretch, Tolerance, Tuning }
 import ./wire { Scale }
 import ./simulator { Guitar, Motors, Peg, Simulated }
@@ -181,14 +182,14 @@ fn Commands.is_due(edit self) -> Bool {
 
 shared port Slips = Commands { is_due }
 
-// These grips gain 0.04 and 0.06 lb in each pass.
+// These grips gain 0.04 and 0.06 lb in each pass. The string is so slack that this can be heard.
 test "passes go on just while two of them gain a tenth of a pound" {
   (grip, goes_on) = each((0.012, false), (0.017, true))
-  var guitar = Guitar { ..guitar_at("E2,A2,D3,E3,B3,E4"), flex: 0.0 }
+  var guitar = Guitar { ..guitar_at("E2,A2,D3,G2,B3,E4"), flex: 0.0 }
   guitar.pegs[3].grip = grip
   with Simulated = take guitar, Slips = (Commands {}), Pegs = motors {
     start = Simulated.true_tensions().total()
-    with Pegs = (SlippingMotors {}) { expect tune(electric()).halt is none }
+    with Pegs = (SlippingMotors {}) { expect tune(all_slack(electric())).halt is none }
     expect (Simulated.true_tensions().total() - start > 0.5) == goes_on
   }
 }
@@ -859,6 +860,41 @@ MeasuredPegs is Pegs {
   }
 }
 
+test "a frozen pickup's peg is held back at 90 degrees, up or down, with a stretch or without" {
+  (start, way) = each((flat, 1), ("E2,A2,D3,A#3,B3,E4", -1))
+  setup = each(electric(), stretched(electric()))
+  with Simulated = guitar_at(start), Freezing = frozen_from_the_start(3), Pegs = motors {
+    outcome = with Pegs = (FreezingPickups {}) { tune_safely(setup) }
+    expect outcome.halt is none and out_of_tune(setup) == [3]
+    expect outcome.was_held_back == per_string(string => string == 3)
+
+    turned = Pegs.turn.calls.filter(call => call.args.string == 3).sum(call => Int(call.args.step))
+    expect turned == 9000 * way
+  }
+}
+
+// Its first step is barely heard, so its second takes it to 90 degrees. That one is heard.
+test "a worn peg isn't held back if its string moves just in time" {
+  var guitar = guitar_at("E2,A2,D3,G3,B3,D4")
+  guitar.pegs[5] = Peg { backlash: 40.0, play: 40.0 }
+  with Simulated = take guitar, Pegs = motors {
+    expect tune(electric()).was_held_back == [false; 6] and out_of_tune(electric()) == []
+    expect Pegs.turn.calls[..2].all(call => call.args.step == 4500)
+  }
+}
+
+// If the top string's peg kept turning beside the others, its pitch would stand still.
+test "a weak peg that the others drag back doesn't use up its 90 degrees" {
+  var guitar = Guitar { ..guitar_at("C#2,A2,B2,F#3,F#3,D4"), flex: 0.1 }
+  for string, grip in [0.2, 0.4, 0.2, 0.4, 0.2, 0.2] {
+    guitar.pegs[string] = Peg { grip, backlash: 0.0 }
+  }
+
+  with Simulated = take guitar, Pegs = motors {
+    expect tune_safely(electric()).halt is none and out_of_tune(electric()) == []
+  }
+}
+
 type Answers = Int where 1 <= it <= 60
 type Fault = sound | slips | freezes_after(Answers)
 
@@ -884,5 +920,26 @@ test "no peg turns more than 90 degrees from where its string was last heard to 
     }
 
     expect Measured.most_degrees() <= 90.0
+  }
+}
+
+// Each peg may have anything from none to all of its backlash to take up before it tightens.
+test "any sound pegs with up to 40 degrees of backlash end in tune, with a stretch or without" (
+  odd: [OddString; 6],
+  play: [Percent; 6],
+  flex: Percent,
+  stretch: Stretch?,
+) {
+  set_time_limit(120s)
+  var guitar = odd_guitar(odd, flex)
+  for i, edit peg in guitar.pegs {
+    backlash = 4.0 * peg.backlash
+    peg = Peg { grip: 0.2 + 0.8 * peg.grip, backlash, play: backlash * F64(play[i]) / 100.0 }
+  }
+
+  setup = Setup { ..electric(max_total: 140.0), stretch }
+  with Simulated = take guitar, Pegs = motors {
+    expect report.exit_code(setup, tune_safely(setup)) == 0
+    expect out_of_tune(setup) == []
   }
 }
