@@ -546,6 +546,15 @@ test "a listed string isn't let down while the unlisted ones keep the neck under
   expect Pegs.turn.calls.all(call => call.args.step > 0)
 }
 
+// The two flat strings keep the neck under its minimum, so the top one can't be let down.
+test "a string that's still at its peak, or has only sagged to its note, isn't in tune"
+    with Simulated = guitar_at("D2,G2,D3,G3,B3,B3"), Pegs = motors {
+  (cents, tolerance, sag) = each((10, 10.0, 0.0), (20, 3.0, 18.0))
+  setup = Setup { ..with_only(restring_setup(100.0), "1"), stretch: cents, tolerance }
+  ending = watch_sagging(setup, per_string(i => Sag { per_wait: if i == 5 { [sag] } else { [] } }))
+  expect ending.halt is none and ending.verdicts == left_alone_but(5, "WON'T SETTLE")
+}
+
 // The neck's load once the chosen strings are on their notes, and have dragged the others.
 fn load_when_tuned(guitar: Guitar, chosen: Chosen) -> F64 {
   listed = strings.filter(string => chosen.has(string))
