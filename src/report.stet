@@ -25,7 +25,8 @@ pub spec fn ended_in_tune(setup: Setup, outcome: Outcome, string: StringIndex) -
     and (setup.stretch is none or went_through_stretch(setup, outcome.trails[string], string))
 }
 
-// Whether a string was held at its peak, has been at its dip since it was loosened, and has rested.
+// Whether a string was held at its peak, has since been at its dip and not been loosened, and has
+// rested.
 spec fn went_through_stretch(setup: Setup, trail: Trail, string: StringIndex) -> Bool {
   note = setup.tuning.notes[string]
   trail.held_at is some(held)

@@ -90,7 +90,7 @@ fn restrung(events: [(Event, F64)]) -> Outcome {
     outcome = Outcome {
       pitches,
       halt: none,
-      trails: trail.extend(outcome.trails, [event; 6], heard),
+      trails: trail.extend(stretched(electric()), outcome.trails, [event; 6], heard),
     }
   }
 

@@ -90,7 +90,11 @@ fn Onlooker.hear(edit self, string: StringIndex, pitch: Hertz, now: MonotonicTim
 
   if story.has_rested { story.is_hold_next = false }
   is_at_peak = cents >= peak - 3.0
-  if is_at_peak { story.peaked_at = now }
+  if is_at_peak {
+    story.peaked_at = now
+    story.has_dipped = false
+  }
+
   if cents <= -@setup.tolerance - 7.0 {
     story.has_dipped = true
     story.is_from_dip = story.is_held_in_this_try

@@ -70,6 +70,7 @@ pub fn peak(setup: Setup, string: StringIndex) -> Stretch {
 pub fn dip(setup: Setup) -> F64 { -(setup.tolerance + dip_beyond_tolerance) }
 
 pub fn is_peak(setup: Setup, string: StringIndex, pitch: Hertz) -> Bool {
+  if setup.stretch is none or setup.is_left_alone(string) { return false }
   setup.tuning.notes[string].cents_off(pitch) >= F64(peak(setup, string)) - leeway
 }
 

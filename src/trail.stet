@@ -2,6 +2,8 @@
 import ./budget { Step }
 import ./mark { Mark }
 import ./note { Hertz }
+import ./setup { Setup }
+import ./stretch
 import ./tensions { per_string }
 
 // What came before a string was heard: a round, in which its step may be 0, or a second's wait.
@@ -22,10 +24,10 @@ pub type Trail {
     any at in 0..@history.size { is_still_from(@history, at, @history.size, pitch) }
   }
   claim if @held_at is some(pitch) { was_held_at(@history, pitch) }
-  claim if @lowest is some(pitch) { was_heard_since_loosening(@history, pitch) }
+  claim if @lowest is some(pitch) { was_heard_since_peak_or_loosening(@history, pitch) }
   claim if @before_rest is some(pitch) { ends_with_rest_from(@history, pitch) }
 
-data Entry { event: Event, heard: Hertz }
+data Entry { event: Event, heard: Hertz, is_peak: Bool }
 
 // Whether this pitch was heard at `from`, and the peg wasn't turned between then and `to`.
 spec fn is_still_from(history: [Entry], from: Int, to: Int, pitch: Hertz) -> Bool {
@@ -40,10 +42,10 @@ spec fn was_held_at(history: [Entry], pitch: Hertz) -> Bool {
   }
 }
 
-spec fn was_heard_since_loosening(history: [Entry], pitch: Hertz) -> Bool {
+spec fn was_heard_since_peak_or_loosening(history: [Entry], pitch: Hertz) -> Bool {
   any at in 0..history.size {
     history[at].heard == pitch and every later in at + 1..history.size {
-      not (history[later].event is :stepped(step) and step < 0)
+      not history[later].is_peak and not (history[later].event is :stepped(step) and step < 0)
     }
   }
 }
@@ -64,8 +66,8 @@ pub fn Trail.pitch(self) -> Hertz { @latest else panic("a trail begins before an
 
 pub fn Trail.peg_mark(self) -> Mark { @mark else panic("a trail begins before any peg turns") }
 
-fn Trail.after(self, event: Event, heard: Hertz) -> Trail {
-  claim identical(result.history, @history + [Entry { event, heard }])
+fn Trail.after(self, event: Event, heard: Hertz, is_peak: Bool) -> Trail {
+  claim identical(result.history, @history + [Entry { event, heard, is_peak }])
 
   step = if event is :stepped(ticks) { ticks } else { 0 }
   Trail {
@@ -76,16 +78,26 @@ fn Trail.after(self, event: Event, heard: Hertz) -> Trail {
     before_rest: if event is :waited { @latest } else { none },
     has_play: if step == 0 { @has_play } else { step < 0 },
     mark: if @mark is some(earlier) { earlier.after(step, heard) } else { Mark { pitch: heard } },
-    history: proof_only(@history + [Entry { event, heard }]),
+    history: proof_only(@history + [Entry { event, heard, is_peak }]),
   }
 }
 
-pub fn extend(trails: [Trail; 6], events: [Event; 6], heard: [Hertz; 6]) -> [Trail; 6] {
+pub fn extend(
+  setup: Setup,
+  trails: [Trail; 6],
+  events: [Event; 6],
+  heard: [Hertz; 6],
+) -> [Trail; 6] {
   claim every i in 0..6 {
-    identical(result[i].history, trails[i].history + [Entry { event: events[i], heard: heard[i] }])
+    identical(
+      result[i].history,
+      trails[i].history + [
+        Entry { event: events[i], heard: heard[i], is_peak: stretch.is_peak(setup, i, heard[i]) },
+      ],
+    )
   }
 
-  per_string(string => trails[string].after(events[string], heard[string]))
+  per_string(i => trails[i].after(events[i], heard[i], stretch.is_peak(setup, i, heard[i])))
 }
 
 fn higher(one: Hertz?, other: Hertz?) -> Hertz? {

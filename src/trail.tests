@@ -5,7 +5,7 @@ const wait = Event.waited
 
 fn trail_of(events: [(Event, Hertz)]) -> Trail {
   var trail = Trail.new()
-  for (event, heard) in events { trail = trail.after(event, heard) }
+  for (event, heard) in events { trail = trail.after(event, heard, is_peak: heard >= 113.0) }
   trail
 }
 

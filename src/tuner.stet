@@ -96,8 +96,11 @@ pub fn tune(setup: Setup) -> Outcome {
   // were heard after it.
   claim before round.turn_pegs(_, _) { are_trails_up_to_date() }
   claim before round.wait() { are_trails_up_to_date() }
-  claim before trail.extend(trails, events, heard) {
-    are_latest_trails(trails, [Trail.new(); 6]) and is_news(events) and was_last_heard(heard)
+  claim before trail.extend(guitar, trails, events, heard) {
+    identical(guitar, setup)
+      and are_latest_trails(trails, [Trail.new(); 6])
+      and is_news(events)
+      and was_last_heard(heard)
   }
 
   claim if result.halt is none {
@@ -114,7 +117,7 @@ pub fn tune(setup: Setup) -> Outcome {
 
   // No step would leave a peg more than 90 degrees from its mark.
   claim before round.turn_pegs(_, steps) {
-    last trail.extend(_, _, _) returned trails and every i in 0..6 {
+    last trail.extend(_, _, _, _) returned trails and every i in 0..6 {
       trails[i].mark is some(mark) and (mark.offset + steps[i]).abs() <= 9000
     }
   }
@@ -134,7 +137,7 @@ fn Tuner.outcome(self, halt: Halt?) -> Outcome {
 fn Tuner.run(edit self) {
   _ = @open_budget()  // Any other reason not to begin comes first.
   if @setup.find_too_flat(@heard()) is some(string) { fail Halt.too_flat(string) }
-  @trails = trail.extend(@trails, [:stepped(0); 6], @heard())
+  @trails = trail.extend(@setup, @trails, [:stepped(0); 6], @heard())
 
   if @setup.stretch is not none { @restring = Restring.new(@setup, @trails) }
   loop {
@@ -158,7 +161,7 @@ fn Tuner.wait(edit self) {
   @pitches = tasks.uncanceled(forever, round.listen_to_all)
   if not was_whole { fail Halt.interrupted }
   if watch.find_surprise_in_wait(before, @tensions()) is some(string) { fail Halt.surprise(string) }
-  @trails = trail.extend(@trails, [:waited; 6], @heard())
+  @trails = trail.extend(@setup, @trails, [:waited; 6], @heard())
   _ = @open_budget()  // The neck may have sagged out of its range.
 }
 
@@ -238,7 +241,8 @@ fn Tuner.run_pass(edit self) {
     }
 
     @is_trusted = direction.trusted_after(turned.budget, reading)
-    @trails = trail.extend(@trails, per_string(i => Event.stepped(turned.steps[i])), @heard())
+    @trails =
+      trail.extend(@setup, @trails, per_string(i => Event.stepped(turned.steps[i])), @heard())
     @was_held_back = per_string(i => {
       @was_held_back[i] or allowed[i] != hedged[i] or @trails[i].peg_mark().is_at_limit()
     })
@@ -439,7 +443,7 @@ spec fn are_all_heard_as(pitches: [Hertz?; 6], heard: [Hertz; 6]) -> Bool {
 
 spec fn are_latest_trails(trails: [Trail; 6], at_start: [Trail; 6]) -> Bool {
   if trail.extend called {
-    last trail.extend(_, _, _) returned extended and identical(extended, trails)
+    last trail.extend(_, _, _, _) returned extended and identical(extended, trails)
   } else {
     identical(at_start, trails)
   }
@@ -458,10 +462,10 @@ spec fn is_news(events: [Event; 6]) -> Bool {
   if not has_begun() {
     events == [:stepped(0); 6]
   } else if events == [:waited; 6] {
-    (after trail.extend(_, _, _) returned _ { round.wait returned true })
+    (after trail.extend(_, _, _, _) returned _ { round.wait returned true })
       and (after round.wait() returned _ { round.listen_to_all returned _ })
   } else {
-    (after trail.extend(_, _, _) returned _ { round.turn_pegs returned _ })
+    (after trail.extend(_, _, _, _) returned _ { round.turn_pegs returned _ })
       and last round.turn_pegs(_, _) returned turned
       and every i in 0..6 { events[i] == :stepped(turned.steps[i]) }
   }
