@@ -24,8 +24,8 @@
 8. With `--stretch`, the neck may start under its minimum. No peg is commanded to loosen until it's
    first heard inside its range, and from then on the minimum holds. If sag alone takes the neck
    back under it, the run stops.
-9. With `--stretch`, no string is called in tune unless it was stretched, came up to its note from
-   below, and held through the rest.
+9. With `--stretch`, no string is called in tune unless it was stretched, reached its dip after its
+   peak, came up to its note from below, and held through the rest.
 10. With `--only`, the peg of a string that I haven't listed never turns.
 11. A run with `--only` exits with 0 only if every listed string is in tune.
 12. No peg turns more than 90 degrees from where its string was last heard to move.
@@ -76,6 +76,8 @@ With `--stretch`:
   more than five, stops the run. That's the sag, and the drift that any round is allowed.
 - A string that starts above its peak is held where it is. One that was held in any try counts as
   stretched.
+- A dip only counts if the string hasn't been heard at its peak since, even if the others dragged it
+  there. One that it reaches by sagging counts.
 - Each string's three tries are its own. One that's within the tolerance after a rest gets no
   further try then, even if it missed its peak or dip.
 - Steps are never lengthened to make up for sag, since a strong peg could then pass the peak. So a

@@ -215,9 +215,8 @@ the same one, and that a round records the steps that they were sent, is only te
 - With `--stretch`, "in tune" needs all of that, and three more things:
   - The string was heard at its peak, and its peg then stayed still through a hold. It may have
     sagged or been dragged below its peak before the hold began.
-  - It has been heard as low as its dip, and its peg hasn't been loosened since. That the dip came
-    after the peak isn't proved: a string that started flat and was never let down can pass
-    (REVIEWS.md, bug 1).
+  - It has been heard as low as its dip since it was last heard at its peak, and its peg hasn't been
+    loosened since that dip.
   - No peg turned after the last rest.
 - A tuning exits with 0 only if every row says "in tune" or "left alone". With `--stretch`, that
   doesn't show that the neck ever reached its minimum.

@@ -13,7 +13,7 @@ pub type Trail {
   pub readonly latest: Hertz? = none,
   pub readonly still_at: Hertz? = none,     // the highest since the last turn of its peg, or wait
   pub readonly held_at: Hertz? = none,      // the highest that it was then left at for a whole wait
-  pub readonly lowest: Hertz? = none,       // since its peg was last commanded to loosen
+  pub readonly lowest: Hertz? = none,       // since it was last at its peak, or commanded to loosen
   pub readonly before_rest: Hertz? = none,  // if the last event was a wait
   pub readonly has_play: Bool = false,      // whether its peg's last turn was to loosen
   pub readonly mark: Mark? = none,
@@ -70,11 +70,12 @@ fn Trail.after(self, event: Event, heard: Hertz, is_peak: Bool) -> Trail {
   claim identical(result.history, @history + [Entry { event, heard, is_peak }])
 
   step = if event is :stepped(ticks) { ticks } else { 0 }
+  earlier_lowest = if is_peak or step < 0 { none } else { @lowest }
   Trail {
     latest: heard,
     still_at: if event is :stepped(0) { higher(@still_at, heard) } else { heard },
     held_at: if event is :waited { higher(@held_at, @still_at) } else { @held_at },
-    lowest: if step >= 0 and @lowest is some(pitch) and pitch < heard { pitch } else { heard },
+    lowest: if earlier_lowest is some(pitch) and pitch < heard { pitch } else { heard },
     before_rest: if event is :waited { @latest } else { none },
     has_play: if step == 0 { @has_play } else { step < 0 },
     mark: if @mark is some(earlier) { earlier.after(step, heard) } else { Mark { pitch: heard } },

@@ -25,6 +25,12 @@ test "the lowest pitch is forgotten when the peg is commanded to loosen" {
   expect trail_of([(down, 109.0), (up, 111.0), (down, 110.0)]).lowest == 110.0
 }
 
+test "the lowest pitch is forgotten each time that the string is at its peak" {
+  expect trail_of([(up, 100.0), (each(up, still), 113.0), (wait, 110.0)]).lowest == 110.0
+  expect trail_of([(up, 113.0), (down, 109.0), (up, 113.0), (wait, 110.0)]).lowest == 110.0
+  expect trail_of([(up, 113.0), (wait, 109.0), (up, 110.0)]).lowest == 109.0
+}
+
 test "the pitch before a rest only counts until the next round" {
   expect trail_of([(up, 110.0), (wait, 109.0)]).before_rest == 110.0
   expect trail_of([(up, 110.0), (wait, 109.0), (each(still, up), 110.0)]).before_rest is none
