@@ -1,6 +1,11 @@
 # Notes
 
 ## Open questions
+- **May a string that's near breaking be let down a few cents past its note, so that it's heard to
+  move?** While the others come down, its peg has to let off the neck's spring back. If its note is
+  within about a pound of breaking, it has too little room to move five cents, so after 90 degrees
+  rule 12 stops its peg, and the others wait for it. The ticket wants sound pegs to end in tune, but
+  rule 4 forbids the way out. For now rule 4 wins, and the strings that are left are WON'T SETTLE.
 - **Should a string that `--only` leaves alone stop the run if it's over 650 cents flat?** The
   ticket says that such strings may be flat, but rule 6 covers every string. For now the run stops
   unless the string is in `--slack`. If its pickup is an octave low, the neck has three quarters of
@@ -64,8 +69,9 @@
 - A peg is rested after 45 degrees or 25 steps that bring its string no nearer, and the others go
   on. It's tried again when they're done, until two passes in a row gain less than a tenth of a
   pound. A step that's shortened in case a motor is on backward only counts toward the 45 degrees.
-- A peg that's 45 degrees from its mark waits until the others are done, and then goes on by itself.
-  One that stands at the limit, or had a step cut short by it, counts as held back for the whole run.
+- A peg that's 45 degrees from its mark waits until the others are done, and then goes on by itself
+  until its string is heard to move. One that has stood at the limit of 90, or had a step cut short by
+  it, counts as held back for the whole run.
 - The scale is from 10 to 50 inches and a gauge from 5 to 200, which catches the wrong unit. A
   plain string's gauge is 30 at most, which catches a set that's typed without its `w` or `b`.
 - Notes are from C0 to B9, with A4 at 440 Hz. The tolerance is from 1 to 50 cents.

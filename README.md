@@ -161,6 +161,9 @@ the report doesn't show. On the quickest pegs, with the light set above, that's 
 It's more with heavier strings or a shorter scale, and each frozen pickup adds its own. It can take
 the neck out of its range, or break a string, if either has less room than that.
 
+The limit can also stop a sound peg whose note is within about a pound of breaking, or two pounds on
+a very weak peg, while the others come far down on a flexible neck. Tune that string down first.
+
 ## What's proved
 The proofs take "What its safety rests on" as given. They also trust the code that finds each
 string's gauge and note, works out its cents, tension, strength and stiffness, and adds up a total.
@@ -237,8 +240,8 @@ hold or a rest, it checks that no string moved more than sag can explain.
 - That a safe tuning is accepted, that only an unlisted string over 650 cents flat is stopped as too
   flat, that a sound motor comes to be trusted, and that the check after each round notices what it
   should.
-- That the strings arrive together and end in tune, even near their limits or the neck's, that
-  rounds are a tenth of a second apart, and that tuning ends.
+- That the strings arrive together and end in tune, even near the neck's limits, or near their own
+  unless a peg is held back, that rounds are a tenth of a second apart, and that tuning ends.
 - That with `--only`, the listed strings end in tune wherever the others leave the neck room.
 - That no peg drives its own string past its note, or in a restring past its peak.
 - That a restring's waits last a second, that its strings take turns, get three tries and end in

@@ -19,7 +19,7 @@ const max_wasted_passes = 2
 const min_gain_pounds = 0.1
 
 // For the same reason, a sound peg can use up its turn from its mark before it's heard. So it only
-// takes the second half by itself, once the others are done.
+// begins the second half once the others are done or waiting for it, and takes it by itself.
 const max_unheard_together = max_unheard / 2
 
 // Why every motor was stopped before the tuning was finished.
@@ -298,21 +298,27 @@ fn Tuner.run_round(edit self, budget: Budget, wanted: [Step; 6]) -> round.Round 
 }
 
 fn Tuner.propose_steps(self, budget: Budget, is_stalled: [Bool; 6]) -> [Step; 6] {
-  wanted = @steps_in_reach(budget, is_stalled, max_unheard_together)
-  together = @shorten(wanted, max_unheard_together)
-  if together.any(step => step != 0) { return together }
+  shared_gaps = @gaps_in_reach(budget, is_stalled, max_unheard_together)
+  together = @shorten(pace.propose_steps(budget, shared_gaps), max_unheard_together)
 
-  alone = @steps_in_reach(budget, is_stalled, max_unheard)
-  first = strings.first_where(string => alone[string] != 0)
-  per_string(string => if first == string { alone[string] } else { 0 })
+  // A peg that would go farther has its turn until it's heard, arrives or stalls.
+  gaps = @gaps_in_reach(budget, is_stalled, max_unheard)
+  wanted = pace.propose_steps(budget, gaps)
+  outs = per_string(string => wanted[string].sign() * @trails[string].peg_mark().offset)
+  lone = outs.find_max_by(out => out) else panic("there are six pegs")
+  is_under_way = outs[lone] > max_unheard_together
+  is_next = outs[lone] == max_unheard_together and together == [0; 6]
+  if not (is_under_way or is_next) { return together }
+  pace.propose_steps(budget, Tensions.of(i => if i == lone { gaps.pounds[i] } else { 0.0 }))
 }
 
 // A peg that can go no farther counts as stalled, so that the others don't wait for it.
-fn Tuner.steps_in_reach(self, budget: Budget, is_stalled: [Bool; 6], reach: Reach) -> [Step; 6] {
+fn Tuner.gaps_in_reach(self, budget: Budget, is_stalled: [Bool; 6], reach: Reach) -> Tensions {
   gaps = @gaps(budget, is_stalled)
-  is_resting =
-    per_string(i => is_stalled[i] or @trails[i].peg_mark().is_out_of_reach(gaps.pounds[i], reach))
-  pace.propose_steps(budget, @gaps(budget, is_resting))
+  @gaps(
+    budget,
+    per_string(i => is_stalled[i] or @trails[i].peg_mark().is_out_of_reach(gaps.pounds[i], reach)),
+  )
 }
 
 fn Tuner.shorten(self, steps: [Step; 6], reach: Reach) -> [Step; 6] {
@@ -322,8 +328,13 @@ fn Tuner.shorten(self, steps: [Step; 6], reach: Reach) -> [Step; 6] {
 // The tension that each string should work toward gaining.
 fn Tuner.gaps(self, budget: Budget, is_stalled: [Bool; 6]) -> Tensions {
   if @restring is some(plan) { return plan.choose_gaps(budget, @trails, is_stalled) }
+
+  // A peg that's letting its string down by itself goes on to the note, so that it may be heard.
   cents_off = @cents_off()
-  is_on_note = per_string(string => cents_off[string].abs() <= @setup.aim())
+  is_on_note = per_string(i => {
+    cents_off[i].abs() <= @setup.aim() and @trails[i].peg_mark().offset >= -max_unheard_together
+  })
+
   gaps = pace.choose_gaps(budget, @to_go(), is_on_note)
   Tensions.of(string => if is_stalled[string] { 0.0 } else { gaps.pounds[string] })
 }

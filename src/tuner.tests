@@ -525,6 +525,9 @@ test "any stray string is tuned in a snug range, whatever the tolerance" (
 
 // The three plain strings are tuned to G4. At the longest scale, the top one has only 0.02 lb more
 // than the half pound that it needs to spare.
+//
+// Such a string may have too little room to be heard to move, while its peg lets off the spring
+// back. Only that peg's 90 degrees may keep the guitar out of tune.
 test "any strings near their limits end in tune, however far the others come down" (
   odd: [OddString; 6],
   flex: Percent,
@@ -550,9 +553,27 @@ test "any strings near their limits end in tune, however far the others come dow
     guitar.tensions.pounds[i] = min(guitar.tensions.pounds[i], highest)
   }
 
-  with Simulated = take guitar, Pegs = motors {
-    expect tune_safely(setup).halt is none
-    expect out_of_tune(setup) == []
+  with Simulated = take guitar, Measured = (Protractor {}), Pegs = motors {
+    with Pegs = (MeasuredPegs {}) { expect tune_safely(setup).halt is none }
+    expect out_of_tune(setup) == [] or strings[3..].any(i => Measured.from_mark(i) == -9000)
+  }
+}
+
+// The spring back adds over 3 lb to the top string, which takes about 300 degrees to let off.
+test "a string near its limit is let down far enough at a time to be heard" {
+  tolerance = each(3.0, 40.0)
+  setup = Setup { ..electric("D2,G2,C3,F3,A3,G4", max_total: 140.0), scale: 25.9, tolerance }
+  with Simulated = (Guitar { ..guitar_at("E2,A2,D3,G3,B3,G4", setup), flex: 0.1 }), Pegs = motors {
+    expect tune_safely(setup).halt is none and out_of_tune(setup) == []
+  }
+}
+
+test "a string with no room to be heard is held back, and isn't let down past its note" {
+  setup = Setup { ..electric("D2,G2,C3,F3,A3,G4", max_total: 140.0), scale: 26.1 }
+  with Simulated = (Guitar { ..guitar_at("E2,A2,D3,G3,B3,G4", setup), flex: 0.1 }), Pegs = motors {
+    outcome = always(() => true_cents_off(setup, 5) > -0.05, () => tune_safely(setup))
+    expect outcome.halt is none and outcome.was_held_back == per_string(string => string == 5)
+    expect out_of_tune(setup) == [0, 1, 2, 3, 4]
   }
 }
 
@@ -828,9 +849,13 @@ data Protractor {
 }
 
 fn Protractor.see_turn(edit self, string: StringIndex, step: Step) {
-  (mark, _) = @marks[string] else panic("a peg turned before its string was heard")
   @ticks[string] += step
-  @farthest = max(@farthest, (@ticks[string] - mark).abs())
+  @farthest = max(@farthest, @from_mark(string).abs())
+}
+
+fn Protractor.from_mark(self, string: StringIndex) -> Int {
+  (mark, _) = @marks[string] else panic("a peg turned before its string was heard")
+  @ticks[string] - mark
 }
 
 fn Protractor.hear(edit self, string: StringIndex, pitch: Hertz) {
@@ -843,7 +868,7 @@ fn Protractor.hear(edit self, string: StringIndex, pitch: Hertz) {
 
 fn Protractor.most_degrees(self) -> F64 { F64(@farthest) / 100.0 }
 
-shared port Measured = Protractor { see_turn, hear, most_degrees }
+shared port Measured = Protractor { see_turn, hear, from_mark, most_degrees }
 
 type MeasuredPegs {}
 
