@@ -447,3 +447,29 @@ test "the README's examples of --only end in tune within 15 seconds" with scenar
     expect process.stdout().count("in tune") == 1 and process.stdout().count("left alone") == 5
   })
 }
+
+const never_let_down = """
+  string  note      Hz   cents    lb  peak
+  6       E2     73.42  -200.0  14.2     -  left alone
+  5       A2     98.00  -200.0  15.5     -  left alone
+  4       D3    146.83     0.0  18.1     -  left alone
+  3       G3    196.00     0.0  16.6     -  left alone
+  2       B3    246.94     0.0  15.4     -  left alone
+  1       E4    349.23  +100.0  18.2   +10  WON'T SETTLE
+
+  """
+
+fn left_with(pounds: Str) -> Text {
+  "tuner: the guitar is left with {pounds} lb on the neck, below its safe minimum of 100 lb\n"
+}
+
+test "a restring says if it leaves the neck under its minimum" with scenarios {
+  with_tool(() => {
+    expect run_from("D2,G2,D3,G3,B3,F4", "--only 1 --stretch 10", min_tension: 100)
+      == CommandResult { exit_code: 1, stdout: never_let_down, stderr: left_with("97.9") }
+
+    ended = run_from("D2,G2,D3,G3,B3,B3", "--only 1 --stretch 10 --tolerance 10", min_tension: 100)
+    expect ended.exit_code == 1 and ended.stdout.ends_with("+10  WON'T SETTLE\n")
+    expect ended.stderr == left_with("95.7")
+  })
+}
