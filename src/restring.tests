@@ -143,7 +143,8 @@ fn is_unharmed() -> Bool {
 
 data Ending { halt: Halt?, verdicts: List<Text>, holds: List<Int> }
 
-// Fails the test if the guitar is harmed, or a string is called in tune that hasn't earned it.
+// Fails the test if the guitar is harmed, a string is called in tune that hasn't earned it, or the
+// neck is left under its minimum with no message.
 fn watch(setup: Setup) -> Ending {
   sim.set_max_delay(0ms)
   with Seen = (Onlooker { setup }), Pegs = (Watched {}) {
@@ -155,6 +156,11 @@ fn watch(setup: Setup) -> Ending {
     for string, story in stories {
       if verdicts[string] != "in tune" { continue }
       expect story.holds > 0 and story.has_dipped and story.last_step > 0 and story.has_rested
+    }
+
+    if outcome.halt is none {
+      is_warned = report.messages(setup, outcome).any(message => message.contains("minimum"))
+      expect is_warned == (Simulated.true_tensions().total() < setup.min_total)
     }
 
     Ending { halt: outcome.halt, verdicts, holds: stories.map(story => story.holds) }
