@@ -68,6 +68,9 @@ other that isn't in tune is `WON'T SETTLE`. Leave the minimum about 4% under the
 since the run stops if the strings sag until the neck is under it. A signal cuts a hold or a rest
 short.
 
+If a restring isn't stopped early, and the neck is last heard under its minimum, a message gives that
+load and the minimum. It changes no verdict or exit code.
+
 ## Tuning only some strings
 `--only` lists the strings to tune, as in `--only 6,1`, and no other peg turns. `--gauges` and
 `--tuning` still give all six, and the whole tuning has to be safe. This drops the sixth string to

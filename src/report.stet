@@ -4,7 +4,7 @@ import ./budget { StringIndex }
 import ./mark { max_unheard }
 import ./setup { Setup, max_flat_cents }
 import ./stretch
-import ./tensions { string_number, strings }
+import ./tensions { per_string, string_number, strings }
 import ./trail { Trail }
 import ./tuner { Halt, Outcome }
 
@@ -130,11 +130,22 @@ pub fn strings_table(setup: Setup, outcome: Outcome) -> Text {
 // What the technician has to know that the table doesn't show.
 pub fn messages(setup: Setup, outcome: Outcome) -> List<Text> {
   if outcome.halt is some(halt) { return ["stopped: {explain(setup, halt)}"] }
-  strings
-    .filter(
-      string => outcome.was_held_back[string] and verdict(setup, outcome, string) is :unsettled
+  var found = List<Text>()
+  for string in strings {
+    if outcome.was_held_back[string] and verdict(setup, outcome, string) is :unsettled {
+      found.push(explain_holding_back(string))
+    }
+  }
+
+  heard = per_string(string => outcome.pitches[string] else panic("an unheard string is a halt"))
+  if setup.stretch is not none and setup.is_under_minimum(heard) {
+    pounds = setup.tensions_at(heard).total().to_fixed(1)
+    found.push(
+      "the guitar is left with {pounds} lb on the neck, below its safe minimum of {setup.min_total} lb"
     )
-    .map(string => explain_holding_back(string))
+  }
+
+  found
 }
 
 fn explain_holding_back(string: StringIndex) -> Text {

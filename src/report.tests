@@ -81,6 +81,18 @@ test "a peg that was held back is named just if its string won't settle" {
   expect messages(electric(), Outcome { ..outcome, halt: :interrupted }) == ["stopped: interrupted"]
 }
 
+// Standard tuning pulls 103.641 lb.
+test "only a restring that wasn't stopped says that the neck is under its minimum" {
+  outcome = ended_off_by([0.0; 6])
+  setup = electric(min_total: 103.65)
+  expect messages(stretched(setup), outcome)
+    == ["the guitar is left with 103.6 lb on the neck, below its safe minimum of 103.65 lb"]
+  expect messages(stretched(electric(min_total: 103.64)), outcome) == []
+  expect messages(setup, outcome) == []
+  expect messages(stretched(setup), Outcome { ..outcome, halt: :interrupted })
+    == ["stopped: interrupted"]
+}
+
 // Takes all six strings through these events, each with how many cents sharp they were then heard.
 fn restrung(events: [(Event, F64)]) -> Outcome {
   var outcome = ended_off_by([0.0; 6])
