@@ -473,3 +473,17 @@ test "a restring says if it leaves the neck under its minimum" with scenarios {
     expect ended.stderr == left_with("95.7")
   })
 }
+
+test "an option that's given twice is refused, and named" with scenarios {
+  (start, options, named) = each(
+    ("D2,A2,D3,G3,B3,D4", "--only 6 --only 1", "--only"),
+    ("E2,A2,D3,G3,B3,E4", "--slack 6 --slack 1", "--slack"),
+    ("E2,A2,D3,G3,B3,E4", "--max-tension 120", "--max-tension"),
+    ("E2,A2,D3,G3,B3,E4", "--tolerance=5 --tolerance 2", "--tolerance"),
+  )
+  with_tool(() => {
+    ended = run_from(start, options)
+    expect ended.exit_code == 2 and ended.stdout == ""
+    expect ended.stderr.contains("{named} was given twice")
+  })
+}
