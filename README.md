@@ -20,7 +20,8 @@ Build it with `stet build`. This tunes a simulated guitar that starts a whole st
 
 The scale is in inches and tensions are in pounds. Lists begin with the lowest string. A gauge is in
 thousandths of an inch, with `w` if it's nickel wound or `b` if it's bronze wound. `--tolerance 2`
-changes how many cents a string may be out, which is 3 by default.
+changes how many cents a string may be out, which is 3 by default. No option may be given twice, even
+with the same value.
 
 Nothing turns if a string is first heard more than 650 cents flat, since its pickup may be reading
 an octave low. If strings really are that flat, list their numbers, as in `--slack 6,1`.

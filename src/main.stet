@@ -127,7 +127,7 @@ fn main() -> u8 {
   claim tuner.tune never called or (last print_report(_, _) returned code and code == result)
   claim result != 0 or tuner.tune called or cli.report called
 
-  options = cli.read<Options>("tuner") catch e { return cli.report(e) }
+  options = cli.read<Options>("tuner", reject_repeats: true) catch e { return cli.report(e) }
   setup = options.setup()
   if setup.refusal() is some(reason) { return complain(2, reason) }
 

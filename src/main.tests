@@ -20,6 +20,12 @@ const tuned = """
 
 fn with_tool(scene: fn()) { scenarios.run(main, autostart: false, scene) }
 
+// Runs with these changes in place of any usual options that have the same names.
+fn run_changed(usual: Str, changes: Str) -> CommandResult {
+  kept = usual.words().list().chunks(2).filter(option => not changes.contains(option[0]))
+  run_command("{kept.map(option => option.join(" ")).join(" ")} {changes}")
+}
+
 test "a guitar is tuned and reported" with scenarios {
   with_tool(() => {
     expect run_command("{to_standard} --min-tension 60 --max-tension 120 {from_flat}")
@@ -181,7 +187,7 @@ test "a wrong option is refused, with what it should be" with scenarios {
     ("--rig localhost:7000", "either --rig or --simulate"),
   )
   with_tool(() => {
-    ended = run_command("{to_standard} --min-tension 60 --max-tension 120 {from_flat} {wrong}")
+    ended = run_changed("{to_standard} --min-tension 60 --max-tension 120 {from_flat}", wrong)
     expect ended.exit_code == 2 and ended.stdout == "" and ended.stderr.contains(message)
   })
 }
@@ -231,8 +237,9 @@ test "the reason for a stop is given even if the report is lost" with scenarios 
 }
 
 fn run_stretch(options: Str) -> CommandResult {
-  run_command(
-    "{to_standard} --min-tension 60 --max-tension 120 --simulate E2,A2,D3,G3,B3,E4 --stretch 50 {options}"
+  run_changed(
+    "{to_standard} --min-tension 60 --max-tension 120 --simulate E2,A2,D3,G3,B3,E4 --stretch 50",
+    options,
   )
 }
 
@@ -371,7 +378,10 @@ test "strings that --only doesn't list are left alone, sharp or flat" with scena
     ("E2,A#2,D3,F#3,B3,E4", "--only 1,6,2", only_three),
     ("E2,A2,D3,G3,B3,E4", "--only 3,1,2,6,5,4", all_six),
   )
-  with_tool(() => { expect run_from(start, options) == CommandResult { stdout } })
+  usual = "{to_standard} --min-tension 60 --max-tension 120 --simulate {start}"
+  with_tool(() => {
+    expect run_changed(usual, options) == CommandResult { stdout }
+  })
 }
 
 test "listing all six strings changes nothing" with scenarios {
