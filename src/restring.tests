@@ -345,6 +345,7 @@ data Sags { each: [Sag; 6], heard_at: [MonotonicTime?; 6] = [none; 6] }
 
 fn Sags.cents_since_heard(edit self, string: StringIndex, now: MonotonicTime) -> F64 {
   earlier = replace(edit @heard_at[string], now) else return 0.0
+  if now - earlier < 100ms { return 0.0 }
   edit sag = @each[string]
   if now - earlier >= 1s {
     return if sag.per_wait.is_empty() { 0.0 } else { sag.per_wait.remove(0) }
@@ -361,8 +362,12 @@ type NewStrings {}
 NewStrings is Pegs {
   forward turn
 
+  // All six have sagged, and sprung the neck back, before any is heard.
   fn listen(self, string: StringIndex) -> Pegs.listen {
-    Simulated.sag(string, Sagging.cents_since_heard(string, Clock.monotonic()))
+    for i in strings {
+      Simulated.sag(i, Sagging.cents_since_heard(i, Clock.monotonic()))
+    }
+
     Pegs.listen(string)
   }
 }
@@ -428,6 +433,17 @@ test "a string that falls or rises in a wait by more than sag can explain stops 
   sag = Sag { per_wait: if each(true, false) { [cents] } else { [0.0, cents] } }
   ending = watch_sagging(restring_setup(), only_third(sag))
   expect ending.halt == Halt.surprise(3) and ending.verdicts == List.filled(6, "UNFINISHED")
+}
+
+// The three wound strings are fresh, or else all six are. The top one never sags.
+test "the neck's spring back from sag in a hold doesn't stop a restring" {
+  flex = each(0.05, 0.1)
+  (start, listed, count) = each(("A1,D2,G2,G3,B3,E4", "6,5,4", 3), (fresh, "6,5,4,3,2,1", 6))
+  sags = per_string(i => Sag { per_wait: if i < min(count, 5) { [30.0] } else { [] } })
+  with Simulated = (Guitar { ..guitar_at(start), flex, sag_flex: flex }), Pegs = motors {
+    ending = watch_sagging(with_only(restring_setup(), listed), sags)
+    expect ending.halt is none and ending.verdicts[..count] == all_in_tune[..count]
+  }
 }
 
 test "a neck that has been in its range stops the run if it sags back under its minimum"

@@ -17,7 +17,8 @@ pub data Guitar {
   setup: Setup,
   tensions: Tensions,
   pegs: [Peg; 6] = [Peg {}; 6],
-  flex: F64 = 0.01,  // the fraction of one string's gain that each other string loses
+  flex: F64 = 0.01,     // the fraction of one string's gain that each other string loses
+  sag_flex: F64 = 0.0,  // the fraction of one string's sag that each other string gains
 }
 
 pub fn Guitar.new(setup: Setup, start: Tuning) -> Guitar {
@@ -38,7 +39,8 @@ fn Guitar.wind(edit self, string: StringIndex, degrees: F64) {
 }
 
 fn Guitar.sag(edit self, string: StringIndex, cents: F64) {
-  @tensions.pounds[string] *= F64(2.0).pow(-cents / 600.0)
+  loss = @tensions.pounds[string] * (1.0 - F64(2.0).pow(-cents / 600.0))
+  @tensions += Tensions.of(other => if other == string { -loss } else { @sag_flex * loss })
 }
 
 fn Guitar.pitch(self, string: StringIndex) -> Hertz? {
