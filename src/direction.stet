@@ -51,12 +51,13 @@ fn peg_went_other_way(most: [Int; 6], string: StringIndex) -> Bool {
 }
 
 // Whether the strings could have gone from `start` to `end`, if each peg changed its own by
-// `moved`. The rest of each change is the neck's flex and the string's creep.
+// `moved`. The rest of each change is the neck's flex, and the string's creep or the spring back
+// from the others'.
 spec fn could_have_led_to(start: [Int; 6], moved: [Int; 6], end: [Int; 6]) -> Bool {
   every i in 0..6 {
     rest = end[i] - start[i] - moved[i]
     tightening_beside = moved.sum() - moved[i] + loosening_beside(i, moved)
-    creep = start[i] * 35 / 10_000  // three cents
+    creep = max(start[i], (start.sum() - start[i]) / 10) * 35 / 10_000  // three cents
     -tightening_beside - 10 * creep <= 10 * rest <= loosening_beside(i, moved) + 10 * creep
   }
 }

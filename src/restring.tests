@@ -487,6 +487,27 @@ test "no sag stops the run" (
   }
 }
 
+// A slack string that's left alone can still be dragged silent.
+test "no sag stops the run as it springs the neck back, whichever strings are listed" (
+  odd: OddGuitar,
+  chosen: Chosen,
+  per_round: [Tenths; 6],
+  per_wait: [[SagCents; 2]; 6],
+) {
+  set_time_limit(120s)
+  sags = per_string(i => Sag {
+    per_round: F64(per_round[i]) / 10.0,
+    rounds: 40,
+    per_wait: per_wait[i].map(cents => F64(cents)),
+  })
+
+  guitar = odd.guitar(least_grip: 0.2)
+  setup = Setup { ..odd.setup(), min_total: 0.0, only: chosen.set() }
+  with Simulated = (Guitar { ..guitar, sag_flex: guitar.flex }), Pegs = motors {
+    expect watch_sagging(setup, sags).halt is none | some(:unheard(_))
+  }
+}
+
 test "any sound strings end in tune beside one that sags in every wait" (
   odd: OddGuitar,
   string: StringIndex,

@@ -1,4 +1,5 @@
 import ./guitars { electric }
+import ./tensions { per_string }
 
 test "a string that keeps getting nearer isn't stalled, however slowly" {
   var progress = Progress.new(-100.0)
@@ -83,4 +84,52 @@ test "in a wait a string may also sag by 30 cents, but not rise" {
   after =
     Tensions.of(i => before.pounds[i] * F64(2.0).pow(if i == 4 { cents / 600.0 } else { 0.0 }))
   expect find_surprise_in_wait(before, after) == if is_surprise { 4 } else { none }
+}
+
+type Percent = Int where 0 <= it <= 100
+type Pounds = Int where 1 <= it <= 40
+type Error = Int where -100 <= it <= 100  // in hundredths of a cent
+
+// `sag` and `flex` are parts of the most that README.md allows, and `errors` are the pickup's.
+data Sagging { pounds: Pounds, sag: Percent, flex: Percent, errors: [Error; 2] }
+
+fn ratio(cents: F64) -> F64 { F64(2.0).pow(cents / 600.0) }
+
+// The tensions that are heard before and after each string sags by up to this many cents.
+fn heard_sagging(each: [Sagging; 6], most_cents: F64) -> (Tensions, Tensions) {
+  before = Tensions.of(i => F64(each[i].pounds))
+  sags = Tensions.of(i => before.pounds[i] * (1.0 - ratio(-most_cents * F64(each[i].sag) / 100.0)))
+  after =
+    before - sags + Tensions.of(i => (sags.total() - sags.pounds[i]) * F64(each[i].flex) / 1000.0)
+  (
+    Tensions.of(i => before.pounds[i] * ratio(F64(each[i].errors[0]) / 100.0)),
+    Tensions.of(i => after.pounds[i] * ratio(F64(each[i].errors[1]) / 100.0)),
+  )
+}
+
+test "no sag that README.md allows in a wait is a surprise, on any neck" (each: [Sagging; 6]) {
+  (before, after) = heard_sagging(each, 30.0)
+  expect find_surprise_in_wait(before, after) is none
+}
+
+test "no creep that README.md allows in a round is a surprise, on any neck" (each: [Sagging; 6]) {
+  (before, after) = heard_sagging(each, 3.0)
+  expect find_surprise(electric().open_budget(electric().tuning.pitches()), before, after) is none
+}
+
+// The top string is slack, and each pickup errs so as to hide the others' sag and add to its rise.
+test "nor is the most spring back that a slack string can be heard to get" {
+  strings_at_worst = per_string(i => Sagging {
+    pounds: if i == 5 { 4 } else { 20 },
+    sag: if i == 5 { 0 } else { 100 },
+    flex: 100,
+    errors: [-100, 100],
+  })
+
+  (before, after_wait) = heard_sagging(strings_at_worst, each(0.0, 10.0, 30.0))
+  expect find_surprise_in_wait(before, after_wait) is none
+
+  (_, after_round) = heard_sagging(strings_at_worst, 3.0)
+  budget = electric().open_budget(electric().tuning.pitches())
+  expect find_surprise(budget, before, after_round) is none
 }
