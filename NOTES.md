@@ -34,6 +34,7 @@
 10. With `--only`, the peg of a string that I haven't listed never turns.
 11. A run with `--only` exits with 0 only if every listed string is in tune.
 12. No peg turns more than 90 degrees from where its string was last heard to move.
+13. Sag within README.md's limits never stops a run as unexplained.
 
 ## Other rules
 - The gauges are trusted as they're entered.
@@ -78,8 +79,9 @@
 
 With `--stretch`:
 - Peaks, dips and the neck's entry into its range go by the pitches that are heard, as notes do.
-- A hold or a rest stops every motor. A string that falls more than about 35 cents in one, or rises
-  more than five, stops the run. That's the sag, and the drift that any round is allowed.
+- A hold or a rest stops every motor. A string that falls more than about 35 cents in one stops
+  the run. So does one that rises by more than five cents, unless the sag that's heard on the others
+  could have sprung the neck back that far.
 - A string that starts above its peak is held where it is. One that was held in any try counts as
   stretched.
 - A dip only counts if the string hasn't been heard at its peak since, even if the others dragged it

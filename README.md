@@ -136,7 +136,8 @@ The tuner can harm a guitar if one of these doesn't hold.
   else turns the pegs, so run one tuner at a time on a rig. A string creeps by three cents a round
   at most, and a new one sags by 30 in a second's wait.
 - No motor is on backward while the neck is within half a pound of an end. See below.
-- One string's change moves each other string by a tenth of it at most. Block a floating tremolo.
+- One string's change, by its peg or by sag, moves each other string by a tenth of it at most. Block
+  a floating tremolo.
 
 ## A motor that's on backward
 A motor is trusted once it's been heard to move its own string the right way. Until then, its steps
@@ -232,7 +233,8 @@ the same one, and that a round records the steps that they were sent, is only te
 After every round, the tuner checks that each string moved no more than the steps can explain, and
 that no peg moved its own string the wrong way. It stops if one did. By then, that round's step has
 been taken, so a peg that's stronger than the tuner allows for can already have done harm. After a
-hold or a rest, it checks that no string moved more than sag can explain.
+hold or a rest, it checks that no string moved more than sag can explain, whether its own or the
+neck's spring back from the others'.
 
 ## What's only tested
 - The formulas for tension, breaking tension, a step's greatest effect, notes and cents. They're

@@ -34,10 +34,12 @@ fn direction(spent: Budget, after: Reading, string: StringIndex) -> Direction {
 }
 
 // The most by which each string can have been tighter at one reading than at the other, apart from
-// its creep. It's 0 for a string whose peg wasn't turned.
+// creep. The spring back from the others' can outweigh a slack string's own. It's 0 for a string
+// whose peg wasn't turned.
 fn most_heard(spent: Budget, one: Reading, other: Reading) -> [Int; 6] {
   per_string(string => {
-    creep = spent.reading.high[string] / tension_per_creep
+    own = spent.reading.high[string]
+    creep = max(own, (spent.reading.high.sum() - own) / 10) / tension_per_creep
     was_turned = spent.rises[string] + spent.falls[string] > 0
     if was_turned { one.high[string] - other.low[string] + creep } else { 0 }
   })

@@ -487,7 +487,8 @@ test "no sag stops the run" (
   }
 }
 
-// A slack string that's left alone can still be dragged silent.
+// A slack string that's left alone can still be dragged silent. There's no onlooker, which would
+// blame a peg if the others' creep lifted its string past its note.
 test "no sag stops the run as it springs the neck back, whichever strings are listed" (
   odd: OddGuitar,
   chosen: Chosen,
@@ -504,7 +505,11 @@ test "no sag stops the run as it springs the neck back, whichever strings are li
   guitar = odd.guitar(least_grip: 0.2)
   setup = Setup { ..odd.setup(), min_total: 0.0, only: chosen.set() }
   with Simulated = (Guitar { ..guitar, sag_flex: guitar.flex }), Pegs = motors {
-    expect watch_sagging(setup, sags).halt is none | some(:unheard(_))
+    outcome = with Sagging = (Sags { each: sags }), Pegs = (NewStrings {}) {
+      always(() => Simulated.true_tensions().total() <= setup.max_total, () => tuner.tune(setup))
+    }
+
+    expect outcome.halt is none | some(:unheard(_))
   }
 }
 

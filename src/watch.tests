@@ -78,12 +78,25 @@ test "a string may drift by five cents in a round, but not by six" {
   expect surprise_after([0.0, 0.0, 0.0, 0.0, 0.0, 6.0 * cent], 0) == 5
 }
 
-test "in a wait a string may also sag by 30 cents, but not rise" {
+test "in a wait a string may also sag by 30 cents, but not rise by itself" {
   (cents, is_surprise) = each((-35.0, false), (-38.0, true), (5.0, false), (6.0, true))
   before = electric().target()
   after =
     Tensions.of(i => before.pounds[i] * F64(2.0).pow(if i == 4 { cents / 600.0 } else { 0.0 }))
   expect find_surprise_in_wait(before, after) == if is_surprise { 4 } else { none }
+}
+
+// The lowest strings sag on the most flexible neck, and the G string rises by more than that
+// explains.
+test "a rise that the others' sag can't explain is still a surprise" {
+  (count, cents, extra_cents) = each((3, 30.0, 5.0), (3, 10.0, 6.0), (1, 30.0, 6.0))
+  before = electric().target()
+  sags = Tensions.of(i => if i < count { before.pounds[i] * (1.0 - ratio(-cents)) } else { 0.0 })
+  var after = before - sags + sags.flex_from_others()
+  expect find_surprise_in_wait(before, after) is none
+
+  after.pounds[3] *= ratio(extra_cents)
+  expect find_surprise_in_wait(before, after) == 3
 }
 
 type Percent = Int where 0 <= it <= 100
