@@ -249,6 +249,33 @@ fn true_cents_off(string: StringIndex) -> F64 {
     .cents_off(Simulated.pitch(string) else panic("the string is slack"))
 }
 
+// Restrings six fresh strings, of which one's peg doesn't grip at all.
+fn expect_prompt_restring(min_total: F64, slipping: StringIndex, backlash: F64, flex: F64) {
+  pegs = per_string(i => Peg { grip: if i == slipping { 0.0 } else { 0.4 }, backlash })
+  with Simulated = (Guitar { ..guitar_at(fresh), pegs, flex }), Pegs = motors {
+    began = Clock.monotonic()
+    ending = watch(restring_setup(min_total))
+    expect Clock.monotonic() - began < 40s
+    expect ending.halt is none and ending.verdicts[slipping] == "WON'T SETTLE"
+
+    // A sound string is only off its note if it's sharp, and the neck has no room to let it down.
+    is_neck_at_minimum = Simulated.true_tensions().total() < min_total + 0.25
+    for string in strings.filter(string => string != slipping) {
+      expect true_cents_off(string) >= -3.0
+        and (true_cents_off(string) <= 3.0 or is_neck_at_minimum)
+    }
+  }
+}
+
+test "a restring with a slipping peg ends within 40 seconds, though it leaves no room for the dips" {
+  expect_prompt_restring(
+    each(94.0, 97.0, 99.0),
+    slipping: 1,
+    backlash: each(0.0, 2.0, 5.0),
+    flex: each(0.01, 0.02),
+  )
+}
+
 // In a snug range, some strings come up to their notes while another is let down from its peak.
 test "the strongest pegs don't pass a peak or a note as the neck springs back" {
   pegs = [Peg { grip: 1.0, backlash: 0.0 }; 6]
