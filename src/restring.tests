@@ -492,6 +492,19 @@ test "any new strings are kept safe and judged fairly, however they slip" (odd: 
   }
 }
 
+type Minimum = Int where 850 <= it <= 1020  // in tenths of a pound
+
+// The backlash is up to 5 degrees, and the flex up to a fiftieth.
+test "a restring ends within 40 seconds, whichever peg slips and whatever the minimum" (
+  minimum: Minimum,
+  slipping: StringIndex,
+  backlash: Percent,
+  flex: Percent,
+) {
+  set_time_limit(120s)
+  expect_prompt_restring(F64(minimum) / 10.0, slipping, F64(backlash) / 20.0, F64(flex) / 5000.0)
+}
+
 type Tenths = Int where 0 <= it <= 30
 type SagCents = Int where 0 <= it <= 30
 
