@@ -96,6 +96,8 @@ With `--stretch`:
 - A string that the others drag too sharp, or that was let down to make room, goes by way of its dip
   again before the rest, up to four times. That isn't a try.
 - A finished string that another's try drags flat is brought back up before the rest.
+- No peg begins to loosen while the neck has under a tenth of a pound of room, unless that's all that
+  its string needs. One that's already loosening goes on.
 - A tightening step is shortened by the spring back that the round's loosening could cause. Such a
   round only counts toward a peg's 45 degrees.
 - A peg that's being rested is tried again at once if its string loses 100 cents meanwhile.

@@ -252,6 +252,9 @@ neck's spring back from the others'.
 - That no peg drives its own string past its note, or in a restring past its peak.
 - That a restring's waits last a second, that its strings take turns, get three tries and end in
   tune, that sag doesn't stop it, and which strings are `WON'T HOLD`.
+- That six fresh strings with one slipping peg take under 40 seconds, whatever the minimum, on a
+  neck that flexes by a fiftieth at most. If a peg is stuck sharp under a snug maximum, the others
+  take turns at their peaks in every try, which can take over a minute.
 - Turning a peak's or a dip's cents into pounds, and that a round reports the steps that its motors
   were sent.
 - Whole tunings, with the true tensions checked at every moment, under reordered motors, jams, lost

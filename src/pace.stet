@@ -110,7 +110,7 @@ pub spec fn stops_within(
   steps[string] <= 0 or 10 * steps[string] * per_tick[string] + falls <= 10 * headroom
 }
 
-fn pounds(load: Load) -> F64 { F64(load) / 1e6 }
+pub fn pounds(load: Load) -> F64 { F64(load) / 1e6 }
 
 // Shrinks the gaps alike, until their total fits the room and each is within its motor's reach.
 fn scale_to_fit(gaps: Tensions, room: F64, reach: Tensions) -> Tensions {

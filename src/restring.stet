@@ -24,6 +24,10 @@ const lowest_cents = -100.0
 // About what a neck loses when every string sags in a round.
 const sag_pounds = 0.5
 
+// A step is no bigger than the neck's room, so with less than this, a peg that has to change
+// direction can spend whole passes on its backlash.
+const least_room_pounds = 0.1
+
 // Strings that dip again can drag others sharp in their turn, though by less each time.
 const max_extra_dips = 4
 
@@ -187,11 +191,20 @@ pub fn Restring.choose_gaps(
   trails: [Trail; 6],
   is_stalled: [Bool; 6],
 ) -> Tensions {
-  needed = @gaps(trails, is_stalled)
+  needed = worth_beginning(budget, trails, @gaps(trails, is_stalled))
   if needed.pounds.all(gap => gap >= 0.0) { return needed }
   movable = strings.filter(i => not is_stalled[i] and @stages[i] is not :rising | :left_alone)
   gaps = only(movable, string => min(needed.pounds[string], @gap_to(trails, string, 0.0)))
   pace.put_crowded_first(budget, gaps, needed)
+}
+
+// No peg begins to loosen for the last of the neck's room, unless that would close its gap.
+fn worth_beginning(budget: Budget, trails: [Trail; 6], gaps: Tensions) -> Tensions {
+  room = pace.pounds(budget.room_to_loosen())
+  Tensions.of(string => {
+    is_too_little = room < min(least_room_pounds, -gaps.pounds[string])
+    if is_too_little and not trails[string].has_play { 0.0 } else { gaps.pounds[string] }
+  })
 }
 
 // The most that its peg may add to each string: up to its peak in its turn, or else up to its note.

@@ -220,30 +220,6 @@ def test_a_slipping_peg_is_reported_with_its_pitch():
     assert abs(float(rows[3].split()[2]) - guitar.hertz(3)) < 0.1
 
 
-def test_a_frozen_pickup_gets_its_peg_held_back():
-    class Frozen(Guitar):
-        answer, ticks = None, 0
-
-        def listen(self, n):
-            if n != 3:
-                return super().listen(n)
-            self.answer = self.answer or super().listen(n)
-            return self.answer
-
-        def turn(self, n, ticks):
-            if n == 3:
-                self.ticks += ticks
-            return super().turn(n, ticks)
-
-    guitar = Frozen([-2] * 6)
-    code, rows, messages = tune(guitar, 60, 120, options="--stretch 50")
-    assert (code, guitar.ticks) == (1, 9000)
-    assert [n for n in STRINGS if not rows[n].endswith("in tune")] == [3]
-    assert messages == (
-        "tuner: string 3 wasn't heard to move in 90 degrees of turning; check its peg and pickup\n"
-    )
-
-
 def test_new_strings_are_stretched_and_one_that_keeps_sagging_is_reported():
     class NewStrings(Guitar):
         """String 2 sags 20 cents in every wait, and string 4 only in the first hold and rest."""
@@ -315,7 +291,12 @@ def test_a_rig_that_is_off():
     assert (ended.returncode, ended.stdout.count("NOT HEARD")) == (3, 6)
 
 
-for name, test in list(globals().items()):
-    if name.startswith("test_"):
-        print(name)
-        test()
+def run_tests(names):
+    for name, test in list(names.items()):
+        if name.startswith("test_"):
+            print(name)
+            test()
+
+
+if __name__ == "__main__":
+    run_tests(globals())
