@@ -6,13 +6,6 @@
   within about a pound of breaking, it has too little room to move five cents, so after 90 degrees
   rule 12 stops its peg, and the others wait for it. The ticket wants sound pegs to end in tune, but
   rule 4 forbids the way out. For now rule 4 wins, and the strings that are left are WON'T SETTLE.
-- **Should a string that `--only` leaves alone stop the run if it's over 650 cents flat?** The
-  ticket says that such strings may be flat, but rule 6 covers every string. For now the run stops
-  unless the string is in `--slack`. If its pickup is an octave low, the neck has three quarters of
-  that string's tension more on it than the tuner knows.
-- **What should happen if the strings that are left alone leave the neck no room for a listed one's
-  note, peak or dip?** The ticket says that they don't keep it from being tuned, but rules 1, 8 and
-  10 leave no way there. For now it goes as far as the neck allows, and is WON'T SETTLE.
 
 ## Rules that must always hold
 1. The total tension on my neck stays in its safe range at every moment, whichever motor moves
@@ -104,6 +97,10 @@ With `--stretch`:
 - If a slipping peg keeps the neck under its minimum, the others can't be let down from their peaks.
 
 With `--only`:
+- A string that's left alone stops the run if it's first heard over 650 cents flat, and isn't in
+  `--slack`.
+- Where the strings that are left alone leave no room for a listed one's note, peak or dip, the
+  neck's range wins. That string goes as far as the neck allows, and is WON'T SETTLE.
 - A string that's left alone stops the run like any other if it can't be heard, is within half a
   pound of breaking, or moves by more than the neck's flex or sag can explain.
 - Its row says `left alone` even if it can't be heard, and then has dashes for its measurements.
