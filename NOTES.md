@@ -26,7 +26,8 @@
    peak, came up to its note from below, and held through the rest.
 10. With `--only`, the peg of a string that I haven't listed never turns.
 11. A run with `--only` exits with 0 only if every listed string is in tune.
-12. No peg turns more than 90 degrees from where its string was last heard to move.
+12. No peg turns more than 90 degrees from where its string was last heard to move. A frozen
+    pickup can hide that much turning from rules 1 and 2.
 13. Sag within README.md's limits never stops a run as unexplained.
 
 ## Other rules
@@ -64,8 +65,8 @@
   on. It's tried again when they're done, until two passes in a row gain less than a tenth of a
   pound. A step that's shortened in case a motor is on backward only counts toward the 45 degrees.
 - A peg that's 45 degrees from its mark waits until the others are done, and then goes on by itself
-  until its string is heard to move. One that has stood at the limit of 90, or had a step cut short by
-  it, counts as held back for the whole run.
+  until its string is heard to move, or arrives. One that has stood at the limit of 90, or had a
+  step cut short by it, counts as held back for the whole run.
 - The scale is from 10 to 50 inches and a gauge from 5 to 200, which catches the wrong unit. A
   plain string's gauge is 30 at most, which catches a set that's typed without its `w` or `b`.
 - Notes are from C0 to B9, with A4 at 440 Hz. The tolerance is from 1 to 50 cents.
@@ -89,8 +90,8 @@ With `--stretch`:
 - A string that the others drag too sharp, or that was let down to make room, goes by way of its dip
   again before the rest, up to four times. That isn't a try.
 - A finished string that another's try drags flat is brought back up before the rest.
-- No peg begins to loosen while the neck has under a tenth of a pound of room, unless that's all that
-  its string needs. One that's already loosening goes on.
+- No peg begins to loosen while the neck has under a tenth of a pound of room, unless that's all
+  that its string needs. One that's already loosening goes on.
 - A tightening step is shortened by the spring back that the round's loosening could cause. Such a
   round only counts toward a peg's 45 degrees.
 - A peg that's being rested is tried again at once if its string loses 100 cents meanwhile.

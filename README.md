@@ -20,8 +20,8 @@ Build it with `stet build`. This tunes a simulated guitar that starts a whole st
 
 The scale is in inches and tensions are in pounds. Lists begin with the lowest string. A gauge is in
 thousandths of an inch, with `w` if it's nickel wound or `b` if it's bronze wound. `--tolerance 2`
-changes how many cents a string may be out, which is 3 by default. No option may be given twice, even
-with the same value.
+changes how many cents a string may be out, which is 3 by default. No option may be given twice,
+even with the same value.
 
 Nothing turns if a string is first heard more than 650 cents flat, since its pickup may be reading
 an octave low. If strings really are that flat, list their numbers, as in `--slack 6,1`.
@@ -69,8 +69,8 @@ other that isn't in tune is `WON'T SETTLE`. Leave the minimum about 4% under the
 since the run stops if the strings sag until the neck is under it. A signal cuts a hold or a rest
 short.
 
-If a restring isn't stopped early, and the neck is last heard under its minimum, a message gives that
-load and the minimum. It changes no verdict or exit code.
+If a restring isn't stopped early, and the neck is last heard under its minimum, a message gives
+that load and the minimum. It changes no verdict or exit code.
 
 ## Tuning only some strings
 `--only` lists the strings to tune, as in `--only 6,1`, and no other peg turns. `--gauges` and
@@ -167,7 +167,9 @@ It's more with heavier strings or a shorter scale, and each frozen pickup adds i
 the neck out of its range, or break a string, if either has less room than that.
 
 The limit can also stop a sound peg whose note is within about a pound of breaking, or two pounds on
-a very weak peg, while the others come far down on a flexible neck. Tune that string down first.
+a very weak peg, while the others come far down on a flexible neck. Slacken that string, and tune
+the others first with `--only`. Very rarely, it stops a very weak peg that the others drag back on
+the most flexible neck. Run the tuner again then.
 
 ## What's proved
 The proofs take "What its safety rests on" as given. They also trust the code that finds each

@@ -267,7 +267,7 @@ fn expect_prompt_restring(min_total: F64, slipping: StringIndex, backlash: F64, 
   }
 }
 
-test "a restring with a slipping peg ends within 40 seconds, though it leaves no room for the dips" {
+test "a restring ends within 40 seconds, though a slipping peg leaves no room for the dips" {
   expect_prompt_restring(
     each(94.0, 97.0, 99.0),
     slipping: 1,
