@@ -40,6 +40,44 @@ test "the README's example takes under three seconds" with scenarios {
   })
 }
 
+const in_dadgad = """
+  string  note      Hz  cents    lb
+  6       D2     73.45   +0.8  20.5  in tune
+  5       A2    110.04   +0.7  28.9  in tune
+  4       D3    146.91   +0.9  29.9  in tune
+  3       G3    196.07   +0.7  30.0  in tune
+  2       A3    220.10   +0.8  18.4  in tune
+  1       D4    293.80   +0.8  18.4  in tune
+
+  """
+
+test "an acoustic guitar comes down to another tuning" with scenarios {
+  guitar = "--scale 25.4 --gauges 53b,42b,32b,24b,16,12 --min-tension 130 --max-tension 170"
+  with_tool(() => {
+    expect run_command("{guitar} --tuning D2,A2,D3,G3,A3,D4 --simulate E2,A#2,D3,G#3,B3,E4")
+      == CommandResult { stdout: in_dadgad }
+  })
+}
+
+const in_e_flat = """
+  string  note      Hz  cents    lb
+  6       Eb2    77.79   +0.2  15.9  in tune
+  5       Ab2   103.84   +0.3  17.4  in tune
+  4       Db3   138.61   +0.2  16.1  in tune
+  3       Gb3   185.02   +0.2  14.8  in tune
+  2       Bb3   233.11   +0.2  13.7  in tune
+  1       Eb4   311.17   +0.2  14.4  in tune
+
+  """
+
+test "sharp and flat strings come to within a cent in a snug range" with scenarios {
+  guitar = "{electric} --min-tension 90 --max-tension 106 --simulate F#2,A#2,E3,F3,A3,D4"
+  with_tool(() => {
+    expect run_command("{guitar} --tuning Eb2,Ab2,Db3,Gb3,Bb3,Eb4 --tolerance 1")
+      == CommandResult { stdout: in_e_flat }
+  })
+}
+
 fn cents_column(report: Str) -> List<F64> {
   report.lines()[1..].map(row => row.words().get(3)?.to_float() else panic("a row has its cents"))
 }
@@ -98,6 +136,30 @@ test "a guitar that starts outside its range is left alone" with scenarios {
     ended = run_command("{to_standard} --min-tension 90 --max-tension 120 {from_flat}")
     expect ended.exit_code == 3 and ended.stdout.count("-200.0") == 6
     expect ended.stderr == too_slack
+  })
+}
+
+const top_near_breaking = """
+  string  note      Hz   cents    lb
+  6       E2     82.41     0.0  17.9  UNFINISHED
+  5       A2    110.00     0.0  19.5  UNFINISHED
+  4       D3    146.83     0.0  18.1  UNFINISHED
+  3       G3    196.00     0.0  16.6  UNFINISHED
+  2       B3    246.94     0.0  15.4  UNFINISHED
+  1       E4    440.00  +500.0  28.9  UNFINISHED
+
+  """
+
+test "a note that may break a string is refused as a target, and stops a run as a start"
+    with scenarios {
+  usual = "{to_standard} --min-tension 60 --max-tension 120 --simulate E2,A2,D3,G3,B3,E4"
+  with_tool(() => {
+    refused = run_changed(usual, "--tuning E2,A2,D3,G3,B3,A4")
+    expect refused.exit_code == 2 and refused.stdout == "" and refused.stderr.contains("may break")
+
+    stopped = run_changed(usual, "--max-tension 130 --simulate E2,A2,D3,G3,B3,A4")
+    expect stopped.exit_code == 3 and stopped.stdout == top_near_breaking
+    expect stopped.stderr.contains("may break")
   })
 }
 
@@ -243,6 +305,23 @@ fn run_stretch(options: Str) -> CommandResult {
   )
 }
 
+const restrung = """
+  string  note      Hz  cents    lb  peak
+  6       E2     82.36   -0.9  17.8   +20  in tune
+  5       A2    109.95   -0.8  19.5   +20  in tune
+  4       D3    146.76   -0.8  18.1   +20  in tune
+  3       G3    195.89   -0.9  16.5   +20  in tune
+  2       B3    246.82   -0.8  15.4   +20  in tune
+  1       E4    329.48   -0.8  16.2   +20  in tune
+
+  """
+
+test "a guitar that starts in tune is stretched and reported" with scenarios {
+  with_tool(() => {
+    expect run_stretch("--stretch 20") == CommandResult { stdout: restrung }
+  })
+}
+
 test "a stretch that has no room is refused, after the tuning itself" with scenarios {
   (options, message) = each(
     ("--max-tension 104.86 --stretch 10", "--stretch has no room for string 5"),
@@ -381,6 +460,43 @@ test "strings that --only doesn't list are left alone, sharp or flat" with scena
   usual = "{to_standard} --min-tension 60 --max-tension 120 --simulate {start}"
   with_tool(() => {
     expect run_changed(usual, options) == CommandResult { stdout }
+  })
+}
+
+const no_room_for_the_top = """
+  string  note      Hz   cents    lb
+  6       E2     92.49  +199.8  22.5  left alone
+  5       A2    109.99    -0.2  19.5  left alone
+  4       D3    146.81    -0.2  18.1  left alone
+  3       G3    195.97    -0.2  16.6  left alone
+  2       B3    246.91    -0.3  15.4  left alone
+  1       E4    298.82  -169.9  13.3  WON'T SETTLE
+
+  """
+
+test "a listed string that the others leave no room for won't settle" with scenarios {
+  guitar = "--min-tension 60 --max-tension 105.5 --simulate F#2,A2,D3,G3,B3,D4"
+  with_tool(() => {
+    expect run_command("{to_standard} {guitar} --only 1")
+      == CommandResult { exit_code: 1, stdout: no_room_for_the_top }
+  })
+}
+
+const two_restrung = """
+  string  note      Hz   cents    lb  peak
+  6       E2     87.27   +99.2  20.0     -  left alone
+  5       A2     97.94  -201.0  15.5     -  left alone
+  4       D3    146.76    -0.8  18.1     -  left alone
+  3       G3    195.89    -0.9  16.5     -  left alone
+  2       B3    246.84    -0.7  15.4   +30  in tune
+  1       E4    329.51    -0.6  16.2   +30  in tune
+
+  """
+
+test "just the listed strings are stretched" with scenarios {
+  with_tool(() => {
+    expect run_from("F2,G2,D3,G3,B3,D#4", "--only 2,1 --stretch 30")
+      == CommandResult { stdout: two_restrung }
   })
 }
 
