@@ -607,6 +607,21 @@ test "a listed string gets its three tries, and one that's left alone none howev
     == Ending { halt: none, verdicts: left_alone_but(3, "WON'T HOLD"), holds: [0, 0, 0, 3, 0, 0] }
 }
 
+// The top string is off its note after the rest, and has no peak for a second try to take it to.
+test "a string that's left alone off its note isn't given a try after the rest" {
+  setup = Setup {
+    ..with_only(restring_setup(max_total: 130.0), "6"),
+    scale: 26.08,
+    tuning: tuning("E2,A2,D3,G3,B3,G4"),
+  }
+
+  expect setup.refusal() is none
+  with Simulated = Guitar.new(setup, tuning(standard)), Pegs = motors {
+    expect watch(setup)
+      == Ending { halt: none, verdicts: left_alone_but(0, "in tune"), holds: [1, 0, 0, 0, 0, 0] }
+  }
+}
+
 // With the top string on its note, the neck has under 0.2 lb of room above it, or below.
 test "a string that the unlisted ones leave no room for its peak or its dip ends on its note" {
   (start, setup) = each(
