@@ -523,11 +523,21 @@ test "any stray string is tuned in a snug range, whatever the tolerance" (
   }
 }
 
+// README.md's case of a sound peg that may use up its 90 degrees in letting off the spring back.
+// Its note is about a pound from breaking, or two on a very weak peg, and the others come down far
+// enough, on a neck that's flexible enough, to undo a quarter of that turn.
+fn may_have_no_room_to_be_heard(start: Guitar, string: StringIndex) -> Bool {
+  steel = Steel.new(start.setup.wire(string))
+  grip = start.pegs[string].grip
+  spare = steel.snaps_at_pounds() - start.setup.target().pounds[string]
+  excess = start.tensions - start.setup.target()
+  others_fall = strings.sum(i => if i == string { 0.0 } else { max(excess.pounds[i], 0.0) })
+  spare < (if grip < 0.25 { 2.4 } else if grip < 0.35 { 2.1 } else { 1.1 })
+    and start.flex * others_fall > grip * steel.pounds_per_degree() * 90.0 / 4.0
+}
+
 // The three plain strings are tuned to G4. At the longest scale, the top one has only 0.02 lb more
 // than the half pound that it needs to spare.
-//
-// Such a string may have too little room to be heard to move, while its peg lets off the spring
-// back. Only that peg's 90 degrees may keep the guitar out of tune.
 test "any strings near their limits end in tune, however far the others come down" (
   odd: [OddString; 6],
   flex: Percent,
@@ -553,9 +563,15 @@ test "any strings near their limits end in tune, however far the others come dow
     guitar.tensions.pounds[i] = min(guitar.tensions.pounds[i], highest)
   }
 
+  cramped = strings.filter(string => may_have_no_room_to_be_heard(guitar, string))
   with Simulated = take guitar, Measured = (Protractor {}), Pegs = motors {
     with Pegs = (MeasuredPegs {}) { expect tune_safely(setup).halt is none }
-    expect out_of_tune(setup) == [] or strings[3..].any(i => Measured.from_mark(i) == -9000)
+    if cramped.any(string => Measured.from_mark(string) == -9000) {
+      // Even then, only the strings that have to come down are kept waiting.
+      expect out_of_tune(setup).all(string => true_cents_off(setup, string) > 0.0)
+    } else {
+      expect out_of_tune(setup) == []
+    }
   }
 }
 
