@@ -142,7 +142,7 @@ fn take_turns(waiting: [StringIndex], needs: Tensions, room: F64) -> List<String
 }
 
 fn Restring.load(self, trails: [Trail; 6]) -> F64 {
-  @setup.tensions_at(per_string(string => trails[string].pitch())).total()
+  @setup.tensions_at(trail.pitches(trails)).total()
 }
 
 // The budget stays a pickup's error under the maximum, and two readings can differ by twice that.

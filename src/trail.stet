@@ -64,6 +64,8 @@ pub fn Trail.new() -> Trail {
 
 pub fn Trail.pitch(self) -> Hertz { @latest else panic("a trail begins before any peg turns") }
 
+pub fn pitches(trails: [Trail; 6]) -> [Hertz; 6] { per_string(string => trails[string].pitch()) }
+
 pub fn Trail.peg_mark(self) -> Mark { @mark else panic("a trail begins before any peg turns") }
 
 fn Trail.after(self, event: Event, heard: Hertz, is_peak: Bool) -> Trail {

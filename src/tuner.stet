@@ -2,7 +2,7 @@
 import tasks
 import ./budget { Budget, Danger, Step, StringIndex }
 import ./direction
-import ./mark { Reach, max_unheard }
+import ./mark
 import ./note { Hertz }
 import ./pace
 import ./pegs { Pegs }
@@ -17,10 +17,6 @@ import ./watch { Progress }
 // there are more passes, until this many in a row have brought the guitar no nearer.
 const max_wasted_passes = 2
 const min_gain_pounds = 0.1
-
-// For the same reason, a sound peg can use up its turn from its mark before it's heard. So it only
-// begins the second half once the others are done or waiting for it, and takes it by itself.
-const max_unheard_together = max_unheard / 2
 
 // Why every motor was stopped before the tuning was finished.
 pub type Halt =
@@ -193,7 +189,7 @@ fn Tuner.has_arrived(self) -> Bool {
 // The tension that each string has yet to gain.
 fn Tuner.to_go(self) -> Tensions {
   if @restring is some(plan) { return plan.gaps(@trails) }
-  gaps = @setup.target() - @tensions()
+  gaps = @setup.target() - @setup.tensions_at(trail.pitches(@trails))
   Tensions.of(string => if @setup.is_left_alone(string) { 0.0 } else { gaps.pounds[string] })
 }
 
@@ -219,11 +215,13 @@ fn Tuner.run_pass(edit self) {
 
     before = @tensions()
     budget = @open_budget()
-    proposed = @propose_steps(budget, per_string(string => progress[string].is_stalled()))
+    marks = per_string(string => @trails[string].peg_mark())
+    is_stalled = per_string(string => progress[string].is_stalled())
+    proposed = mark.propose_steps(marks, budget, is_stalled, is_still => @gaps(budget, is_still))
     hedged = pace.hedge_steps(budget, proposed)
 
     // Whatever was planned, no peg passes its limit, and an unlisted string gets no step.
-    allowed = @shorten(hedged, max_unheard)
+    allowed: [Step; 6] = per_string(string => marks[string].limit(hedged[string]))
     var steps: [Step; 6] = per_string(i => if @setup.is_left_alone(i) { 0 } else { allowed[i] })
     if @restring is some(plan) {
       steps = pace.stop_short(budget, steps, plan.headroom(@trails))
@@ -244,7 +242,7 @@ fn Tuner.run_pass(edit self) {
     @trails =
       trail.extend(@setup, @trails, per_string(i => Event.stepped(turned.steps[i])), @heard())
     @was_held_back = per_string(i => {
-      @was_held_back[i] or allowed[i] != hedged[i] or @trails[i].peg_mark().is_at_limit()
+      @was_held_back[i] or marks[i].has_held_back(hedged[i], @trails[i].peg_mark())
     })
 
     if turned.steps.all(step => step == 0) { return }
@@ -297,42 +295,13 @@ fn Tuner.run_round(edit self, budget: Budget, wanted: [Step; 6]) -> round.Round 
   })
 }
 
-fn Tuner.propose_steps(self, budget: Budget, is_stalled: [Bool; 6]) -> [Step; 6] {
-  shared_gaps = @gaps_in_reach(budget, is_stalled, max_unheard_together)
-  together = @shorten(pace.propose_steps(budget, shared_gaps), max_unheard_together)
-
-  // A peg that would go farther has its turn until it's heard, arrives or stalls.
-  gaps = @gaps_in_reach(budget, is_stalled, max_unheard)
-  wanted = pace.propose_steps(budget, gaps)
-  outs = per_string(string => wanted[string].sign() * @trails[string].peg_mark().offset)
-  lone = outs.find_max_by(out => out) else panic("there are six pegs")
-  is_under_way = outs[lone] > max_unheard_together
-  is_next = outs[lone] == max_unheard_together and together == [0; 6]
-  if not (is_under_way or is_next) { return together }
-  pace.propose_steps(budget, Tensions.of(i => if i == lone { gaps.pounds[i] } else { 0.0 }))
-}
-
-// A peg that can go no farther counts as stalled, so that the others don't wait for it.
-fn Tuner.gaps_in_reach(self, budget: Budget, is_stalled: [Bool; 6], reach: Reach) -> Tensions {
-  gaps = @gaps(budget, is_stalled)
-  @gaps(
-    budget,
-    per_string(i => is_stalled[i] or @trails[i].peg_mark().is_out_of_reach(gaps.pounds[i], reach)),
-  )
-}
-
-fn Tuner.shorten(self, steps: [Step; 6], reach: Reach) -> [Step; 6] {
-  per_string(string => @trails[string].peg_mark().shorten(steps[string], reach))
-}
-
 // The tension that each string should work toward gaining.
 fn Tuner.gaps(self, budget: Budget, is_stalled: [Bool; 6]) -> Tensions {
   if @restring is some(plan) { return plan.choose_gaps(budget, @trails, is_stalled) }
 
-  // A peg that's letting its string down by itself goes on to the note, so that it may be heard.
   cents_off = @cents_off()
   is_on_note = per_string(i => {
-    cents_off[i].abs() <= @setup.aim() and @trails[i].peg_mark().offset >= -max_unheard_together
+    cents_off[i].abs() <= @setup.aim() and not @trails[i].peg_mark().is_loosening_alone()
   })
 
   gaps = pace.choose_gaps(budget, @to_go(), is_on_note)
@@ -353,7 +322,7 @@ fn Tuner.tensions(self) -> Tensions { @setup.tensions_at(@heard()) }
 
 // A string that's left alone is already where it should be.
 fn Tuner.cents_off(self) -> [F64; 6] {
-  heard = @heard()
+  heard = trail.pitches(@trails)
   per_string(i => if @setup.is_left_alone(i) {
     0.0
   } else {
