@@ -1,12 +1,12 @@
 // Leads new strings up to their peaks, down to their dips and up to their notes, a move at a time.
-// It only says where each string should go. The budget still has the last word.
-import ./budget { Budget, Load, StringIndex }
+import ./budget { Budget, Load, Step, StringIndex }
 import ./pace
+import ./plan { Plan }
 import ./setup { Setup, reading_error, round_down }
 import ./stretch
 import ./tensions { Tensions, per_string, strings }
 import ./trail { Trail }
-import ./watch { max_sag }
+import ./watch { Progress, max_sag }
 
 // Every motor is still for a hold and for a rest.
 type Move = raise | hold | lower | settle | rest
@@ -46,46 +46,86 @@ pub fn Restring.new(setup: Setup, trails: [Trail; 6]) -> Restring {
   plan
 }
 
-pub fn Restring.is_waiting(self) -> Bool { @move is :hold | :rest }
+pub Restring is Plan {
+  fn is_waiting(self) -> Bool { @move is :hold | :rest }
 
-// Goes on to the next move, however this one went. Returns false if there's none.
-pub fn Restring.advance(edit self, trails: [Trail; 6]) -> Bool {
-  match @move {
-    :raise if @at(:rising).any(string => @is_at_peak(trails, string)) => {
-      @move = :hold
-      return true
-    }
-    :raise | :hold => for string in @at(:rising) { @stages[string] = :stretched }
-    :lower => for string in @at(:dipping) {
-      @stages[string] = if @has_dipped(trails, string) { :settling } else { :stuck }
-    }
-    :settle => {
-      astray = (@at(:settling) + @at(:done)).filter(string => @is_astray(trails, string))
-
-      // If this move has dragged a finished string off its note, another one brings it back.
-      if not astray.is_empty() and @extra_dips < max_extra_dips {
-        for string in astray { @stages[string] = :stretched }
-        @extra_dips += 1
-      } else if @at(:done).all(string => @is_near_note(trails, string)) {
-        @move = :rest
+  fn advance(edit self, trails: [Trail; 6]) -> Bool {
+    match @move {
+      :raise if @at(:rising).any(string => @is_at_peak(trails, string)) => {
+        @move = :hold
         return true
       }
-    }
-    :rest => {
-      for string in 0..6 {
-        if @stages[string] is :left_alone { continue }
-        is_due = not @is_near_note(trails, string) and @tries[string] < max_tries
-        @stages[string] = if is_due { :due } else { :done }
-        if is_due { @tries[string] += 1 }
+      :raise | :hold => for string in @at(:rising) { @stages[string] = :stretched }
+      :lower => for string in @at(:dipping) {
+        @stages[string] = if @has_dipped(trails, string) { :settling } else { :stuck }
       }
+      :settle => {
+        astray = (@at(:settling) + @at(:done)).filter(string => @is_astray(trails, string))
 
-      if not @stages.has(:due) { return false }
-      @extra_dips = 0
+        // If this move has dragged a finished string off its note, another one brings it back.
+        if not astray.is_empty() and @extra_dips < max_extra_dips {
+          for string in astray { @stages[string] = :stretched }
+          @extra_dips += 1
+        } else if @at(:done).all(string => @is_near_note(trails, string)) {
+          @move = :rest
+          return true
+        }
+      }
+      :rest => {
+        for string in 0..6 {
+          if @stages[string] is :left_alone { continue }
+          is_due = not @is_near_note(trails, string) and @tries[string] < max_tries
+          @stages[string] = if is_due { :due } else { :done }
+          if is_due { @tries[string] += 1 }
+        }
+
+        if not @stages.has(:due) { return false }
+        @extra_dips = 0
+      }
+    }
+
+    @begin_move(trails)
+    true
+  }
+
+  fn has_arrived(self, trails: [Trail; 6]) -> Bool {
+    match @move {
+      :raise => @at(:rising).all(string => @is_at_peak(trails, string))
+      :lower => @at(:dipping).all(string => @has_dipped(trails, string))
+      :settle => strings.all(i => @stages[i] is :done | :left_alone or @is_near_note(trails, i))
+      :hold | :rest => true
     }
   }
 
-  @begin_move(trails)
-  true
+  fn pounds_to_go(self, trails: [Trail; 6]) -> Tensions { @gaps(trails) }
+
+  fn cents_to_go(self, trails: [Trail; 6]) -> [F64; 6] {
+    now = @setup.tensions_at(trail.pitches(trails))
+    goal = now + @gaps(trails)
+    per_string(string => 600.0 * (goal.pounds[string] / now.pounds[string]).log2())
+  }
+
+  // Before any string is let down, one that the neck's spring back would crowd gives way, even out
+  // of its turn.
+  fn gaps_for_round(self, budget: Budget, trails: [Trail; 6], is_stalled: [Bool; 6]) -> Tensions {
+    needed = worth_beginning(budget, trails, @gaps(trails, is_stalled))
+    if needed.pounds.all(gap => gap >= 0.0) { return needed }
+    movable = strings.filter(i => not is_stalled[i] and @stages[i] is not :rising | :left_alone)
+    gaps = only(movable, string => min(needed.pounds[string], @gap_to(trails, string, 0.0)))
+    pace.put_crowded_first(budget, gaps, needed)
+  }
+
+  fn stop_short(self, budget: Budget, trails: [Trail; 6], steps: [Step; 6]) -> [Step; 6] {
+    pace.stop_short(budget, steps, @headroom(trails))
+  }
+
+  // A new string can lose ground while its peg rests. One that keeps sagging would leave its note
+  // again, and the others could drag a slack one down until it's silent.
+  fn should_end_pass(self, trails: [Trail; 6], progress: [Progress; 6]) -> Bool {
+    cents = @cents_to_go(trails)
+    (progress.any(each => each.is_stalled()) and @has_arrived(trails))
+      or strings.any(string => progress[string].is_left_behind(cents[string]))
+  }
 }
 
 // Whether a string needs another dip: it was let down to make room, or the others have dragged it
@@ -152,18 +192,8 @@ fn Restring.room_above(self, trails: [Trail; 6]) -> F64 {
 
 fn Restring.room_below(self, trails: [Trail; 6]) -> F64 { @load(trails) - @setup.min_total }
 
-// Whether this move has done all that it has to.
-pub fn Restring.has_arrived(self, trails: [Trail; 6]) -> Bool {
-  match @move {
-    :raise => @at(:rising).all(string => @is_at_peak(trails, string))
-    :lower => @at(:dipping).all(string => @has_dipped(trails, string))
-    :settle => strings.all(i => @stages[i] is :done | :left_alone or @is_near_note(trails, i))
-    :hold | :rest => true
-  }
-}
-
 // The tension that each string has yet to gain in this move.
-pub fn Restring.gaps(self, trails: [Trail; 6], is_stalled: [Bool; 6] = [false; 6]) -> Tensions {
+fn Restring.gaps(self, trails: [Trail; 6], is_stalled: [Bool; 6] = [false; 6]) -> Tensions {
   own = Tensions.of(string => match @stages[string] {
     _ if is_stalled[string] => 0.0
     :rising => @gap_to_peak(trails, string)
@@ -181,21 +211,6 @@ pub fn Restring.gaps(self, trails: [Trail; 6], is_stalled: [Bool; 6] = [false; 6
   gains = gaps + losses
   if gains.total() == 0.0 { return gaps }
   gains - share_out(@room_below(trails) - sag_pounds, losses)
-}
-
-// Chooses which gaps to close in this round. Before any string is let down, one that the neck's
-// spring back would crowd gives way, even out of its turn.
-pub fn Restring.choose_gaps(
-  self,
-  budget: Budget,
-  trails: [Trail; 6],
-  is_stalled: [Bool; 6],
-) -> Tensions {
-  needed = worth_beginning(budget, trails, @gaps(trails, is_stalled))
-  if needed.pounds.all(gap => gap >= 0.0) { return needed }
-  movable = strings.filter(i => not is_stalled[i] and @stages[i] is not :rising | :left_alone)
-  gaps = only(movable, string => min(needed.pounds[string], @gap_to(trails, string, 0.0)))
-  pace.put_crowded_first(budget, gaps, needed)
 }
 
 // No peg begins to loosen for the last of the neck's room, unless that would close its gap.

@@ -6,10 +6,12 @@ import ./mark
 import ./note { Hertz }
 import ./pace
 import ./pegs { Pegs }
+import ./plain { PlainTuning }
+import ./plan { Plan }
 import ./restring { Restring }
 import ./round
 import ./setup { Setup }
-import ./tensions { Tensions, per_string, strings }
+import ./tensions { Tensions, per_string }
 import ./trail { Event, Trail }
 import ./watch { Progress }
 
@@ -41,7 +43,6 @@ type Tuner {
   is_trusted: [Bool; 6] = [false; 6],
   trails: [Trail; 6] = [Trail.new(); 6],
   was_held_back: [Bool; 6] = [false; 6],
-  restring: Restring? = none,
   is_coming_up: Bool,  // whether these are new strings, and the neck has yet to reach its minimum
 }
 
@@ -135,16 +136,21 @@ fn Tuner.run(edit self) {
   if @setup.find_too_flat(@heard()) is some(string) { fail Halt.too_flat(string) }
   @trails = trail.extend(@setup, @trails, [:stepped(0); 6], @heard())
 
-  if @setup.stretch is not none { @restring = Restring.new(@setup, @trails) }
+  if @setup.stretch is none {
+    @follow(PlainTuning { setup: @setup })
+  } else {
+    @follow(Restring.new(@setup, @trails))
+  }
+}
+
+fn Tuner.follow(edit self, take plan: any Plan) {
   loop {
     invariant @has_kept_track_since(old self)
     invariant has_all_gone_well() and have_waits_gone_well()
     invariant has_begun() or round.listen_to_all never called
     invariant are_trails_up_to_date()
-    invariant @setup.stretch is none or @restring is not none
 
-    if @restring is some(plan) and plan.is_waiting() { @wait() } else { @run_passes() }
-    edit plan = @restring else return
+    if plan.is_waiting() { @wait() } else { @run_passes(plan) }
     if not plan.advance(@trails) { return }
   }
 }
@@ -161,19 +167,18 @@ fn Tuner.wait(edit self) {
   _ = @open_budget()  // The neck may have sagged out of its range.
 }
 
-// Takes the strings to their notes, or through one move of a restring.
-fn Tuner.run_passes(edit self) {
-  var best = @distance(), wasted_passes = 0
+// Takes the strings through one move.
+fn Tuner.run_passes(edit self, plan: any Plan) {
+  var best = @distance(plan), wasted_passes = 0
   while wasted_passes < max_wasted_passes {
     invariant @has_kept_track_since(old self)
     invariant has_all_gone_well() and are_rounds_in_trails()
     invariant round.turn_pegs called or round.listen_to_all never called
-    invariant (@restring is none) == (old @restring is none)
 
-    @run_pass()
-    if @has_arrived() { return }
-    if @distance() <= best - min_gain_pounds {
-      best = @distance()
+    @run_pass(plan)
+    if plan.has_arrived(@trails) { return }
+    if @distance(plan) <= best - min_gain_pounds {
+      best = @distance(plan)
       wasted_passes = 0
     } else {
       wasted_passes += 1
@@ -181,51 +186,36 @@ fn Tuner.run_passes(edit self) {
   }
 }
 
-fn Tuner.has_arrived(self) -> Bool {
-  if @restring is some(plan) { return plan.has_arrived(@trails) }
-  @cents_off().all(cents => cents.abs() <= @setup.tolerance)
-}
-
-// The tension that each string has yet to gain.
-fn Tuner.to_go(self) -> Tensions {
-  if @restring is some(plan) { return plan.gaps(@trails) }
-  gaps = @setup.target() - @setup.tensions_at(trail.pitches(@trails))
-  Tensions.of(string => if @setup.is_left_alone(string) { 0.0 } else { gaps.pounds[string] })
-}
-
-fn Tuner.cents_to_go(self) -> [F64; 6] {
-  if @restring is none { return @cents_off() }
-  now = @tensions()
-  goal = now + @to_go()
-  per_string(string => 600.0 * (goal.pounds[string] / now.pounds[string]).log2())
-}
-
 // This is in pounds, since a step that drags the other strings can add to the total in cents.
-fn Tuner.distance(self) -> F64 { @to_go().pounds.sum(gap => gap.abs()) }
+fn Tuner.distance(self, plan: any Plan) -> F64 {
+  plan.pounds_to_go(@trails).pounds.sum(gap => gap.abs())
+}
 
 // Runs rounds until each string has arrived, has stalled, or has no room to move.
-fn Tuner.run_pass(edit self) {
-  start = @cents_to_go()
+fn Tuner.run_pass(edit self, plan: any Plan) {
+  start = plan.cents_to_go(@trails)
   var progress = per_string(string => Progress.new(start[string]))
   loop {
     invariant @has_kept_track_since(old self)
     invariant has_all_gone_well() and are_rounds_in_trails()
     invariant round.turn_pegs called or round.listen_to_all never called
-    invariant (@restring is none) == (old @restring is none)
 
     before = @tensions()
     budget = @open_budget()
     marks = per_string(string => @trails[string].peg_mark())
     is_stalled = per_string(string => progress[string].is_stalled())
-    proposed = mark.propose_steps(marks, budget, is_stalled, is_still => @gaps(budget, is_still))
+    proposed = mark.propose_steps(
+      marks,
+      budget,
+      is_stalled,
+      is_still => plan.gaps_for_round(budget, @trails, is_still),
+    )
     hedged = pace.hedge_steps(budget, proposed)
 
     // Whatever was planned, no peg passes its limit, and an unlisted string gets no step.
     allowed: [Step; 6] = per_string(string => marks[string].limit(hedged[string]))
-    var steps: [Step; 6] = per_string(i => if @setup.is_left_alone(i) { 0 } else { allowed[i] })
-    if @restring is some(plan) {
-      steps = pace.stop_short(budget, steps, plan.headroom(@trails))
-    }
+    listed: [Step; 6] = per_string(i => if @setup.is_left_alone(i) { 0 } else { allowed[i] })
+    steps = plan.stop_short(budget, @trails, listed)
 
     turned = @run_round(budget, steps)
     if turned.unconfirmed is some(string) { fail Halt.unconfirmed(string) }
@@ -246,20 +236,12 @@ fn Tuner.run_pass(edit self) {
     })
 
     if turned.steps.all(step => step == 0) { return }
-    for string, cents in @cents_to_go() {
+    for string, cents in plan.cents_to_go(@trails) {
       progress[string].record(turned.steps[string], cents, was_shortened: steps != proposed)
     }
 
-    if @restring is not none and @should_end_pass(progress) { return }
+    if plan.should_end_pass(@trails, progress) { return }
   }
-}
-
-// A new string can lose ground while its peg rests. One that keeps sagging would leave its note
-// again, and the others could drag a slack one down until it's silent.
-fn Tuner.should_end_pass(self, progress: [Progress; 6]) -> Bool {
-  cents = @cents_to_go()
-  (progress.any(each => each.is_stalled()) and @has_arrived())
-    or strings.any(string => progress[string].is_left_behind(cents[string]))
 }
 
 // Opens the next round's budget, or fails if no round may begin.
@@ -295,19 +277,6 @@ fn Tuner.run_round(edit self, budget: Budget, wanted: [Step; 6]) -> round.Round 
   })
 }
 
-// The tension that each string should work toward gaining.
-fn Tuner.gaps(self, budget: Budget, is_stalled: [Bool; 6]) -> Tensions {
-  if @restring is some(plan) { return plan.choose_gaps(budget, @trails, is_stalled) }
-
-  cents_off = @cents_off()
-  is_on_note = per_string(i => {
-    cents_off[i].abs() <= @setup.aim() and not @trails[i].peg_mark().is_loosening_alone()
-  })
-
-  gaps = pace.choose_gaps(budget, @to_go(), is_on_note)
-  Tensions.of(string => if is_stalled[string] { 0.0 } else { gaps.pounds[string] })
-}
-
 // Without every string's pitch the neck's load is unknown, so nothing can go on.
 fn Tuner.heard(self) -> [Hertz; 6] {
   claim if succeeds {
@@ -319,16 +288,6 @@ fn Tuner.heard(self) -> [Hertz; 6] {
 }
 
 fn Tuner.tensions(self) -> Tensions { @setup.tensions_at(@heard()) }
-
-// A string that's left alone is already where it should be.
-fn Tuner.cents_off(self) -> [F64; 6] {
-  heard = trail.pitches(@trails)
-  per_string(i => if @setup.is_left_alone(i) {
-    0.0
-  } else {
-    @setup.tuning.notes[i].cents_off(heard[i])
-  })
-}
 
 spec fn has_listened_since_last_round() -> Bool {
   after round.turn_pegs(_, _) returned _ { round.listen_to_all returned _ }
