@@ -1,15 +1,15 @@
 // Brings a guitar to pitch in rounds: listen to every string, share out the budget, turn every peg.
 import tasks
 import ./budget { Budget, Danger, Step, StringIndex }
+import ./choice { Choice, choose_steps }
 import ./direction
-import ./mark
 import ./note { Hertz }
 import ./pace
 import ./pegs { Pegs }
 import ./plain { PlainTuning }
 import ./plan { Plan }
 import ./restring { Restring }
-import ./round
+import ./round { Round }
 import ./setup { Setup }
 import ./tensions { Tensions, per_string }
 import ./trail { Event, Trail }
@@ -200,44 +200,15 @@ fn Tuner.run_pass(edit self, plan: any Plan) {
     invariant has_all_gone_well() and are_rounds_in_trails()
     invariant round.turn_pegs called or round.listen_to_all never called
 
-    before = @tensions()
     budget = @open_budget()
-    marks = per_string(string => @trails[string].peg_mark())
     is_stalled = per_string(string => progress[string].is_stalled())
-    proposed = mark.propose_steps(
-      marks,
-      budget,
-      is_stalled,
-      is_still => plan.gaps_for_round(budget, @trails, is_still),
-    )
-    hedged = pace.hedge_steps(budget, proposed)
-
-    // Whatever was planned, no peg passes its limit, and an unlisted string gets no step.
-    allowed: [Step; 6] = per_string(string => marks[string].limit(hedged[string]))
-    listed: [Step; 6] = per_string(i => if @setup.is_left_alone(i) { 0 } else { allowed[i] })
-    steps = plan.stop_short(budget, @trails, listed)
-
-    turned = @run_round(budget, steps)
-    if turned.unconfirmed is some(string) { fail Halt.unconfirmed(string) }
-    if watch.find_surprise(turned.budget, before, @tensions()) is some(string) {
-      fail Halt.surprise(string)
-    }
-
-    reading = @setup.reading(@heard())
-    if direction.find_backward(turned.budget, reading) is some(string) {
-      fail Halt.surprise(string)
-    }
-
-    @is_trusted = direction.trusted_after(turned.budget, reading)
-    @trails =
-      trail.extend(@setup, @trails, per_string(i => Event.stepped(turned.steps[i])), @heard())
-    @was_held_back = per_string(i => {
-      @was_held_back[i] or marks[i].has_held_back(hedged[i], @trails[i].peg_mark())
-    })
+    chosen = choose_steps(plan, @setup, budget, @trails, is_stalled)
+    turned = @run_round(budget, chosen.steps)
+    @record_round(chosen, turned)
 
     if turned.steps.all(step => step == 0) { return }
     for string, cents in plan.cents_to_go(@trails) {
-      progress[string].record(turned.steps[string], cents, was_shortened: steps != proposed)
+      progress[string].record(turned.steps[string], cents, chosen.is_shortened)
     }
 
     if plan.should_end_pass(@trails, progress) { return }
@@ -267,13 +238,43 @@ fn Tuner.open_budget(edit self) -> Budget {
   budget
 }
 
-// A round that has begun is finished even after a cancel, so that the last pitches are true ones.
-// Each of its waits has a time limit of its own.
-fn Tuner.run_round(edit self, budget: Budget, wanted: [Step; 6]) -> round.Round {
-  tasks.uncanceled(forever, () => {
-    turned = round.turn_pegs(budget, wanted)
+// Turns the pegs and hears the strings again. It fails if anything went wrong.
+fn Tuner.run_round(edit self, budget: Budget, wanted: [Step; 6]) -> Round {
+  before = @tensions()
+
+  // A round that has begun is finished even after a cancel, so that the last pitches are true ones.
+  // Each of its waits has a time limit of its own.
+  turned = tasks.uncanceled(forever, () => {
+    finished = round.turn_pegs(budget, wanted)
     @pitches = round.listen_to_all()
-    turned
+    finished
+  })
+
+  @check_round(turned, before)
+  @judge_motors(turned.budget)
+  turned
+}
+
+fn Tuner.check_round(self, turned: Round, before: Tensions) {
+  if turned.unconfirmed is some(string) { fail Halt.unconfirmed(string) }
+  if watch.find_surprise(turned.budget, before, @tensions()) is some(string) {
+    fail Halt.surprise(string)
+  }
+}
+
+// Stops for a motor that was heard to be on backward, and trusts those that were heard not to be.
+fn Tuner.judge_motors(edit self, spent: Budget) {
+  reading = @setup.reading(@heard())
+  if direction.find_backward(spent, reading) is some(string) { fail Halt.surprise(string) }
+  @is_trusted = direction.trusted_after(spent, reading)
+}
+
+// It's inline so that the proofs of `tune` can follow it.
+inline fn Tuner.record_round(edit self, chosen: Choice, turned: Round) {
+  marks = per_string(string => @trails[string].peg_mark())
+  @trails = trail.extend(@setup, @trails, per_string(i => Event.stepped(turned.steps[i])), @heard())
+  @was_held_back = per_string(i => {
+    @was_held_back[i] or marks[i].has_held_back(chosen.before_limit[i], @trails[i].peg_mark())
   })
 }
 
