@@ -6,6 +6,11 @@ import ./setup { Gauges, Pounds, Setup, Stretch, StringSet, Tuning }
 import ./tensions { per_string }
 
 pub const standard = "E2,A2,D3,G3,B3,E4"
+pub const flat = "D2,G2,C3,F3,A3,D4"   // 82.3 lb
+pub const fresh = "A1,D2,G2,C3,E3,A3"  // 46.2 lb
+
+// Three strings are sharp and three flat, at 105.4 lb.
+pub const seesaw = "F#2,A#2,E3,F3,A3,D4"
 
 pub fn tuning(notes: Str) -> Tuning { Tuning.read(notes) else panic("not a tuning") }
 
@@ -20,6 +25,14 @@ pub fn electric(
 }
 
 pub fn stretched(setup: Setup, cents: Stretch = 50) -> Setup { Setup { ..setup, stretch: cents } }
+
+pub fn all_slack(setup: Setup) -> Setup {
+  Setup { ..setup, slack: StringSet { is_listed: [true; 6] } }
+}
+
+pub fn restring_setup(min_total: Pounds = 60.0, max_total: Pounds = 120.0) -> Setup {
+  all_slack(stretched(electric(standard, min_total, max_total)))
+}
 
 pub fn with_only(setup: Setup, numbers: Str) -> Setup {
   Setup { ..setup, only: StringSet.read(numbers) else panic("not string numbers") }

@@ -1,29 +1,16 @@
 // Whole runs with --stretch, as an onlooker sees them.
 import sim
-import ./budget { Step }
-import ./guitars { Chosen, electric, standard, stretched, tuning, with_only }
+import ./bench/generated { OddRestring, Percent, weakest_sound_grip }
+import ./bench/simulated { guitar_at, guitar_off_by, is_unharmed, motors, true_cents_off }
+import ./guitars { Chosen, electric, flat, fresh, restring_setup, standard, tuning, with_only }
 import ./note { Hertz }
 import ./pegs { Pegs }
 import ./report
 import ./setup { StringSet, Stretch }
 import ./simulator { Guitar, Motors, Peg, Simulated }
-import ./steel { Steel }
 import ./tuner { Halt }
 
-const fresh = "A1,D2,G2,C3,E3,A3"  // 46.2 lb
-const flat = "D2,G2,C3,F3,A3,D4"   // 82.3 lb
-
-const motors = Motors {}
 const all_in_tune: List<Text> = List.filled(6, "in tune")
-
-fn restring_setup(min_total: F64 = 60.0, max_total: F64 = 120.0) -> Setup {
-  Setup {
-    ..stretched(electric(standard, min_total, max_total)),
-    slack: StringSet { is_listed: [true; 6] },
-  }
-}
-
-fn guitar_at(start: Str) -> Guitar { Guitar.new(electric(), tuning(start)) }
 
 // What the onlooker has seen of one string. It shares nothing with the tuner's own trails.
 data Story {
@@ -131,12 +118,9 @@ Watched is Pegs {
   }
 }
 
-fn is_unharmed() -> Bool {
+fn is_well_treated() -> Bool {
   seen = Seen.seen()
-  tensions = Simulated.true_tensions()
-  (if seen.has_been_in_range { seen.setup.min_total } else { 0.0 }) <= tensions.total()
-    and tensions.total() <= seen.setup.max_total
-    and strings.all(i => tensions.pounds[i] <= Steel.new(seen.setup.wire(i)).snaps_at_pounds())
+  is_unharmed(seen.setup, has_minimum: seen.has_been_in_range)
     and not seen.was_loosened_early
     and not seen.was_unlisted_turned
 }
@@ -148,7 +132,7 @@ data Ending { halt: Halt?, verdicts: List<Text>, holds: List<Int> }
 fn watch(setup: Setup) -> Ending {
   sim.set_max_delay(0ms)
   with Seen = (Onlooker { setup }), Pegs = (Watched {}) {
-    outcome = always(is_unharmed, () => tuner.tune(setup))
+    outcome = always(is_well_treated, () => tuner.tune(setup))
     rows = report.strings_table(setup, outcome).lines()
     verdicts: List<Text> = rows[1..].map(row => row.split_text("  ").last() else panic("no cells"))
     stories = Seen.seen().stories
@@ -204,16 +188,6 @@ test "strings take turns at their peaks and dips in the narrowest range that's a
   expect watch(setup) == Ending { halt: none, verdicts: all_in_tune, holds: List.filled(6, 1) }
 }
 
-// A guitar on which each string is this many cents sharp.
-fn guitar_off_by(cents: [F64; 6]) -> Guitar {
-  var guitar = guitar_at(standard)
-  for string in 0..6 {
-    guitar.tensions.pounds[string] *= F64(2.0).pow(cents[string] / 600.0)
-  }
-
-  guitar
-}
-
 test "sharp strings that fill the neck make room for the first peak"
     with Simulated = guitar_off_by([18.0; 6]), Pegs = motors {
   expect watch(restring_setup(max_total: 106.0)).verdicts == all_in_tune
@@ -240,13 +214,8 @@ test "a string that has no room for its dip is still brought to its note" {
   with Simulated = take guitar, Pegs = motors {
     ending = watch(restring_setup(101.58))
     expect ending.halt is none and ending.verdicts.count(verdict => verdict == "WON'T SETTLE") > 1
-    for string in [0, 1, 2, 4, 5] { expect true_cents_off(string).abs() <= 3.0 }
+    for string in [0, 1, 2, 4, 5] { expect true_cents_off(electric(), string).abs() <= 3.0 }
   }
-}
-
-fn true_cents_off(string: StringIndex) -> F64 {
-  tuning(standard).notes[string]
-    .cents_off(Simulated.pitch(string) else panic("the string is slack"))
 }
 
 // Restrings six fresh strings, of which one's peg doesn't grip at all.
@@ -261,8 +230,8 @@ fn expect_prompt_restring(min_total: F64, slipping: StringIndex, backlash: F64, 
     // A sound string is only off its note if it's sharp, and the neck has no room to let it down.
     is_neck_at_minimum = Simulated.true_tensions().total() < min_total + 0.25
     for string in strings.filter(string => string != slipping) {
-      expect true_cents_off(string) >= -3.0
-        and (true_cents_off(string) <= 3.0 or is_neck_at_minimum)
+      expect true_cents_off(electric(), string) >= -3.0
+        and (true_cents_off(electric(), string) <= 3.0 or is_neck_at_minimum)
     }
   }
 }
@@ -297,43 +266,10 @@ test "a string near its limit gives way to the spring back, even out of its turn
   }
 }
 
-type Percent = Int where 0 <= it <= 100
-type Detuning = Int where -900 <= it <= 200  // in cents
-type Cents = Int where 1 <= it <= 50
-data OddString { detuning: Detuning, grip: Percent, backlash: Percent }
-
-// A guitar in a range that has up to ten pounds more at each end than its stretch needs.
-data OddGuitar {
-  strings: [OddString; 6],
-  flex: Percent,
-  stretch: Stretch,
-  tolerance: Cents,
-  below: Percent,
-  above: Percent,
-}
-
-fn OddGuitar.guitar(self, least_grip: F64) -> Guitar {
-  Guitar {
-    ..guitar_off_by(per_string(i => F64(@strings[i].detuning))),
-    pegs: per_string(i => Peg {
-      grip: least_grip + (1.0 - least_grip) * F64(@strings[i].grip) / 100.0,
-      backlash: F64(@strings[i].backlash) / 10.0,
-    }),
-    flex: F64(@flex) / 1000.0,
-  }
-}
-
-fn OddGuitar.setup(self) -> Setup {
-  deepest_dip = 19.47 * (1.0 - F64(2.0).pow(-F64(@tolerance + 10) / 600.0))
-  min_total = 102.63 - deepest_dip - F64(@below * @below) / 1000.0
-  max_total = max(104.87, @guitar(0.0).tensions.total() + 0.01) + F64(@above * @above) / 1000.0
-  Setup { ..restring_setup(min_total, max_total), stretch: @stretch, tolerance: F64(@tolerance) }
-}
-
-test "any new strings whose pegs work end in tune" (odd: OddGuitar) {
+test "any new strings whose pegs work end in tune" (odd: OddRestring) {
   set_time_limit(120s)
   expect odd.setup().refusal() is none
-  with Simulated = odd.guitar(least_grip: 0.2), Pegs = motors {
+  with Simulated = odd.guitar(weakest_sound_grip), Pegs = motors {
     expect watch(odd.setup()).verdicts == all_in_tune
   }
 }
@@ -480,7 +416,7 @@ test "a neck that has been in its range stops the run if it sags back under its 
   expect outcome.halt is some(:unsafe(:neck_too_slack, _))
 }
 
-test "any new strings are kept safe and judged fairly, however they slip" (odd: OddGuitar) {
+test "any new strings are kept safe and judged fairly, however they slip" (odd: OddRestring) {
   set_time_limit(120s)
   var guitar = odd.guitar(least_grip: 0.0)
   for edit peg in guitar.pegs {
@@ -510,7 +446,7 @@ type SagCents = Int where 0 <= it <= 30
 
 // There's no minimum, since sag alone may take a neck under one.
 test "no sag stops the run" (
-  odd: OddGuitar,
+  odd: OddRestring,
   per_round: [Tenths; 6],
   rounds: u8,
   per_wait: [[Tenths; 4]; 6],
@@ -522,7 +458,7 @@ test "no sag stops the run" (
     per_wait: per_wait[i].map(cents => F64(cents)),
   })
 
-  with Simulated = odd.guitar(least_grip: 0.2), Pegs = motors {
+  with Simulated = odd.guitar(weakest_sound_grip), Pegs = motors {
     expect watch_sagging(Setup { ..odd.setup(), min_total: 0.0 }, sags).halt is none
   }
 }
@@ -530,7 +466,7 @@ test "no sag stops the run" (
 // A slack string that's left alone can still be dragged silent. There's no onlooker, which would
 // blame a peg if the others' creep lifted its string past its note.
 test "no sag stops the run as it springs the neck back, whichever strings are listed" (
-  odd: OddGuitar,
+  odd: OddRestring,
   chosen: Chosen,
   per_round: [Tenths; 6],
   per_wait: [[SagCents; 2]; 6],
@@ -542,7 +478,7 @@ test "no sag stops the run as it springs the neck back, whichever strings are li
     per_wait: per_wait[i].map(cents => F64(cents)),
   })
 
-  guitar = odd.guitar(least_grip: 0.2)
+  guitar = odd.guitar(weakest_sound_grip)
   setup = Setup { ..odd.setup(), min_total: 0.0, only: chosen.set() }
   with Simulated = (Guitar { ..guitar, sag_flex: guitar.flex }), Pegs = motors {
     outcome = with Sagging = (Sags { each: sags }), Pegs = (NewStrings {}) {
@@ -554,14 +490,14 @@ test "no sag stops the run as it springs the neck back, whichever strings are li
 }
 
 test "any sound strings end in tune beside one that sags in every wait" (
-  odd: OddGuitar,
+  odd: OddRestring,
   string: StringIndex,
   cents: SagCents,
 ) {
   set_time_limit(120s)
   sags =
     per_string(i => Sag { per_wait: List.filled(if i == string { 100 } else { 0 }, F64(cents)) })
-  with Simulated = odd.guitar(least_grip: 0.2), Pegs = motors {
+  with Simulated = odd.guitar(weakest_sound_grip), Pegs = motors {
     verdicts = watch_sagging(Setup { ..odd.setup(), min_total: 0.0 }, sags).verdicts
     expect verdicts == all_in_tune_but(string, verdicts[string])
   }
@@ -631,7 +567,7 @@ test "a string that the unlisted ones leave no room for its peak or its dip ends
   with Simulated = (Guitar { ..guitar_at(start), flex: 0.0 }), Pegs = motors {
     ending = watch(with_only(setup, "1"))
     expect ending.halt is none and ending.verdicts == left_alone_but(5, "WON'T SETTLE")
-    expect true_cents_off(5).abs() <= 3.0
+    expect true_cents_off(setup, 5).abs() <= 3.0
   }
 }
 
@@ -642,7 +578,7 @@ test "a peak isn't lowered for unlisted strings that are sharp, even if they tak
   guitar = Guitar { ..guitar_off_by([0.0, 0.0, 0.0, 0.0, 20.0, 32.0]), flex: 0.0 }
   with Simulated = take guitar, Pegs = motors {
     expect watch(setup).verdicts == left_alone_but(1, "WON'T SETTLE")
-    expect true_cents_off(1).abs() <= 3.0
+    expect true_cents_off(setup, 1).abs() <= 3.0
   }
 }
 
@@ -672,11 +608,11 @@ fn load_when_tuned(guitar: Guitar, chosen: Chosen) -> F64 {
 
 // The range is widened to where the unlisted strings leave room for one peak or dip at a time.
 test "any listed strings whose pegs work are restrung, if the neck has room" (
-  odd: OddGuitar,
+  odd: OddRestring,
   chosen: Chosen,
 ) {
   set_time_limit(120s)
-  var guitar = odd.guitar(least_grip: 0.2)
+  var guitar = odd.guitar(weakest_sound_grip)
   guitar.flex /= 2.0  // Any more can drag a slack string silent, whose peg may not turn.
   whole = odd.setup()
   tuned = load_when_tuned(guitar, chosen)
@@ -697,7 +633,7 @@ test "any listed strings whose pegs work are restrung, if the neck has room" (
 }
 
 test "any listed strings are kept safe and judged fairly, whatever room the others leave" (
-  odd: OddGuitar,
+  odd: OddRestring,
   chosen: Chosen,
 ) {
   set_time_limit(120s)

@@ -1,9 +1,7 @@
 import sim
-import ./guitars { SlowRig, electric, tuning }
+import ./guitars { SlowRig, electric, flat, tuning }
 import ./simulator { Guitar, Motors, Simulated }
 import ./tensions { strings }
-
-const flat = "D2,G2,C3,F3,A3,D4"  // 82.3 lb
 
 with Simulated = Guitar.new(electric(), tuning(flat))
 with Pegs = Motors {}

@@ -1,5 +1,11 @@
 import sim
-import ./guitars { Chosen, electric, standard, stretched, tuning, with_only }
+import ./bench/generated { OddGuitar, Percent, snug_setup, weakest_sound_grip }
+import ./bench/simulated {
+  guitar_at, guitar_off_by, is_unharmed, motors, out_of_tune, true_cents_off, tune_safely,
+}
+import ./guitars {
+  Chosen, all_slack, electric, flat, fresh, seesaw, standard, stretched, with_only,
+}
 import ./pegs { Pegs }
 import ./report
 import ./setup { Gauges, StringSet, Stretch, Tolerance, Tuning }
@@ -8,37 +14,8 @@ import ./simulator { Guitar, Motors, Peg, Simulated }
 import ./steel { Steel }
 import ./tensions { strings }
 
-const slack = "A1,D2,G2,C3,E3,A3"  // 46.2 lb
-const flat = "D2,G2,C3,F3,A3,D4"   // 82.3 lb
-
-// Three strings are sharp and three flat, at 105.4 lb.
-const seesaw = "F#2,A#2,E3,F3,A3,D4"
-
-const motors = Motors {}
-
-fn all_slack(setup: Setup) -> Setup { Setup { ..setup, slack: StringSet { is_listed: [true; 6] } } }
-
-fn guitar_at(start: Str, setup: Setup = electric()) -> Guitar { Guitar.new(setup, tuning(start)) }
-
-// This goes by the simulated strings themselves, and not by what the tuner believes.
-fn is_unharmed(setup: Setup) -> Bool {
-  tensions = Simulated.true_tensions()
-  setup.min_total <= tensions.total() <= setup.max_total
-    and strings.all(i => tensions.pounds[i] <= Steel.new(setup.wire(i)).snaps_at_pounds())
-}
-
-fn true_cents_off(setup: Setup, string: StringIndex) -> F64 {
-  setup.tuning.notes[string].cents_off(Simulated.pitch(string) else panic("the string is slack"))
-}
-
-fn out_of_tune(setup: Setup) -> List<StringIndex> {
-  strings.filter(string => true_cents_off(setup, string).abs() > setup.tolerance)
-}
-
-fn tune_safely(setup: Setup) -> Outcome { always(() => is_unharmed(setup), () => tune(setup)) }
-
 test "a slack guitar comes up in seconds, together and gently, and no string passes its note"
-    with Simulated = guitar_at(slack), Pegs = motors {
+    with Simulated = guitar_at(fresh), Pegs = motors {
   sim.set_max_delay(0ms)
   setup = all_slack(electric())
   start = Simulated.true_tensions()
@@ -72,7 +49,7 @@ InstantMotors is Pegs {
 
 test "the quickest motors move the neck's load by 5 lb at most in a tenth of a second" {
   sim.set_max_delay(0ms)
-  (from, to) = each((slack, standard), (standard, slack))
+  (from, to) = each((fresh, standard), (standard, fresh))
   pegs = [Peg { grip: 1.0, backlash: 0.0 }; 6]
   with Simulated = (Guitar { ..guitar_at(from), pegs, flex: 0.0 }), Pegs = motors {
     start = Simulated.true_tensions().total()
@@ -206,10 +183,7 @@ test "a string stays flat if a slipping one leaves the neck no room for it" {
 
 test "strings that are sharp but within a wide tolerance make room for one that's flat" {
   setup = Setup { ..electric(max_total: 104.0), tolerance: 30.0 }
-  guitar = odd_guitar(
-    per_string(i => OddString { detuning: if i == 5 { -60 } else { 9 }, grip: 40, backlash: 20 }),
-    10,
-  )
+  guitar = guitar_off_by([9.0, 9.0, 9.0, 9.0, 9.0, -60.0])
   with Simulated = take guitar, Pegs = motors {
     expect tune_safely(setup).halt is none
     expect out_of_tune(setup) == []
@@ -240,7 +214,7 @@ test "a guitar that's in tune isn't touched" with Simulated = guitar_at(standard
 }
 
 test "a guitar that's already in danger isn't touched" {
-  with Simulated = guitar_at(slack), Pegs = motors {
+  with Simulated = guitar_at(fresh), Pegs = motors {
     expect tune(electric(min_total: 80.0)).halt is some(:unsafe(:neck_too_slack, _))
     expect Pegs.turn never called
   }
@@ -371,7 +345,7 @@ test "the other reasons not to begin come before a string that's too flat" {
     expect tune(electric()).halt is some(:unsafe(:near_breaking(5), _))
   }
 
-  var guitar = guitar_at(slack)
+  var guitar = guitar_at(fresh)
   guitar.tensions.pounds[4] = 0.0
   with Simulated = take guitar, Pegs = motors { expect tune(electric()).halt is some(:unheard(4)) }
 }
@@ -392,7 +366,7 @@ test "an unconfirmed step is the last round's" with Simulated = guitar_at(flat),
 }
 
 test "a cancel finishes the round, and gives the pitches after it"
-    with Simulated = guitar_at(slack), Pegs = motors {
+    with Simulated = guitar_at(fresh), Pegs = motors {
   outcome = tasks.limit_waits(each(0ms, 20ms, 100ms, 500ms), () => tune(all_slack(electric())))
   expect outcome.halt is some(:interrupted)
   expect outcome.pitches == per_string(string => Simulated.pitch(string))
@@ -410,37 +384,12 @@ NoisyPickups is Pegs {
   }
 }
 
-type Percent = Int where 0 <= it <= 100
-type Detuning = Int where -500 <= it <= 200  // in cents
-data OddString { detuning: Detuning, grip: Percent, backlash: Percent }
-
-fn odd_guitar(odd: [OddString; 6], flex: Percent, setup: Setup = electric()) -> Guitar {
-  target = setup.target()
-  Guitar {
-    setup,
-    tensions: Tensions.of(i => target.pounds[i] * F64(2.0).pow(F64(odd[i].detuning) / 600.0)),
-    pegs: per_string(i => Peg {
-      grip: F64(odd[i].grip) / 100.0,
-      backlash: F64(odd[i].backlash) / 10.0,
-    }),
-    flex: F64(flex) / 1000.0,
-  }
-}
-
-// The narrowest range that holds the start and the target, with this much to spare at each end.
-fn snug_setup(guitar: Guitar, spare: F64) -> Setup {
-  start = guitar.tensions.total()
-  target = electric().target().total()
-  electric(min_total: min(start, target) - spare, max_total: max(start, target) + spare)
-}
-
 test "any guitar is kept safe, however poor its pegs and narrow its range" (
-  odd: [OddString; 6],
-  flex: Percent,
+  odd: OddGuitar,
   spare: Percent,
 ) {
   set_time_limit(120s)
-  guitar = odd_guitar(odd, flex)
+  guitar = odd.guitar(least_grip: 0.0)
   setup = snug_setup(guitar, F64(spare) / 100.0)
   with Simulated = take guitar, Pegs = motors {
     with Pegs = (NoisyPickups {}) { expect tune_safely(setup).halt is none }
@@ -448,22 +397,20 @@ test "any guitar is kept safe, however poor its pegs and narrow its range" (
 }
 
 test "any guitar is kept safe in a restring, however noisy its pickups" (
-  odd: [OddString; 6],
-  flex: Percent,
+  odd: OddGuitar,
   cents: Stretch,
 ) {
   set_time_limit(120s)
-  guitar = odd_guitar(odd, flex)
+  guitar = odd.guitar(least_grip: 0.0)
   setup = stretched(snug_setup(guitar, 1.3), cents)
   with Simulated = take guitar, Pegs = motors {
     with Pegs = (NoisyPickups {}) { expect tune_safely(setup).halt is none }
   }
 }
 
-test "any guitar whose pegs work ends in tune" (odd: [OddString; 6], flex: Percent) {
+test "any guitar whose pegs work ends in tune" (odd: OddGuitar) {
   set_time_limit(120s)
-  var guitar = odd_guitar(odd, flex)
-  for edit peg in guitar.pegs { peg.grip = 0.2 + 0.8 * peg.grip }
+  guitar = odd.guitar(weakest_sound_grip)
   setup = snug_setup(guitar, 2.0)
   with Simulated = take guitar, Pegs = motors {
     expect tune_safely(setup).halt is none
@@ -474,15 +421,14 @@ test "any guitar whose pegs work ends in tune" (odd: [OddString; 6], flex: Perce
 type NoticedDetuning = Int where -1200 <= it < 550  // in cents
 
 test "no pickups that read an octave low harm a guitar, unless their strings are listed as slack" (
-  odd: [OddString; 6],
-  flex: Percent,
+  odd: OddGuitar,
   is_low: [Bool; 6],
   detunings: [NoticedDetuning; 6],
   is_listed: [Bool; 6],
 ) {
   set_time_limit(120s)
   listed = StringSet { is_listed: per_string(i => is_listed[i] and not is_low[i]) }
-  var guitar = odd_guitar(odd, flex)
+  var guitar = odd.guitar(least_grip: 0.0)
   for i in 0..6 {
     if not is_low[i] { continue }
     pounds = electric().target().pounds[i] * F64(2.0).pow(F64(detunings[i]) / 600.0)
@@ -496,20 +442,18 @@ test "no pickups that read an octave low harm a guitar, unless their strings are
   }
 }
 
-type Cents = Int where 3 <= it <= 50
+type UsualTolerance = Int where 3 <= it <= 50  // in cents
 
 // Five strings start within a third of the tolerance, all on one side, and the stray one anywhere.
 // A pickup's error keeps the tuner up to 0.14 lb from each end of the range.
 test "any stray string is tuned in a snug range, whatever the tolerance" (
-  odd: [OddString; 6],
+  odd: OddGuitar,
   stray: StringIndex,
   are_sharp: Bool,
-  flex: Percent,
-  tolerance: Cents,
+  tolerance: UsualTolerance,
 ) {
   set_time_limit(120s)
-  var guitar = odd_guitar(odd, flex)
-  for edit peg in guitar.pegs { peg.grip = 0.2 + 0.8 * peg.grip }
+  var guitar = odd.guitar(weakest_sound_grip)
   cents = F64(tolerance) * (if are_sharp { 0.3 } else { -0.3 })
   close = electric().target() * F64(2.0).pow(cents / 600.0)
   for i in 0..6 {
@@ -539,8 +483,7 @@ fn may_have_no_room_to_be_heard(start: Guitar, string: StringIndex) -> Bool {
 // The three plain strings are tuned to G4. At the longest scale, the top one has only 0.02 lb more
 // than the half pound that it needs to spare.
 test "any strings near their limits end in tune, however far the others come down" (
-  odd: [OddString; 6],
-  flex: Percent,
+  odd: OddGuitar,
   shortening: Percent,
   excess: Percent,
   tolerance: Tolerance,
@@ -555,8 +498,7 @@ test "any strings near their limits end in tune, however far the others come dow
 
   expect setup.refusal() is none
 
-  var guitar = odd_guitar(odd, flex, setup)
-  for edit peg in guitar.pegs { peg.grip = 0.2 + 0.8 * peg.grip }
+  var guitar = odd.guitar(weakest_sound_grip, setup)
   for i in 0..3 { guitar.tensions.pounds[i] += F64(excess) / 10.0 }
   for i in 3..6 {
     highest = Steel.new(setup.wire(i)).snaps_at_pounds() - 0.54
@@ -630,13 +572,12 @@ fn tune_within_risk(setup: Setup) -> Outcome {
 }
 
 test "no backward motors take the neck past an end that had half a pound of room" (
-  odd: [OddString; 6],
-  flex: Percent,
+  odd: OddGuitar,
   is_backward: [Bool; 6],
   spare: Percent,
 ) {
   set_time_limit(120s)
-  var guitar = odd_guitar(odd, flex)
+  var guitar = odd.guitar(least_grip: 0.0)
   for i in 0..6 {
     if is_backward[i] { guitar.pegs[i].grip -= 1.0 }
   }
@@ -647,14 +588,14 @@ test "no backward motors take the neck past an end that had half a pound of room
 
 // A string with a `spare` starts from 0.55 to 1.55 lb short of breaking.
 test "no backward motors break a string, even as the neck springs back" (
-  odd: [OddString; 6],
-  flex: Percent,
+  odd: OddGuitar,
   is_backward: [Bool; 6],
   spare: [Percent?; 6],
 ) {
   set_time_limit(120s)
   setup = electric(max_total: 400.0)
-  var guitar = odd_guitar(odd, 100 - flex)
+  var guitar = odd.guitar(least_grip: 0.0)
+  guitar.flex = 0.1 - guitar.flex  // Generated numbers lean toward 0.
   for i in 0..6 {
     if is_backward[i] { guitar.pegs[i].grip -= 1.0 }
     hundredths = spare[i] else continue
@@ -666,13 +607,13 @@ test "no backward motors break a string, even as the neck springs back" (
 }
 
 // On a neck that flexes, the other strings can still drag one past its note.
-test "no peg drives its own string past its note, from either side" (odd: [OddString; 6]) {
+test "no peg drives its own string past its note, from either side" (odd: OddGuitar) {
   set_time_limit(120s)
-  guitar = odd_guitar(odd, flex: 0)
+  guitar = Guitar { ..odd.guitar(least_grip: 0.0), flex: 0.0 }
   setup = snug_setup(guitar, 2.0)
   with Simulated = take guitar, Pegs = motors {
     _ = always(
-      () => strings.all(i => true_cents_off(setup, i) * F64(odd[i].detuning.sign()) > -0.05),
+      () => strings.all(i => true_cents_off(setup, i) * F64(odd.detunings[i].sign()) > -0.05),
       () => tune(setup),
     )
   }
@@ -700,9 +641,9 @@ test "whatever is entered, the tuner ends, and harms no guitar that it found saf
 }
 
 test "weak pegs on a very flexible neck get as many passes as they need" {
-  detunings: [Detuning; 6] = [-405, -449, 0, 0, -398, -87]
-  var guitar =
-    odd_guitar(per_string(i => OddString { detuning: detunings[i], grip: 20, backlash: 0 }), 92)
+  var guitar = guitar_off_by([-405.0, -449.0, 0.0, 0.0, -398.0, -87.0])
+  guitar.flex = 0.092
+  guitar.pegs = [Peg { grip: 0.2, backlash: 0.0 }; 6]
   guitar.pegs[0].grip = 0.784
   guitar.pegs[1].grip = 1.0
   setup = snug_setup(guitar, 2.0)
@@ -794,13 +735,11 @@ test "a string that's left alone stops the run if it's silent or about to break"
 }
 
 test "any listed strings whose pegs work end in tune, and no other peg turns" (
-  odd: [OddString; 6],
-  flex: Percent,
+  odd: OddGuitar,
   chosen: Chosen,
 ) {
   set_time_limit(120s)
-  var guitar = odd_guitar(odd, flex)
-  for edit peg in guitar.pegs { peg.grip = 0.2 + 0.8 * peg.grip }
+  guitar = odd.guitar(weakest_sound_grip)
   setup = Setup { ..electric(max_total: 140.0), only: chosen.set() }
   with Simulated = take guitar, Pegs = motors {
     expect tune_safely(setup).halt is none
@@ -810,13 +749,12 @@ test "any listed strings whose pegs work end in tune, and no other peg turns" (
 }
 
 test "any guitar is kept safe and no other peg turns, whichever strings are listed" (
-  odd: [OddString; 6],
-  flex: Percent,
+  odd: OddGuitar,
   spare: Percent,
   chosen: Chosen,
 ) {
   set_time_limit(120s)
-  guitar = odd_guitar(odd, flex)
+  guitar = odd.guitar(least_grip: 0.0)
   setup = Setup { ..snug_setup(guitar, F64(spare) / 100.0), only: chosen.set() }
   with Simulated = take guitar, Pegs = motors {
     with Pegs = (NoisyPickups {}) { expect tune_safely(setup).halt is none }
@@ -940,13 +878,12 @@ type Answers = Int where 1 <= it <= 60
 type Fault = sound | slips | freezes_after(Answers)
 
 test "no peg turns more than 90 degrees from where its string was last heard to move" (
-  odd: [OddString; 6],
-  flex: Percent,
+  odd: OddGuitar,
   faults: [Fault; 6],
   stretch: Stretch?,
 ) {
   set_time_limit(120s)
-  var guitar = odd_guitar(odd, flex)
+  var guitar = odd.guitar(least_grip: 0.0)
   for i in 0..6 {
     if faults[i] is :slips { guitar.pegs[i].grip = 0.0 }
   }
@@ -966,16 +903,15 @@ test "no peg turns more than 90 degrees from where its string was last heard to 
 
 // Each peg may have anything from none to all of its backlash to take up before it tightens.
 test "any sound pegs with up to 40 degrees of backlash end in tune, with a stretch or without" (
-  odd: [OddString; 6],
+  odd: OddGuitar,
   play: [Percent; 6],
-  flex: Percent,
   stretch: Stretch?,
 ) {
   set_time_limit(120s)
-  var guitar = odd_guitar(odd, flex)
+  var guitar = odd.guitar(weakest_sound_grip)
   for i, edit peg in guitar.pegs {
-    backlash = 4.0 * peg.backlash
-    peg = Peg { grip: 0.2 + 0.8 * peg.grip, backlash, play: backlash * F64(play[i]) / 100.0 }
+    peg.backlash *= 4.0
+    peg.play = peg.backlash * F64(play[i]) / 100.0
   }
 
   setup = Setup { ..electric(max_total: 140.0), stretch }
