@@ -1,13 +1,13 @@
 // Whole runs with --stretch, as an onlooker sees them.
 import sim
+import ./bench/faults { NewStrings, Sag, Sagging, Sags }
 import ./bench/generated { OddRestring, Percent, weakest_sound_grip }
 import ./bench/simulated { guitar_at, guitar_off_by, is_unharmed, motors, true_cents_off }
 import ./guitars { Chosen, electric, flat, fresh, restring_setup, standard, tuning, with_only }
 import ./note { Hertz }
 import ./pegs { Pegs }
 import ./report
-import ./setup { StringSet, Stretch }
-import ./simulator { Guitar, Motors, Peg, Simulated }
+import ./simulator { Guitar, Peg, Simulated }
 import ./tuner { Halt }
 
 const all_in_tune: List<Text> = List.filled(6, "in tune")
@@ -298,41 +298,6 @@ test "strings that drag each other sharp in a snug range get as many dips as the
   }
 
   with Simulated = take guitar, Pegs = motors { expect watch(setup).verdicts == all_in_tune }
-}
-
-// A string loses `per_round` cents in each round, and the next of `per_wait` in each wait. The
-// waits are a hold and a rest by turns, where the neck has room.
-data Sag { per_round: F64 = 0.0, rounds: Int = 1_000_000, per_wait: List<F64> = [] }
-
-data Sags { each: [Sag; 6], heard_at: [MonotonicTime?; 6] = [none; 6] }
-
-fn Sags.cents_since_heard(edit self, string: StringIndex, now: MonotonicTime) -> F64 {
-  earlier = replace(edit @heard_at[string], now) else return 0.0
-  if now - earlier < 100ms { return 0.0 }
-  edit sag = @each[string]
-  if now - earlier >= 1s {
-    return if sag.per_wait.is_empty() { 0.0 } else { sag.per_wait.remove(0) }
-  }
-
-  sag.rounds -= 1
-  if sag.rounds >= 0 { sag.per_round } else { 0.0 }
-}
-
-shared port Sagging = Sags { cents_since_heard }
-
-type NewStrings {}
-
-NewStrings is Pegs {
-  forward turn
-
-  // All six have sagged, and sprung the neck back, before any is heard.
-  fn listen(self, string: StringIndex) -> Pegs.listen {
-    for i in strings {
-      Simulated.sag(i, Sagging.cents_since_heard(i, Clock.monotonic()))
-    }
-
-    Pegs.listen(string)
-  }
 }
 
 fn watch_sagging(setup: Setup, each: [Sag; 6]) -> Ending {

@@ -1,4 +1,8 @@
 import sim
+import ./bench/faults {
+  Commands, FlakyRig, Freezes, Freezing, FreezingPickups, NoisyPickups, OctaveLowPickups,
+  SlippingMotors, Slips, frozen_from_the_start,
+}
 import ./bench/generated { OddGuitar, Percent, snug_setup, weakest_sound_grip }
 import ./bench/simulated {
   guitar_at, guitar_off_by, is_unharmed, motors, out_of_tune, true_cents_off, tune_safely,
@@ -6,13 +10,12 @@ import ./bench/simulated {
 import ./guitars {
   Chosen, all_slack, electric, flat, fresh, seesaw, standard, stretched, with_only,
 }
-import ./pegs { Pegs }
 import ./report
-import ./setup { Gauges, StringSet, Stretch, Tolerance, Tuning }
-import ./wire { Scale }
-import ./simulator { Guitar, Motors, Peg, Simulated }
+import ./setup { Gauges, Stretch, StringSet, Tolerance, Tuning }
+import ./simulator { Guitar, Peg, Simulated }
 import ./steel { Steel }
 import ./tensions { strings }
+import ./wire { Scale }
 
 test "a slack guitar comes up in seconds, together and gently, and no string passes its note"
     with Simulated = guitar_at(fresh), Pegs = motors {
@@ -78,21 +81,6 @@ test "strings trade tension inside a narrow range, in any order and with the str
   }
 }
 
-// Motors that may jam halfway through a step, and pickups that may miss a note.
-type FlakyRig {}
-
-FlakyRig is Pegs {
-  fn turn(self, string: StringIndex, step: Step) -> Pegs.turn {
-    if not sim.should_fail("jam") { return Pegs.turn(string, step) }
-    _ = Pegs.turn(string, step / 2)
-    :failed
-  }
-
-  fn listen(self, string: StringIndex) -> Pegs.listen {
-    if sim.should_fail("miss") { :silent } else { Pegs.listen(string) }
-  }
-}
-
 test "the neck stays in range when commands are lost, late or unanswered" {
   set_time_limit(120s)
   setup = electric(min_total: 103.0, max_total: 106.0)
@@ -138,26 +126,6 @@ test "a peg that brings no gain gets 45 degrees in each of two passes" {
     expect Pegs.turn.calls.map(call => Int(call.args.step)) == [4500, 4500]
   }
 }
-
-// Motors that slip on every second command, which ends the pass.
-type SlippingMotors {}
-
-SlippingMotors is Pegs {
-  forward listen
-
-  fn turn(self, string: StringIndex, step: Step) -> Pegs.turn {
-    if Slips.is_due() { :done } else { Pegs.turn(string, step) }
-  }
-}
-
-data Commands { count: Int = 0 }
-
-fn Commands.is_due(edit self) -> Bool {
-  @count += 1
-  @count % 2 == 0
-}
-
-shared port Slips = Commands { is_due }
 
 // These grips gain 0.04 and 0.06 lb in each pass. The string is so slack that this can be heard.
 test "passes go on just while two of them gain a tenth of a pound" {
@@ -290,18 +258,6 @@ test "short steps get as far through worn gears as full ones do" {
   }
 }
 
-// Pickups of which some give half the true pitch.
-type OctaveLowPickups { is_low: [Bool; 6] }
-
-OctaveLowPickups is Pegs {
-  forward turn
-
-  fn listen(self, string: StringIndex) -> Pegs.listen {
-    pitch = Simulated.pitch(string) else return :silent
-    :heard(if @is_low[string] { pitch / 2.0 } else { pitch })
-  }
-}
-
 test "a pickup that reads an octave low doesn't get its string tightened"
     with Simulated = guitar_at(standard), Pegs = motors {
   setup = electric(min_total: 60.0, max_total: 120.0)
@@ -370,18 +326,6 @@ test "a cancel finishes the round, and gives the pitches after it"
   outcome = tasks.limit_waits(each(0ms, 20ms, 100ms, 500ms), () => tune(all_slack(electric())))
   expect outcome.halt is some(:interrupted)
   expect outcome.pitches == per_string(string => Simulated.pitch(string))
-}
-
-// Pickups that are up to a cent out.
-type NoisyPickups {}
-
-NoisyPickups is Pegs {
-  forward turn
-
-  fn listen(self, string: StringIndex) -> Pegs.listen {
-    pitch = Simulated.pitch(string) else return :silent
-    :heard(pitch * F64(2.0).pow(F64(Sim.below(201) - 100) / 120_000.0))
-  }
 }
 
 test "any guitar is kept safe, however poor its pegs and narrow its range" (
@@ -760,32 +704,6 @@ test "any guitar is kept safe and no other peg turns, whichever strings are list
     with Pegs = (NoisyPickups {}) { expect tune_safely(setup).halt is none }
     expect turned_strings().all(string => chosen.has(string))
   }
-}
-
-// A pickup that has an `answers_left` gives that many true answers, and then repeats the last.
-data Freezes { answers_left: [Int?; 6], answers: [Hertz?; 6] = [none; 6] }
-
-fn Freezes.answer(edit self, string: StringIndex, pitch: Hertz?) -> Hertz? {
-  if @answers_left[string] != 0 { @answers[string] = pitch }
-  if @answers_left[string] is some(left) and left > 0 { @answers_left[string] = left - 1 }
-  @answers[string]
-}
-
-shared port Freezing = Freezes { answer }
-
-type FreezingPickups {}
-
-FreezingPickups is Pegs {
-  forward turn
-
-  fn listen(self, string: StringIndex) -> Pegs.listen {
-    pitch = Freezing.answer(string, Simulated.pitch(string)) else return :silent
-    :heard(pitch)
-  }
-}
-
-fn frozen_from_the_start(string: StringIndex) -> Freezes {
-  Freezes { answers_left: per_string(i => if i == string { 1 } else { none }) }
 }
 
 test "a frozen pickup doesn't get the neck overloaded in a restring"
