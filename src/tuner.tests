@@ -4,6 +4,7 @@ import ./bench/faults {
   SlippingMotors, Slips, frozen_from_the_start,
 }
 import ./bench/generated { OddGuitar, Percent, snug_setup, weakest_sound_grip }
+import ./bench/protractor { Measured, MeasuredPegs, Protractor }
 import ./bench/simulated {
   guitar_at, guitar_off_by, is_unharmed, motors, out_of_tune, true_cents_off, tune_safely,
 }
@@ -710,51 +711,6 @@ test "a frozen pickup doesn't get the neck overloaded in a restring"
     with Simulated = guitar_at(flat), Freezing = frozen_from_the_start(3), Pegs = motors {
   setup = stretched(electric(min_total: 60.0, max_total: 120.0))
   with Pegs = (FreezingPickups {}) { expect tune_safely(setup).halt is none }
-}
-
-// Where each peg stands, and where it stood when its string was last heard to move. This goes by
-// the commands and the answers alone, and shares nothing with the tuner's own marks.
-data Protractor {
-  ticks: [Int; 6] = [0; 6],
-  marks: [(Int, Hertz)?; 6] = [none; 6],
-  farthest: Int = 0,
-}
-
-fn Protractor.see_turn(edit self, string: StringIndex, step: Step) {
-  @ticks[string] += step
-  @farthest = max(@farthest, @from_mark(string).abs())
-}
-
-fn Protractor.from_mark(self, string: StringIndex) -> Int {
-  (mark, _) = @marks[string] else panic("a peg turned before its string was heard")
-  @ticks[string] - mark
-}
-
-fn Protractor.hear(edit self, string: StringIndex, pitch: Hertz) {
-  if @marks[string] is some((_, marked)) and 1200.0 * (pitch / marked).log2().abs() <= 5.0 {
-    return
-  }
-
-  @marks[string] = (@ticks[string], pitch)
-}
-
-fn Protractor.most_degrees(self) -> F64 { F64(@farthest) / 100.0 }
-
-shared port Measured = Protractor { see_turn, hear, from_mark, most_degrees }
-
-type MeasuredPegs {}
-
-MeasuredPegs is Pegs {
-  fn turn(self, string: StringIndex, step: Step) -> Pegs.turn {
-    Measured.see_turn(string, step)
-    Pegs.turn(string, step)
-  }
-
-  fn listen(self, string: StringIndex) -> Pegs.listen {
-    :heard(pitch) = Pegs.listen(string) else return :silent
-    Measured.hear(string, pitch)
-    :heard(pitch)
-  }
 }
 
 test "a frozen pickup's peg is held back at 90 degrees, up or down, with a stretch or without" {
