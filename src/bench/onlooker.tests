@@ -12,84 +12,110 @@ import ../tuner { Halt }
 import ./faults { NewStrings, Sag, Sagging, Sags }
 import ./simulated { is_unharmed }
 
-// What the onlooker has seen of one string. It shares nothing with the tuner's own trails.
+// What one string has done to earn its verdict. It shares nothing with the tuner's own trails.
 data Story {
   heard_at: MonotonicTime? = none,
-  peaked_at: MonotonicTime? = none,  // if its peg has been still since
+  has_rested: Bool = false,  // whether it was last heard after a wait, and not turned since
+  is_still_since_peak: Bool = false,  // if so, the next wait is a hold for it
   holds: Int = 0,
-  has_dipped: Bool = false,
+  has_dipped: Bool = false,  // since it was last at its peak, or loosened
   last_step: Step = 0,
-  has_rested: Bool = false,
+}
+
+fn Story.see_turn(edit self, step: Step) {
+  @has_rested = false
+  @is_still_since_peak = false
+  @has_dipped = @has_dipped and step > 0
+  @last_step = step
+}
+
+// A wait only shows as a second in which the string isn't heard.
+fn Story.hear(edit self, now: MonotonicTime, is_at_peak: Bool, is_at_dip: Bool) {
+  @has_rested = @heard_at is some(earlier) and now - earlier >= 1s
+  @heard_at = now
+  if @has_rested and @is_still_since_peak {
+    @holds += 1
+    @is_still_since_peak = false
+  }
+
+  if is_at_peak {
+    @is_still_since_peak = true
+    @has_dipped = false
+  }
+
+  if is_at_dip { @has_dipped = true }
+}
+
+// How far a string has come in its current try. Being as flat as its dip only counts after a hold,
+// since a fresh string starts far below that, and still has to rise to its peak.
+type Stage = begun | held | dipped
+
+// What it takes to know how high a peg may drive its string.
+data Attempt {
+  stage: Stage = :begun,
+  is_hold_next: Bool = false,  // whether a peg has brought any string to its peak since a wait
+  // if so, its own peg is to blame for the pitch that's heard next
   is_just_tightened: Bool = false,
-  // whether a peg has brought any string to its peak since the last wait
-  is_hold_next: Bool = false,
-  is_held_in_this_try: Bool = false,
-  is_from_dip: Bool = false,      // since that hold
-  was_driven_past: Bool = false,  // its peak, or its note when coming up from its dip
+}
+
+// A string that's off its note after a rest, and not a hold, may begin another try.
+fn Attempt.end_wait(edit self, was_held: Bool, is_off_note: Bool) {
+  if is_off_note and not @is_hold_next { @stage = :begun }
+  if was_held and @stage is :begun { @stage = :held }
+  @is_hold_next = false
 }
 
 data Onlooker {
   setup: Setup,
   stories: [Story; 6] = [Story {}; 6],
+  attempts: [Attempt; 6] = [Attempt {}; 6],
   has_been_in_range: Bool = false,
   was_loosened_early: Bool = false,
   was_unlisted_turned: Bool = false,
+  was_any_driven_past: Bool = false,  // its peak, or its note when coming up from its dip
 }
 
 fn Onlooker.see_turn(edit self, string: StringIndex, step: Step) {
   if step < 0 and not @has_been_in_range { @was_loosened_early = true }
   if @setup.only is some(listed) and not listed.is_listed[string] { @was_unlisted_turned = true }
-  story = @stories[string]
-  @stories[string] = Story {
-    ..story,
-    peaked_at: none,
-    has_dipped: story.has_dipped and step > 0,
-    last_step: step,
-    is_just_tightened: step > 0,
-    has_rested: false,
-  }
+  @stories[string].see_turn(step)
+  @attempts[string].is_just_tightened = step > 0
 }
 
 fn Onlooker.hear(edit self, string: StringIndex, pitch: Hertz, now: MonotonicTime) {
   cents = 1200.0 * (pitch / @setup.tuning.notes[string].pitch()).log2()
+  is_at_peak = cents >= @peak(string) - 3.0
+  is_at_dip = cents <= -@setup.tolerance - 7.0
+
+  was_tightened = replace(edit @attempts[string].is_just_tightened, false)
+  if was_tightened and cents > @ceiling(string) + 0.05 { @was_any_driven_past = true }
+
   edit story = @stories[string]
-  peak = if @setup.is_left_alone(string) {
-    F64.infinity()
-  } else {
-    F64(stretch.peak(@setup, string))
+  earlier_holds = story.holds
+  story.hear(now, is_at_peak, is_at_dip)
+
+  edit attempt = @attempts[string]
+  if story.has_rested {
+    attempt.end_wait(
+      was_held: story.holds > earlier_holds,
+      is_off_note: cents.abs() > @setup.tolerance,
+    )
   }
 
-  highest = if story.is_from_dip and story.has_dipped { 0.0 } else { peak }
-  if story.is_just_tightened and cents > highest + 0.05 { story.was_driven_past = true }
-
-  story.has_rested = story.heard_at is some(earlier) and now - earlier >= 1s
-  story.heard_at = now
-  if story.has_rested and not story.is_hold_next and cents.abs() > @setup.tolerance {
-    story.is_held_in_this_try = false
-    story.is_from_dip = false
+  if is_at_dip and attempt.stage is :held { attempt.stage = :dipped }
+  if was_tightened and is_at_peak {
+    for edit each in @attempts { each.is_hold_next = true }
   }
+}
 
-  if story.has_rested and story.peaked_at is not none {
-    story.holds += 1
-    story.is_held_in_this_try = true
-    story.peaked_at = none
-  }
+fn Onlooker.peak(self, string: StringIndex) -> F64 {
+  if @setup.is_left_alone(string) { F64.infinity() } else { F64(stretch.peak(@setup, string)) }
+}
 
-  if story.has_rested { story.is_hold_next = false }
-  is_at_peak = cents >= peak - 3.0
-  if is_at_peak {
-    story.peaked_at = now
-    story.has_dipped = false
-  }
-
-  if cents <= -@setup.tolerance - 7.0 {
-    story.has_dipped = true
-    story.is_from_dip = story.is_held_in_this_try
-  }
-
-  if replace(edit story.is_just_tightened, false) and is_at_peak {
-    for edit other in @stories { other.is_hold_next = true }
-  }
+// The most cents sharp that a string's own peg may take it now.
+fn Onlooker.ceiling(self, string: StringIndex) -> F64 {
+  is_from_dip = @attempts[string].stage is :dipped and @stories[string].has_dipped
+  if is_from_dip { 0.0 } else { @peak(string) }
 }
 
 // The neck has only been heard once all six strings have.
@@ -136,7 +162,7 @@ pub fn watch(setup: Setup) -> Ending {
     rows = report.strings_table(setup, outcome).lines()
     verdicts: List<Text> = rows[1..].map(row => row.split_text("  ").last() else panic("no cells"))
     stories = Seen.seen().stories
-    expect stories.all(story => not story.was_driven_past)
+    expect not Seen.seen().was_any_driven_past
     for string, story in stories {
       if verdicts[string] != "in tune" { continue }
       expect story.holds > 0 and story.has_dipped and story.last_step > 0 and story.has_rested
