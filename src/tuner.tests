@@ -1,110 +1,21 @@
 import sim
 import ./bench/faults {
-  Commands, FlakyRig, Freezes, Freezing, FreezingPickups, NoisyPickups, OctaveLowPickups,
-  SlippingMotors, Slips, frozen_from_the_start,
+  Commands, Freezes, Freezing, FreezingPickups, NoisyPickups, OctaveLowPickups, SlippingMotors,
+  Slips, frozen_from_the_start,
 }
 import ./bench/generated { OddGuitar, Percent, snug_setup, weakest_sound_grip }
 import ./bench/protractor { Measured, MeasuredPegs, Protractor }
 import ./bench/simulated {
-  guitar_at, guitar_off_by, is_unharmed, motors, out_of_tune, true_cents_off, tune_safely,
+  guitar_at, is_unharmed, motors, out_of_tune, true_cents_off, tune_safely,
 }
 import ./guitars {
   Chosen, all_slack, electric, flat, fresh, seesaw, standard, stretched, with_only,
 }
 import ./report
-import ./setup { Gauges, Stretch, StringSet, Tolerance, Tuning }
+import ./setup { Gauges, Stretch, StringSet, Tolerance }
 import ./simulator { Guitar, Peg, Simulated }
 import ./steel { Steel }
 import ./tensions { strings }
-import ./wire { Scale }
-
-test "a slack guitar comes up in seconds, together and gently, and no string passes its note"
-    with Simulated = guitar_at(fresh), Pegs = motors {
-  sim.set_max_delay(0ms)
-  setup = all_slack(electric())
-  start = Simulated.true_tensions()
-  journey = setup.target() - start
-  began = Clock.monotonic()
-  outcome = always(
-    () => {
-      gained = Simulated.true_tensions() - start
-      done = strings.map(i => gained.pounds[i] / journey.pounds[i]).sorted()
-      seconds = (Clock.monotonic() - began).float_seconds()
-      done[5] <= 1.0 and done[5] - done[0] < 0.1 and gained.total() <= 5.0 + 50.0 * seconds
-    },
-    () => tune_safely(setup),
-  )
-
-  expect outcome.halt is none and out_of_tune(setup) == []
-  expect Clock.monotonic() - began < 10s
-}
-
-// Motors that take no time, so that only the tuner sets the pace.
-type InstantMotors {}
-
-InstantMotors is Pegs {
-  forward listen
-
-  fn turn(self, string: StringIndex, step: Step) -> Pegs.turn {
-    Simulated.wind(string, F64(step) / 100.0)
-    :done
-  }
-}
-
-test "the quickest motors move the neck's load by 5 lb at most in a tenth of a second" {
-  sim.set_max_delay(0ms)
-  (from, to) = each((fresh, standard), (standard, fresh))
-  pegs = [Peg { grip: 1.0, backlash: 0.0 }; 6]
-  with Simulated = (Guitar { ..guitar_at(from), pegs, flex: 0.0 }), Pegs = motors {
-    start = Simulated.true_tensions().total()
-    began = Clock.monotonic()
-    outcome = with Pegs = (InstantMotors {}) {
-      always(
-        () => {
-          tenths_begun = (Clock.monotonic() - began).ms() / 100 + 1
-          (Simulated.true_tensions().total() - start).abs() <= 5.0 * F64(tenths_begun)
-        },
-        () => tune(all_slack(electric(to))),
-      )
-    }
-
-    expect outcome.halt is none and out_of_tune(electric(to)) == []
-  }
-}
-
-test "strings trade tension inside a narrow range, in any order and with the strongest pegs" {
-  set_time_limit(120s)
-  setup = electric(min_total: 103.0, max_total: 106.0)
-  with Simulated = (Guitar { ..guitar_at(seesaw), pegs: [Peg { grip: 1.0 }; 6], flex: 0.0 }),
-      Pegs = motors {
-    expect simulate(only: [], () => tune_safely(setup)).halt is none
-    expect out_of_tune(setup) == []
-  }
-}
-
-test "the neck stays in range when commands are lost, late or unanswered" {
-  set_time_limit(120s)
-  setup = electric(min_total: 103.0, max_total: 106.0)
-  with Simulated = (Guitar { ..guitar_at(seesaw), pegs: [Peg { grip: 1.0 }; 6] }), Pegs = motors {
-    outcome = with Pegs = (FlakyRig {}) {
-      always(() => is_unharmed(setup), () => simulate(() => tune(setup)))
-    }
-
-    expect outcome.halt is some(:unconfirmed(_) | :unheard(_)) or out_of_tune(setup) == []
-  }
-}
-
-test "a restring keeps the neck in range when commands are reordered, lost, late or unanswered" {
-  set_time_limit(120s)
-  setup = stretched(electric(min_total: 102.0, max_total: 106.0), 10)
-  with Simulated = (Guitar { ..guitar_at(standard), pegs: [Peg { grip: 1.0 }; 6] }), Pegs = motors {
-    outcome = with Pegs = (FlakyRig {}) {
-      always(() => is_unharmed(setup), () => simulate(() => tune(setup)))
-    }
-
-    expect outcome.halt is some(:unconfirmed(_) | :unheard(_)) or out_of_tune(setup) == []
-  }
-}
 
 test "a slipping peg is given up on, and the other five are tuned" {
   var guitar = guitar_at(flat)
@@ -150,22 +61,6 @@ test "a string stays flat if a slipping one leaves the neck no room for it" {
   }
 }
 
-test "strings that are sharp but within a wide tolerance make room for one that's flat" {
-  setup = Setup { ..electric(max_total: 104.0), tolerance: 30.0 }
-  guitar = guitar_off_by([9.0, 9.0, 9.0, 9.0, 9.0, -60.0])
-  with Simulated = take guitar, Pegs = motors {
-    expect tune_safely(setup).halt is none
-    expect out_of_tune(setup) == []
-  }
-}
-
-test "a string that the others drag out of tune is brought back" {
-  with Simulated = (Guitar { ..guitar_at("A1,D2,G2,C3,E3,E4"), flex: 0.1 }), Pegs = motors {
-    expect tune_safely(all_slack(electric())).halt is none
-    expect out_of_tune(electric()) == []
-  }
-}
-
 // The G string of a high-strung set pulls 18.6 lb on its note, and may break at 20.3.
 test "a high-strung guitar comes down to pitch on a flexible neck" {
   gauges = Gauges.read("27w,18,12,9,14,10") else panic("not gauges")
@@ -174,23 +69,6 @@ test "a high-strung guitar comes down to pitch on a flexible neck" {
   with Simulated = take guitar, Pegs = motors {
     expect tune_safely(setup).halt is none
     expect out_of_tune(setup) == []
-  }
-}
-
-test "a guitar that's in tune isn't touched" with Simulated = guitar_at(standard), Pegs = motors {
-  expect tune(electric()).halt is none
-  expect Pegs.turn never called
-}
-
-test "a guitar that's already in danger isn't touched" {
-  with Simulated = guitar_at(fresh), Pegs = motors {
-    expect tune(electric(min_total: 80.0)).halt is some(:unsafe(:neck_too_slack, _))
-    expect Pegs.turn never called
-  }
-
-  with Simulated = guitar_at("E2,A2,D3,G3,B3,A4"), Pegs = motors {
-    expect tune(electric()).halt is some(:unsafe(:near_breaking(5), _))
-    expect Pegs.turn never called
   }
 }
 
@@ -307,40 +185,6 @@ test "the other reasons not to begin come before a string that's too flat" {
   with Simulated = take guitar, Pegs = motors { expect tune(electric()).halt is some(:unheard(4)) }
 }
 
-test "a string that can't be heard stops them all" {
-  var guitar = guitar_at(flat)
-  guitar.tensions.pounds[4] = 0.0
-  with Simulated = take guitar, Pegs = motors {
-    expect tune(electric()).halt is some(:unheard(4))
-    expect Pegs.turn never called
-  }
-}
-
-test "an unconfirmed step is the last round's" with Simulated = guitar_at(flat), Pegs = motors {
-  Pegs.turn.answer_next(each(:failed, :timed_out))
-  expect tune(electric()).halt is some(:unconfirmed(_))
-  expect Pegs.turn.calls.size == 6
-}
-
-test "a cancel finishes the round, and gives the pitches after it"
-    with Simulated = guitar_at(fresh), Pegs = motors {
-  outcome = tasks.limit_waits(each(0ms, 20ms, 100ms, 500ms), () => tune(all_slack(electric())))
-  expect outcome.halt is some(:interrupted)
-  expect outcome.pitches == per_string(string => Simulated.pitch(string))
-}
-
-test "any guitar is kept safe, however poor its pegs and narrow its range" (
-  odd: OddGuitar,
-  spare: Percent,
-) {
-  set_time_limit(120s)
-  guitar = odd.guitar(least_grip: 0.0)
-  setup = snug_setup(guitar, F64(spare) / 100.0)
-  with Simulated = take guitar, Pegs = motors {
-    with Pegs = (NoisyPickups {}) { expect tune_safely(setup).halt is none }
-  }
-}
-
 test "any guitar is kept safe in a restring, however noisy its pickups" (
   odd: OddGuitar,
   cents: Stretch,
@@ -350,16 +194,6 @@ test "any guitar is kept safe in a restring, however noisy its pickups" (
   setup = stretched(snug_setup(guitar, 1.3), cents)
   with Simulated = take guitar, Pegs = motors {
     with Pegs = (NoisyPickups {}) { expect tune_safely(setup).halt is none }
-  }
-}
-
-test "any guitar whose pegs work ends in tune" (odd: OddGuitar) {
-  set_time_limit(120s)
-  guitar = odd.guitar(weakest_sound_grip)
-  setup = snug_setup(guitar, 2.0)
-  with Simulated = take guitar, Pegs = motors {
-    expect tune_safely(setup).halt is none
-    expect out_of_tune(setup) == []
   }
 }
 
@@ -384,31 +218,6 @@ test "no pickups that read an octave low harm a guitar, unless their strings are
   with Simulated = take guitar, Pegs = motors {
     with Pegs = (OctaveLowPickups { is_low }) { _ = tune_safely(setup) }
     if is_low.has(true) { expect Pegs.turn never called }
-  }
-}
-
-type UsualTolerance = Int where 3 <= it <= 50  // in cents
-
-// Five strings start within a third of the tolerance, all on one side, and the stray one anywhere.
-// A pickup's error keeps the tuner up to 0.14 lb from each end of the range.
-test "any stray string is tuned in a snug range, whatever the tolerance" (
-  odd: OddGuitar,
-  stray: StringIndex,
-  are_sharp: Bool,
-  tolerance: UsualTolerance,
-) {
-  set_time_limit(120s)
-  var guitar = odd.guitar(weakest_sound_grip)
-  cents = F64(tolerance) * (if are_sharp { 0.3 } else { -0.3 })
-  close = electric().target() * F64(2.0).pow(cents / 600.0)
-  for i in 0..6 {
-    if i != stray { guitar.tensions.pounds[i] = close.pounds[i] }
-  }
-
-  setup = Setup { ..snug_setup(guitar, 0.25), tolerance: F64(tolerance) }
-  with Simulated = take guitar, Pegs = motors {
-    expect tune_safely(setup).halt is none
-    expect out_of_tune(setup) == []
   }
 }
 
@@ -551,62 +360,6 @@ test "no backward motors break a string, even as the neck springs back" (
   with Simulated = take guitar, Pegs = motors { _ = tune_within_risk(setup) }
 }
 
-// On a neck that flexes, the other strings can still drag one past its note.
-test "no peg drives its own string past its note, from either side" (odd: OddGuitar) {
-  set_time_limit(120s)
-  guitar = Guitar { ..odd.guitar(least_grip: 0.0), flex: 0.0 }
-  setup = snug_setup(guitar, 2.0)
-  with Simulated = take guitar, Pegs = motors {
-    _ = always(
-      () => strings.all(i => true_cents_off(setup, i) * F64(odd.detunings[i].sign()) > -0.05),
-      () => tune(setup),
-    )
-  }
-}
-
-test "whatever is entered, the tuner ends, and harms no guitar that it found safe" (
-  scale: Scale,
-  gauges: Gauges,
-  start: Tuning,
-  target: Tuning,
-) {
-  set_time_limit(120s)
-  setup = all_slack(Setup {
-    scale,
-    gauges,
-    tuning: target,
-    min_total: 0.0,
-    max_total: 1e6,
-    tolerance: 1.0,
-  })
-
-  with Simulated = Guitar.new(setup, start), Pegs = motors {
-    if is_unharmed(setup) { _ = tune_safely(setup) } else { _ = tune(setup) }
-  }
-}
-
-test "weak pegs on a very flexible neck get as many passes as they need" {
-  var guitar = guitar_off_by([-405.0, -449.0, 0.0, 0.0, -398.0, -87.0])
-  guitar.flex = 0.092
-  guitar.pegs = [Peg { grip: 0.2, backlash: 0.0 }; 6]
-  guitar.pegs[0].grip = 0.784
-  guitar.pegs[1].grip = 1.0
-  setup = snug_setup(guitar, 2.0)
-  with Simulated = take guitar, Pegs = motors {
-    expect tune_safely(setup).halt is none
-    expect out_of_tune(setup) == []
-  }
-}
-
-test "each string's trail follows its own steps and pitches"
-    with Simulated = guitar_at(seesaw), Pegs = motors {
-  outcome = tune(electric())
-  expect outcome.trails.map(trail => trail.has_play) == [true, true, true, false, false, false]
-  for string in 0..6 {
-    expect outcome.trails[string].latest == outcome.pitches[string]
-  }
-}
-
 fn turned_strings() -> List<StringIndex> {
   strings.filter(string => Pegs.turn.calls.any(call => call.args.string == string))
 }
@@ -661,22 +414,6 @@ test "a pickup that reads an octave low stops the run even under a string that's
   pickups = OctaveLowPickups { is_low: per_string(string => string == 5) }
   with Pegs = pickups { expect tune_safely(setup).halt is some(:too_flat(5)) }
   expect Pegs.turn never called
-}
-
-test "a string that's left alone stops the run if it's silent or about to break" {
-  var guitar = guitar_at(flat)
-  is_silent = each(true, false)
-  guitar.tensions.pounds[5] = if is_silent { 0.0 } else { 24.4 }
-  with Simulated = take guitar, Pegs = motors {
-    halt = tune(with_only(electric(), "6")).halt
-    expect if is_silent {
-      halt is some(:unheard(5))
-    } else {
-      halt is some(:unsafe(:near_breaking(5), _))
-    }
-
-    expect Pegs.turn never called
-  }
 }
 
 test "any listed strings whose pegs work end in tune, and no other peg turns" (

@@ -15,7 +15,7 @@ import ./simulated { is_unharmed }
 // What one string has done to earn its verdict. It shares nothing with the tuner's own trails.
 data Story {
   heard_at: MonotonicTime? = none,
-  has_rested: Bool = false,  // whether it was last heard after a wait, and not turned since
+  has_rested: Bool = false,           // whether the last thing that it went through was a wait
   is_still_since_peak: Bool = false,  // if so, the next wait is a hold for it
   holds: Int = 0,
   has_dipped: Bool = false,  // since it was last at its peak, or loosened
@@ -53,9 +53,8 @@ type Stage = begun | held | dipped
 // What it takes to know how high a peg may drive its string.
 data Attempt {
   stage: Stage = :begun,
-  is_hold_next: Bool = false,  // whether a peg has brought any string to its peak since a wait
-  // if so, its own peg is to blame for the pitch that's heard next
-  is_just_tightened: Bool = false,
+  is_hold_next: Bool = false,       // whether any peg has brought its string to a peak since a wait
+  is_just_tightened: Bool = false,  // if so, its own peg is to blame for the next pitch
 }
 
 // A string that's off its note after a rest, and not a hold, may begin another try.
