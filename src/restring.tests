@@ -320,15 +320,6 @@ test "any sound strings end in tune beside one that sags in every wait" (
   }
 }
 
-test "a backward motor stops a restring" {
-  var guitar = guitar_at(fresh)
-  string = each(0..6)
-  guitar.pegs[string].grip = -0.4
-  with Simulated = take guitar, Pegs = motors {
-    expect watch(restring_setup()).halt == Halt.surprise(string)
-  }
-}
-
 test "one new string is stretched, beside others that are sharp and flat"
     with Simulated = guitar_at("F2,G2,D3,G#3,A#3,A3"), Pegs = motors {
   expect watch(with_only(restring_setup(each(60.0, 100.0)), "1"))

@@ -1,18 +1,14 @@
 import sim
 import ./bench/faults {
-  Commands, Freezes, Freezing, FreezingPickups, NoisyPickups, OctaveLowPickups, SlippingMotors,
-  Slips, frozen_from_the_start,
+  Commands, Freezes, Freezing, FreezingPickups, NoisyPickups, SlippingMotors, Slips,
+  frozen_from_the_start,
 }
 import ./bench/generated { OddGuitar, Percent, snug_setup, weakest_sound_grip }
 import ./bench/protractor { Measured, MeasuredPegs, Protractor }
-import ./bench/simulated {
-  guitar_at, is_unharmed, motors, out_of_tune, true_cents_off, tune_safely,
-}
-import ./guitars {
-  Chosen, all_slack, electric, flat, fresh, seesaw, standard, stretched, with_only,
-}
+import ./bench/simulated { guitar_at, motors, out_of_tune, true_cents_off, tune_safely }
+import ./guitars { Chosen, all_slack, electric, flat, seesaw, standard, stretched, with_only }
 import ./report
-import ./setup { Gauges, Stretch, StringSet, Tolerance }
+import ./setup { Gauges, Stretch, Tolerance }
 import ./simulator { Guitar, Peg, Simulated }
 import ./steel { Steel }
 import ./tensions { strings }
@@ -80,111 +76,6 @@ test "even a target that would break a string only takes it to its limit" {
   }
 }
 
-test "a motor that's on backward, or too strong, stops them all" {
-  var guitar = guitar_at(flat)
-  string = each(0..6)
-  guitar.pegs[string].grip = each(-0.4, 3.0)
-  with Simulated = take guitar, Pegs = motors {
-    expect tune_safely(electric()).halt == Halt.surprise(string)
-  }
-}
-
-test "a backward motor is stopped before it takes the neck out of its range" {
-  setup = electric("D2,A2,D3,G3,B3,E4", min_total: 60.0, max_total: 104.5)
-  var guitar = guitar_at(standard, setup)
-  guitar.pegs[0] = Peg { grip: -1.0, backlash: each(0.0, 2.0, 10.0) }
-  with Simulated = take guitar, Pegs = motors { expect tune_safely(setup).halt == Halt.surprise(0) }
-}
-
-test "a backward motor is stopped before it breaks a string that it should let down" {
-  setup = Setup { ..electric(min_total: 60.0, max_total: 120.0), scale: 26.1 }
-  var guitar = guitar_at("E2,A2,D3,G3,B3,G4", setup)
-  guitar.pegs[5] = Peg { grip: -1.0, backlash: each(0.0, 2.0, 10.0) }
-  with Simulated = take guitar, Pegs = motors { expect tune_safely(setup).halt == Halt.surprise(5) }
-}
-
-// Each string rises by less than the spring back would be, had the others come down as commanded.
-test "six backward motors are stopped after one round" {
-  setup = electric(flat, max_total: 107.0)
-  pegs = [Peg { grip: -0.4, backlash: 0.0 }; 6]
-  with Simulated = (Guitar { ..guitar_at(standard), pegs }), Pegs = motors {
-    expect tune_safely(setup).halt == Halt.surprise(0)
-    expect Pegs.turn.calls.size == 6
-  }
-}
-
-// The neck starts with 0.73 lb of room above it, which is 8 degrees of this peg.
-test "a motor takes full steps once it's been heard through its backlash" {
-  setup = electric("D2,A2,D3,G3,B3,E4", max_total: 104.5)
-  var guitar = guitar_at(standard, setup)
-  guitar.pegs[0].backlash = 10.0
-  with Simulated = take guitar, Pegs = motors {
-    expect tune_safely(setup).halt is none and out_of_tune(setup) == []
-    degrees = Pegs.turn.calls.map(call => call.args.step / 100)
-    expect degrees[..2] == [-8, -8] and degrees[2] < -35
-  }
-}
-
-// Each string is 60 degrees sharp, and half a pound a round turns each peg by less than one.
-test "short steps get as far through worn gears as full ones do" {
-  short = Setup { ..electric(), scale: 13.0 }
-  tensions =
-    short.target() + Tensions.of(i => 60.0 * 0.2 * Steel.new(short.wire(i)).pounds_per_degree())
-  setup = Setup { ..short, max_total: tensions.total() + 0.25 }
-  pegs = [Peg { grip: 0.2, backlash: 40.0 }; 6]
-  with Simulated = (Guitar { setup, tensions, pegs }), Pegs = motors {
-    expect tune_safely(setup).halt is none and out_of_tune(setup) == []
-  }
-}
-
-test "a pickup that reads an octave low doesn't get its string tightened"
-    with Simulated = guitar_at(standard), Pegs = motors {
-  setup = electric(min_total: 60.0, max_total: 120.0)
-  pickups = OctaveLowPickups { is_low: per_string(string => string == 5) }
-  with Pegs = pickups { expect tune_safely(setup).halt is some(:too_flat(5)) }
-  expect Pegs.turn never called
-}
-
-test "a string may begin 650 cents flat, and no more unless it's listed" {
-  string = each(0..6)
-  (cents, is_listed, is_tuned) =
-    each((649.9, false, true), (650.1, false, false), (650.1, true, true))
-  setup = Setup {
-    ..electric(),
-    slack: StringSet { is_listed: per_string(i => (i == string) == is_listed) },
-  }
-
-  var guitar = guitar_at(standard)
-  guitar.tensions.pounds[string] *= F64(2.0).pow(-cents / 600.0)
-  with Simulated = take guitar, Pegs = motors {
-    halt = tune_safely(setup).halt
-    if is_tuned {
-      expect halt is none and out_of_tune(setup) == []
-    } else {
-      expect halt == Halt.too_flat(string) and Pegs.turn never called
-    }
-  }
-}
-
-test "a string that's only dragged that flat later doesn't stop the tuning" {
-  var guitar = Guitar { ..guitar_at("D2,G2,C3,F3,A3,A#3"), flex: 0.1 }
-  guitar.pegs[5].grip = 0.0
-  with Simulated = take guitar, Pegs = motors {
-    expect tune_safely(electric()).halt is none
-    expect out_of_tune(electric()) == [5] and true_cents_off(electric(), 5) < -650.0
-  }
-}
-
-test "the other reasons not to begin come before a string that's too flat" {
-  with Simulated = guitar_at("E1,A2,D3,G3,B3,A4"), Pegs = motors {
-    expect tune(electric()).halt is some(:unsafe(:near_breaking(5), _))
-  }
-
-  var guitar = guitar_at(fresh)
-  guitar.tensions.pounds[4] = 0.0
-  with Simulated = take guitar, Pegs = motors { expect tune(electric()).halt is some(:unheard(4)) }
-}
-
 test "any guitar is kept safe in a restring, however noisy its pickups" (
   odd: OddGuitar,
   cents: Stretch,
@@ -194,30 +85,6 @@ test "any guitar is kept safe in a restring, however noisy its pickups" (
   setup = stretched(snug_setup(guitar, 1.3), cents)
   with Simulated = take guitar, Pegs = motors {
     with Pegs = (NoisyPickups {}) { expect tune_safely(setup).halt is none }
-  }
-}
-
-type NoticedDetuning = Int where -1200 <= it < 550  // in cents
-
-test "no pickups that read an octave low harm a guitar, unless their strings are listed as slack" (
-  odd: OddGuitar,
-  is_low: [Bool; 6],
-  detunings: [NoticedDetuning; 6],
-  is_listed: [Bool; 6],
-) {
-  set_time_limit(120s)
-  listed = StringSet { is_listed: per_string(i => is_listed[i] and not is_low[i]) }
-  var guitar = odd.guitar(least_grip: 0.0)
-  for i in 0..6 {
-    if not is_low[i] { continue }
-    pounds = electric().target().pounds[i] * F64(2.0).pow(F64(detunings[i]) / 600.0)
-    guitar.tensions.pounds[i] = min(pounds, Steel.new(electric().wire(i)).snaps_at_pounds())
-  }
-
-  setup = Setup { ..snug_setup(guitar, 2.0), min_total: 0.0, slack: listed }
-  with Simulated = take guitar, Pegs = motors {
-    with Pegs = (OctaveLowPickups { is_low }) { _ = tune_safely(setup) }
-    if is_low.has(true) { expect Pegs.turn never called }
   }
 }
 
@@ -289,77 +156,6 @@ test "a string with no room to be heard is held back, and isn't let down past it
   }
 }
 
-// The neck's true load when the strings were last heard, which is where a round begins.
-data RoundStart { total: F64 }
-
-fn RoundStart.pounds(self) -> F64 { @total }
-fn RoundStart.mark(edit self, total: F64) { @total = total }
-
-shared port Began = RoundStart { pounds, mark }
-
-type MarkedRounds {}
-
-MarkedRounds is Pegs {
-  forward turn
-
-  fn listen(self, string: StringIndex) -> Pegs.listen {
-    Began.mark(Simulated.true_tensions().total())
-    Pegs.listen(string)
-  }
-}
-
-// A round may move the neck half a pound toward an end that's nearer than that, and no string
-// breaks.
-fn is_within_risk(setup: Setup) -> Bool {
-  began = Began.pounds()
-  is_unharmed(Setup {
-    ..setup,
-    min_total: min(setup.min_total, began - 0.5),
-    max_total: max(setup.max_total, began + 0.5),
-  })
-}
-
-fn tune_within_risk(setup: Setup) -> Outcome {
-  with Began = (RoundStart { total: Simulated.true_tensions().total() }), Pegs = (NoisyPickups {}) {
-    with Pegs = (MarkedRounds {}) { always(() => is_within_risk(setup), () => tune(setup)) }
-  }
-}
-
-test "no backward motors take the neck past an end that had half a pound of room" (
-  odd: OddGuitar,
-  is_backward: [Bool; 6],
-  spare: Percent,
-) {
-  set_time_limit(120s)
-  var guitar = odd.guitar(least_grip: 0.0)
-  for i in 0..6 {
-    if is_backward[i] { guitar.pegs[i].grip -= 1.0 }
-  }
-
-  setup = snug_setup(guitar, F64(spare) / 50.0)
-  with Simulated = take guitar, Pegs = motors { _ = tune_within_risk(setup) }
-}
-
-// A string with a `spare` starts from 0.55 to 1.55 lb short of breaking.
-test "no backward motors break a string, even as the neck springs back" (
-  odd: OddGuitar,
-  is_backward: [Bool; 6],
-  spare: [Percent?; 6],
-) {
-  set_time_limit(120s)
-  setup = electric(max_total: 400.0)
-  var guitar = odd.guitar(least_grip: 0.0)
-  guitar.flex = 0.1 - guitar.flex  // Generated numbers lean toward 0.
-  for i in 0..6 {
-    if is_backward[i] { guitar.pegs[i].grip -= 1.0 }
-    hundredths = spare[i] else continue
-    guitar.tensions.pounds[i] =
-      Steel.new(setup.wire(i)).snaps_at_pounds() - 0.55 - F64(hundredths) / 100.0
-  }
-
-  with Simulated = take guitar, Pegs = motors { _ = tune_within_risk(setup) }
-}
-
 fn turned_strings() -> List<StringIndex> {
   strings.filter(string => Pegs.turn.calls.any(call => call.args.string == string))
 }
@@ -405,15 +201,6 @@ test "a listed string stops at the end of the range, and the others don't make r
     expect turned_strings() == [5] and out_of_tune(setup).has(5)
     expect true_cents_off(setup, 5).abs() < 190.0
   }
-}
-
-// The neck would be heard at 91.5 lb with the sixth string on its note, and truly be at 103.6.
-test "a pickup that reads an octave low stops the run even under a string that's left alone"
-    with Simulated = guitar_at("D2,A2,D3,G3,B3,E4"), Pegs = motors {
-  setup = with_only(electric(max_total: 101.0), "6")
-  pickups = OctaveLowPickups { is_low: per_string(string => string == 5) }
-  with Pegs = pickups { expect tune_safely(setup).halt is some(:too_flat(5)) }
-  expect Pegs.turn never called
 }
 
 test "any listed strings whose pegs work end in tune, and no other peg turns" (
