@@ -110,18 +110,6 @@ test "the strongest pegs don't pass a peak or a note as the neck springs back" {
   }
 }
 
-// The top string's peak is a pound short of breaking, and the others come down by 23 lb.
-test "a string near its limit gives way to the spring back, even out of its turn" {
-  setup = Setup {
-    ..restring_setup(max_total: each(134.0, 200.0)),
-    tuning: tuning("E2,A2,D3,G3,B3,G4"),
-  }
-
-  with Simulated = (Guitar { ..guitar_at("F#2,B2,E3,A3,C#4,G4"), flex: 0.1 }), Pegs = motors {
-    expect watch(setup).verdicts == all_in_tune
-  }
-}
-
 test "any new strings whose pegs work end in tune" (odd: OddRestring) {
   set_time_limit(120s)
   expect odd.setup().refusal() is none

@@ -2,6 +2,7 @@
 import sim
 import ../budget { StringIndex }
 import ../guitars { electric, tuning }
+import ../pegs { Pegs }
 import ../setup { Setup }
 import ../simulator { Guitar, Motors, Simulated }
 import ../steel { Steel }
@@ -30,6 +31,10 @@ pub fn true_cents_off(setup: Setup, string: StringIndex) -> F64 {
 
 pub fn out_of_tune(setup: Setup) -> List<StringIndex> {
   strings.filter(string => true_cents_off(setup, string).abs() > setup.tolerance)
+}
+
+pub fn turned_strings() -> List<StringIndex> {
+  strings.filter(string => Pegs.turn.calls.any(call => call.args.string == string))
 }
 
 // A neck that has yet to reach its range in a restring has no minimum.
