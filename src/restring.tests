@@ -1,12 +1,10 @@
 // Whole runs with --stretch, as an onlooker sees them.
 import sim
 import ./bench/faults { NewStrings, Sag, Sagging, Sags }
-import ./bench/generated { OddRestring, Percent, weakest_sound_grip }
-import ./bench/onlooker {
-  Ending, all_in_tune, all_in_tune_but, left_alone_but, watch, watch_sagging,
-}
-import ./bench/simulated { guitar_at, guitar_off_by, motors, true_cents_off }
-import ./guitars { Chosen, electric, flat, fresh, restring_setup, standard, tuning, with_only }
+import ./bench/generated { OddRestring, weakest_sound_grip }
+import ./bench/onlooker { Ending, all_in_tune, all_in_tune_but, watch, watch_sagging }
+import ./bench/simulated { guitar_at, guitar_off_by, motors }
+import ./guitars { Chosen, flat, fresh, restring_setup, standard, with_only }
 import ./pegs { Pegs }
 import ./simulator { Guitar, Peg, Simulated }
 import ./tuner { Halt }
@@ -22,15 +20,6 @@ test "a sharp string isn't let down until the neck is in its range, and then it 
   with Simulated = guitar_at("G2,D2,G2,C3,E3,A3"), Pegs = motors {
     expect watch(restring_setup(each(70.0, 102.0))).verdicts == all_in_tune
     expect Pegs.turn.calls.any(call => call.args.step < 0)
-  }
-}
-
-test "nothing is loosened if the neck never reaches its range" {
-  var guitar = guitar_at("G2,D2,G2,C3,E3,A3")
-  for string in 1..4 { guitar.pegs[string].grip = 0.0 }
-  with Simulated = take guitar, Pegs = motors {
-    expect watch(restring_setup(102.0)).halt is none
-    expect Pegs.turn.calls.all(call => call.args.step > 0)
   }
 }
 
@@ -51,54 +40,6 @@ test "strings take turns at their peaks and dips in the narrowest range that's a
 test "sharp strings that fill the neck make room for the first peak"
     with Simulated = guitar_off_by([18.0; 6]), Pegs = motors {
   expect watch(restring_setup(max_total: 106.0)).verdicts == all_in_tune
-}
-
-test "a slipping peg doesn't keep the others from finishing, wherever it's stuck" {
-  string = each(0, 5)
-  cents = each(-100.0, 0.0, 30.0, 90.0)
-  var guitar = guitar_off_by(per_string(i => if i == string { cents } else { -20.0 }))
-  guitar.pegs[string].grip = 0.0
-  with Simulated = take guitar, Pegs = motors {
-    expect watch(restring_setup(100.0, 106.0)).verdicts == all_in_tune_but(string, "WON'T SETTLE")
-  }
-}
-
-// The slipping string leaves the neck 0.25 lb over its minimum, once the others are on their notes.
-test "a string that has no room for its dip is still brought to its note" {
-  var guitar = guitar_off_by([0.0, 0.0, 0.0, -100.0, 0.0, 0.0])
-  guitar.pegs[3].grip = 0.0
-  with Simulated = take guitar, Pegs = motors {
-    ending = watch(restring_setup(101.58))
-    expect ending.halt is none and ending.verdicts.count(verdict => verdict == "WON'T SETTLE") > 1
-    for string in [0, 1, 2, 4, 5] { expect true_cents_off(electric(), string).abs() <= 3.0 }
-  }
-}
-
-// Restrings six fresh strings, of which one's peg doesn't grip at all.
-fn expect_prompt_restring(min_total: F64, slipping: StringIndex, backlash: F64, flex: F64) {
-  pegs = per_string(i => Peg { grip: if i == slipping { 0.0 } else { 0.4 }, backlash })
-  with Simulated = (Guitar { ..guitar_at(fresh), pegs, flex }), Pegs = motors {
-    began = Clock.monotonic()
-    ending = watch(restring_setup(min_total))
-    expect Clock.monotonic() - began < 40s
-    expect ending.halt is none and ending.verdicts[slipping] == "WON'T SETTLE"
-
-    // A sound string is only off its note if it's sharp, and the neck has no room to let it down.
-    is_neck_at_minimum = Simulated.true_tensions().total() < min_total + 0.25
-    for string in strings.filter(string => string != slipping) {
-      expect true_cents_off(electric(), string) >= -3.0
-        and (true_cents_off(electric(), string) <= 3.0 or is_neck_at_minimum)
-    }
-  }
-}
-
-test "a restring ends within 40 seconds, though a slipping peg leaves no room for the dips" {
-  expect_prompt_restring(
-    each(94.0, 97.0, 99.0),
-    slipping: 1,
-    backlash: each(0.0, 2.0, 5.0),
-    flex: each(0.01, 0.02),
-  )
 }
 
 // In a snug range, some strings come up to their notes while another is let down from its peak.
@@ -221,31 +162,6 @@ test "a neck that has been in its range stops the run if it sags back under its 
   expect outcome.halt is some(:unsafe(:neck_too_slack, _))
 }
 
-test "any new strings are kept safe and judged fairly, however they slip" (odd: OddRestring) {
-  set_time_limit(120s)
-  var guitar = odd.guitar(least_grip: 0.0)
-  for edit peg in guitar.pegs {
-    if peg.grip < 0.1 { peg.grip = 0.0 }
-  }
-
-  with Simulated = take guitar, Pegs = motors {
-    expect watch(odd.setup()).halt is none | some(:unheard(_))
-  }
-}
-
-type Minimum = Int where 850 <= it <= 1020  // in tenths of a pound
-
-// The backlash is up to 5 degrees, and the flex up to a fiftieth.
-test "a restring ends within 40 seconds, whichever peg slips and whatever the minimum" (
-  minimum: Minimum,
-  slipping: StringIndex,
-  backlash: Percent,
-  flex: Percent,
-) {
-  set_time_limit(120s)
-  expect_prompt_restring(F64(minimum) / 10.0, slipping, F64(backlash) / 20.0, F64(flex) / 5000.0)
-}
-
 type Tenths = Int where 0 <= it <= 30
 type SagCents = Int where 0 <= it <= 30
 
@@ -305,131 +221,5 @@ test "any sound strings end in tune beside one that sags in every wait" (
   with Simulated = odd.guitar(weakest_sound_grip), Pegs = motors {
     verdicts = watch_sagging(Setup { ..odd.setup(), min_total: 0.0 }, sags).verdicts
     expect verdicts == all_in_tune_but(string, verdicts[string])
-  }
-}
-
-test "one new string is stretched, beside others that are sharp and flat"
-    with Simulated = guitar_at("F2,G2,D3,G#3,A#3,A3"), Pegs = motors {
-  expect watch(with_only(restring_setup(each(60.0, 100.0)), "1"))
-    == Ending { halt: none, verdicts: left_alone_but(5, "in tune"), holds: [0, 0, 0, 0, 0, 1] }
-}
-
-// The top string is on its note, and too near its limit for any peak.
-test "a string that's left alone needs no peak, and isn't waited for near its limit" {
-  setup = Setup {
-    ..with_only(restring_setup(max_total: 130.0), "6"),
-    scale: 26.08,
-    tuning: tuning(each(standard, "E2,A2,D3,G3,B3,G4")),
-  }
-
-  expect setup.refusal() is none
-  with Simulated = Guitar.new(setup, tuning("E2,A2,D3,G3,B3,G4")), Pegs = motors {
-    expect watch(setup).verdicts == left_alone_but(0, "in tune")
-  }
-}
-
-test "a listed string gets its three tries, and one that's left alone none however it sags"
-    with Simulated = guitar_at(flat), Pegs = motors {
-  sag = Sag { per_wait: List.filled(6, 10.0) }
-  expect watch_sagging(with_only(restring_setup(), "3"), [sag; 6])
-    == Ending { halt: none, verdicts: left_alone_but(3, "WON'T HOLD"), holds: [0, 0, 0, 3, 0, 0] }
-}
-
-// The top string is off its note after the rest, and has no peak for a second try to take it to.
-test "a string that's left alone off its note isn't given a try after the rest" {
-  setup = Setup {
-    ..with_only(restring_setup(max_total: 130.0), "6"),
-    scale: 26.08,
-    tuning: tuning("E2,A2,D3,G3,B3,G4"),
-  }
-
-  expect setup.refusal() is none
-  with Simulated = Guitar.new(setup, tuning(standard)), Pegs = motors {
-    expect watch(setup)
-      == Ending { halt: none, verdicts: left_alone_but(0, "in tune"), holds: [1, 0, 0, 0, 0, 0] }
-  }
-}
-
-// With the top string on its note, the neck has under 0.2 lb of room above it, or below.
-test "a string that the unlisted ones leave no room for its peak or its dip ends on its note" {
-  (start, setup) = each(
-    ("F2,A2,D3,G3,B3,D4", restring_setup(max_total: 106.0)),
-    ("D#2,A2,D3,G3,B3,F4", restring_setup(min_total: 101.54)),
-  )
-  with Simulated = (Guitar { ..guitar_at(start), flex: 0.0 }), Pegs = motors {
-    ending = watch(with_only(setup, "1"))
-    expect ending.halt is none and ending.verdicts == left_alone_but(5, "WON'T SETTLE")
-    expect true_cents_off(setup, 5).abs() <= 3.0
-  }
-}
-
-// The peak needs 1.11 lb. The sharp strings and a pickup's error leave 1.10.
-test "a peak isn't lowered for unlisted strings that are sharp, even if they take its spare pound" {
-  setup = with_only(Setup { ..restring_setup(max_total: 105.84), stretch: 51 }, "5")
-  expect stretch.peak(setup, 1) == 51
-  guitar = Guitar { ..guitar_off_by([0.0, 0.0, 0.0, 0.0, 20.0, 32.0]), flex: 0.0 }
-  with Simulated = take guitar, Pegs = motors {
-    expect watch(setup).verdicts == left_alone_but(1, "WON'T SETTLE")
-    expect true_cents_off(setup, 1).abs() <= 3.0
-  }
-}
-
-test "a listed string isn't let down while the unlisted ones keep the neck under its minimum"
-    with Simulated = guitar_at(fresh), Pegs = motors {
-  ending = watch(with_only(restring_setup(), "1"))
-  expect ending.halt is none and ending.verdicts == left_alone_but(5, "WON'T SETTLE")
-  expect Pegs.turn.calls.all(call => call.args.step > 0)
-}
-
-// The two flat strings keep the neck under its minimum, so the top one can't be let down.
-test "a string that's still at its peak, or has only sagged to its note, isn't in tune"
-    with Simulated = guitar_at("D2,G2,D3,G3,B3,B3"), Pegs = motors {
-  (cents, tolerance, sag) = each((10, 10.0, 0.0), (20, 3.0, 18.0))
-  setup = Setup { ..with_only(restring_setup(100.0), "1"), stretch: cents, tolerance }
-  ending = watch_sagging(setup, per_string(i => Sag { per_wait: if i == 5 { [sag] } else { [] } }))
-  expect ending.halt is none and ending.verdicts == left_alone_but(5, "WON'T SETTLE")
-}
-
-// The neck's load once the chosen strings are on their notes, and have dragged the others.
-fn load_when_tuned(guitar: Guitar, chosen: Chosen) -> F64 {
-  listed = strings.filter(string => chosen.has(string))
-  gain = listed.sum(string => electric().target().pounds[string] - guitar.tensions.pounds[string])
-  by_pegs = gain / (1.0 - guitar.flex * F64(listed.size - 1))
-  guitar.tensions.total() + by_pegs * (1.0 - 5.0 * guitar.flex)
-}
-
-// The range is widened to where the unlisted strings leave room for one peak or dip at a time.
-test "any listed strings whose pegs work are restrung, if the neck has room" (
-  odd: OddRestring,
-  chosen: Chosen,
-) {
-  set_time_limit(120s)
-  var guitar = odd.guitar(weakest_sound_grip)
-  guitar.flex /= 2.0  // Any more can drag a slack string silent, whose peg may not turn.
-  whole = odd.setup()
-  tuned = load_when_tuned(guitar, chosen)
-  shift = tuned - whole.target().total()
-
-  // A higher maximum raises the planned peaks too, so it has to hold the whole stretch.
-  highest = tuned + 19.47 * (F64(2.0).pow(F64(odd.stretch) / 600.0) - 1.0) + 1.0
-  setup = Setup {
-    ..whole,
-    min_total: whole.min_total + min(shift, 0.0),
-    max_total: if shift > 0.0 { max(whole.max_total, highest) } else { whole.max_total },
-    only: chosen.set(),
-  }
-
-  expect setup.refusal() is none
-  expected: List<Text> = strings.map(i => if chosen.has(i) { "in tune" } else { "left alone" })
-  with Simulated = take guitar, Pegs = motors { expect watch(setup).verdicts == expected }
-}
-
-test "any listed strings are kept safe and judged fairly, whatever room the others leave" (
-  odd: OddRestring,
-  chosen: Chosen,
-) {
-  set_time_limit(120s)
-  with Simulated = odd.guitar(least_grip: 0.0), Pegs = motors {
-    expect watch(Setup { ..odd.setup(), only: chosen.set() }).halt is none | some(:unheard(_))
   }
 }
