@@ -3,6 +3,7 @@ import ./budget { Budget, Load, Step, StringIndex }
 import ./pace
 import ./plan { Plan }
 import ./setup { Setup, reading_error, round_down }
+import ./standing { Standing }
 import ./stretch
 import ./tensions { Tensions, per_string, strings }
 import ./trail { Trail }
@@ -50,23 +51,24 @@ pub Restring is Plan {
   fn is_waiting(self) -> Bool { @move is :hold | :rest }
 
   fn advance(edit self, trails: [Trail; 6]) -> Bool {
+    now = Standing { setup: @setup, trails }
     match @move {
-      :raise if @at(:rising).any(string => @is_at_peak(trails, string)) => {
+      :raise if @at(:rising).any(string => now.is_at_peak(string)) => {
         @move = :hold
         return true
       }
       :raise | :hold => for string in @at(:rising) { @stages[string] = :stretched }
       :lower => for string in @at(:dipping) {
-        @stages[string] = if @has_dipped(trails, string) { :settling } else { :stuck }
+        @stages[string] = if now.has_dipped(string) { :settling } else { :stuck }
       }
       :settle => {
-        astray = (@at(:settling) + @at(:done)).filter(string => @is_astray(trails, string))
+        astray = (@at(:settling) + @at(:done)).filter(string => now.is_astray(string))
 
         // If this move has dragged a finished string off its note, another one brings it back.
         if not astray.is_empty() and @extra_dips < max_extra_dips {
           for string in astray { @stages[string] = :stretched }
           @extra_dips += 1
-        } else if @at(:done).all(string => @is_near_note(trails, string)) {
+        } else if @at(:done).all(string => now.is_near_note(string)) {
           @move = :rest
           return true
         }
@@ -74,7 +76,7 @@ pub Restring is Plan {
       :rest => {
         for string in 0..6 {
           if @stages[string] is :left_alone { continue }
-          is_due = not @is_near_note(trails, string) and @tries[string] < max_tries
+          is_due = not now.is_near_note(string) and @tries[string] < max_tries
           @stages[string] = if is_due { :due } else { :done }
           if is_due { @tries[string] += 1 }
         }
@@ -89,29 +91,33 @@ pub Restring is Plan {
   }
 
   fn has_arrived(self, trails: [Trail; 6]) -> Bool {
+    now = Standing { setup: @setup, trails }
     match @move {
-      :raise => @at(:rising).all(string => @is_at_peak(trails, string))
-      :lower => @at(:dipping).all(string => @has_dipped(trails, string))
-      :settle => strings.all(i => @stages[i] is :done | :left_alone or @is_near_note(trails, i))
+      :raise => @at(:rising).all(string => now.is_at_peak(string))
+      :lower => @at(:dipping).all(string => now.has_dipped(string))
+      :settle => strings.all(i => @stages[i] is :done | :left_alone or now.is_near_note(i))
       :hold | :rest => true
     }
   }
 
-  fn pounds_to_go(self, trails: [Trail; 6]) -> Tensions { @gaps(trails) }
+  fn pounds_to_go(self, trails: [Trail; 6]) -> Tensions {
+    @gaps(Standing { setup: @setup, trails })
+  }
 
   fn cents_to_go(self, trails: [Trail; 6]) -> [F64; 6] {
     now = @setup.tensions_at(trail.pitches(trails))
-    goal = now + @gaps(trails)
+    goal = now + @pounds_to_go(trails)
     per_string(string => 600.0 * (goal.pounds[string] / now.pounds[string]).log2())
   }
 
   // Before any string is let down, one that the neck's spring back would crowd gives way, even out
   // of its turn.
   fn gaps_for_round(self, budget: Budget, trails: [Trail; 6], is_stalled: [Bool; 6]) -> Tensions {
-    needed = worth_beginning(budget, trails, @gaps(trails, is_stalled))
+    now = Standing { setup: @setup, trails }
+    needed = worth_beginning(budget, trails, @gaps(now, is_stalled))
     if needed.pounds.all(gap => gap >= 0.0) { return needed }
     movable = strings.filter(i => not is_stalled[i] and @stages[i] is not :rising | :left_alone)
-    gaps = only(movable, string => min(needed.pounds[string], @gap_to(trails, string, 0.0)))
+    gaps = Tensions.of_some(movable, string => min(needed.pounds[string], now.gap_to(string, 0.0)))
     pace.put_crowded_first(budget, gaps, needed)
   }
 
@@ -128,44 +134,39 @@ pub Restring is Plan {
   }
 }
 
-// Whether a string needs another dip: it was let down to make room, or the others have dragged it
-// up, so that its own peg can't bring it to its note from below.
-fn Restring.is_astray(self, trails: [Trail; 6], string: StringIndex) -> Bool {
-  not @has_dipped(trails, string)
-    or trails[string].has_play
-    or @cents_off(trails, string) > @setup.tolerance
-}
-
 fn Restring.at(self, stage: Stage) -> List<StringIndex> { strings.filter(i => @stages[i] == stage) }
 
 // Strings wait at their dips until every one has had its turn. That leaves the most room for the
 // others' peaks, and strings that come up together only drag each other down.
 fn Restring.begin_move(edit self, trails: [Trail; 6]) {
+  now = Standing { setup: @setup, trails }
   if @stages.has(:stretched) {
     @move = :lower
-    for string in @next_to_dip(trails) { @stages[string] = :dipping }
+    for string in @next_to_dip(now) { @stages[string] = :dipping }
   } else if @stages.has(:due) {
     @move = :raise
-    for string in @next_to_rise(trails) { @stages[string] = :rising }
+    for string in @next_to_rise(now) { @stages[string] = :rising }
   } else {
     @move = :settle
     for string in @at(:done) {
-      if not @is_near_note(trails, string) { @stages[string] = :settling }
+      if not now.is_near_note(string) { @stages[string] = :settling }
     }
   }
 }
 
 // Every string that's due first gets room to come up to its note.
-fn Restring.next_to_rise(self, trails: [Trail; 6]) -> List<StringIndex> {
-  to_notes = @to_notes(trails, @at(:due))
-  needs =
-    only(@at(:due), string => max(@gap_to_peak(trails, string) - to_notes.pounds[string], 0.0))
-  take_turns(@at(:due), needs, @room_above(trails) - to_notes.total())
+fn Restring.next_to_rise(self, now: Standing) -> List<StringIndex> {
+  to_notes = now.to_notes(@at(:due))
+  needs = Tensions.of_some(
+    @at(:due),
+    string => max(now.gap_to_peak(string) - to_notes.pounds[string], 0.0),
+  )
+  take_turns(@at(:due), needs, now.room_above() - to_notes.total())
 }
 
-fn Restring.next_to_dip(self, trails: [Trail; 6]) -> List<StringIndex> {
-  needs = Tensions.of(string => -@gap_to_dip(trails, string))
-  take_turns(@at(:stretched), needs, @room_below(trails) - stretch.spare_pounds)
+fn Restring.next_to_dip(self, now: Standing) -> List<StringIndex> {
+  needs = Tensions.of(string => -now.gap_to_dip(string))
+  take_turns(@at(:stretched), needs, now.room_below() - stretch.spare_pounds)
 }
 
 // As many of the waiting strings as there's room for. If that's none, the first goes by itself, and
@@ -181,36 +182,25 @@ fn take_turns(waiting: [StringIndex], needs: Tensions, room: F64) -> List<String
   if chosen.is_empty() { [waiting[0]] } else { chosen }
 }
 
-fn Restring.load(self, trails: [Trail; 6]) -> F64 {
-  @setup.tensions_at(trail.pitches(trails)).total()
-}
-
-// The budget stays a pickup's error under the maximum, and two readings can differ by twice that.
-fn Restring.room_above(self, trails: [Trail; 6]) -> F64 {
-  @setup.max_total - @load(trails) * (1.0 + 3.0 * reading_error)
-}
-
-fn Restring.room_below(self, trails: [Trail; 6]) -> F64 { @load(trails) - @setup.min_total }
-
 // The tension that each string has yet to gain in this move.
-fn Restring.gaps(self, trails: [Trail; 6], is_stalled: [Bool; 6] = [false; 6]) -> Tensions {
+fn Restring.gaps(self, now: Standing, is_stalled: [Bool; 6] = [false; 6]) -> Tensions {
   own = Tensions.of(string => match @stages[string] {
     _ if is_stalled[string] => 0.0
-    :rising => @gap_to_peak(trails, string)
-    :dipping => @gap_to_dip(trails, string)
-    :settling | :stuck if @move is :settle => @gap_to_note(trails, string)
+    :rising => now.gap_to_peak(string)
+    :dipping => now.gap_to_dip(string)
+    :settling | :stuck if @move is :settle => now.gap_to_note(string)
     else => 0.0
   })
 
   waiting =
     strings.filter(i => not is_stalled[i] and @stages[i] is not :rising | :dipping | :left_alone)
-  gaps = own + @make_room(trails, own.total(), waiting)
+  gaps = own + @make_room(now, own.total(), waiting)
 
   // While any string is still coming up, the others leave room above the minimum for sag.
   losses = Tensions.of(string => max(-gaps.pounds[string], 0.0))
   gains = gaps + losses
   if gains.total() == 0.0 { return gaps }
-  gains - share_out(@room_below(trails) - sag_pounds, losses)
+  gains - share_out(now.room_below() - sag_pounds, losses)
 }
 
 // No peg begins to loosen for the last of the neck's room, unless that would close its gap.
@@ -224,27 +214,31 @@ fn worth_beginning(budget: Budget, trails: [Trail; 6], gaps: Tensions) -> Tensio
 
 // The most that its peg may add to each string: up to its peak in its turn, or else up to its note.
 pub fn Restring.headroom(self, trails: [Trail; 6]) -> [Load; 6] {
+  now = Standing { setup: @setup, trails }
   per_string(string => {
     cents = if @stages[string] is :rising { stretch.peak(@setup, string) } else { 0 }
-    round_down(max(@gap_to(trails, string, F64(cents)), 0.0))
+    round_down(max(now.gap_to(string, F64(cents)), 0.0))
   })
 }
 
 // How the waiting strings should move, while the others change the neck's load by this much. Those
 // that are due use any room that's left to come up to their notes, so the neck is loaded evenly.
 // The others only come up if the neck could otherwise sag under its minimum in the hold.
-fn Restring.make_room(self, trails: [Trail; 6], change: F64, waiting: [StringIndex]) -> Tensions {
-  spare = @room_above(trails) - change
+fn Restring.make_room(self, now: Standing, change: F64, waiting: [StringIndex]) -> Tensions {
+  spare = now.room_above() - change
   gaps = if @move is :raise and spare >= 0.0 {
     due = waiting.filter(string => @stages[string] is :due)
     others = waiting.filter(string => @stages[string] is not :due)
-    rises = share_out(spare, @to_notes(trails, due))
-    for_hold = max_sag * @load(trails) + stretch.spare_pounds - @room_below(trails) - change
-    rises + share_out(min(for_hold, spare) - rises.total(), @to_notes(trails, others))
+    rises = share_out(spare, now.to_notes(due))
+    for_hold = max_sag * now.load() + stretch.spare_pounds - now.room_below() - change
+    rises + share_out(min(for_hold, spare) - rises.total(), now.to_notes(others))
   } else if @move is :raise and change > 0.0 {
-    -share_out(-spare, only(waiting, string => max(-@gap_to(trails, string, lowest_cents), 0.0)))
+    -share_out(
+      -spare,
+      Tensions.of_some(waiting, string => max(-now.gap_to(string, lowest_cents), 0.0)),
+    )
   } else if @move is :lower and change < 0.0 {
-    share_out(stretch.spare_pounds - @room_below(trails) - change, @to_notes(trails, waiting))
+    share_out(stretch.spare_pounds - now.room_below() - change, now.to_notes(waiting))
   } else {
     Tensions.of(_ => 0.0)
   }
@@ -254,54 +248,7 @@ fn Restring.make_room(self, trails: [Trail; 6], change: F64, waiting: [StringInd
   Tensions.of(i => if gaps.pounds[i].abs() < least.pounds[i] { 0.0 } else { gaps.pounds[i] })
 }
 
-// What these strings would gain by coming up to their notes, if they're flat.
-fn Restring.to_notes(self, trails: [Trail; 6], these: [StringIndex]) -> Tensions {
-  only(these, string => max(@gap_to(trails, string, 0.0), 0.0))
-}
-
-fn only(these: [StringIndex], pounds: fn(StringIndex) -> F64) -> Tensions {
-  Tensions.of(string => if these.has(string) { pounds(string) } else { 0.0 })
-}
-
 // Shares out this many pounds in proportion to the limits, as far as they go.
 fn share_out(pounds: F64, limits: Tensions) -> Tensions {
   limits * pace.total_fraction_within(limits, max(pounds, 0.0))
-}
-
-fn Restring.gap_to_peak(self, trails: [Trail; 6], string: StringIndex) -> F64 {
-  if @is_at_peak(trails, string) { return 0.0 }
-  @gap_to(trails, string, F64(stretch.peak(@setup, string)))
-}
-
-fn Restring.gap_to_dip(self, trails: [Trail; 6], string: StringIndex) -> F64 {
-  if stretch.is_dip(@setup, string, trails[string].pitch()) { return 0.0 }
-  @gap_to(trails, string, stretch.dip(@setup))
-}
-
-// Only a string that has missed its dip comes down to its note.
-fn Restring.gap_to_note(self, trails: [Trail; 6], string: StringIndex) -> F64 {
-  if @cents_off(trails, string).abs() <= @setup.aim() { return 0.0 }
-  gap = @gap_to(trails, string, 0.0)
-  if @has_dipped(trails, string) { max(gap, 0.0) } else { gap }
-}
-
-fn Restring.gap_to(self, trails: [Trail; 6], string: StringIndex, cents: F64) -> F64 {
-  stretch.tension_at(@setup, string, cents) - @setup.wire(string).tension_at(trails[string].pitch())
-}
-
-// This stays true until the hold is over, even if the string sags or is dragged down.
-fn Restring.is_at_peak(self, trails: [Trail; 6], string: StringIndex) -> Bool {
-  trails[string].still_at is some(pitch) and stretch.is_peak(@setup, string, pitch)
-}
-
-fn Restring.has_dipped(self, trails: [Trail; 6], string: StringIndex) -> Bool {
-  stretch.has_dipped(@setup, trails[string], string)
-}
-
-fn Restring.cents_off(self, trails: [Trail; 6], string: StringIndex) -> F64 {
-  @setup.tuning.notes[string].cents_off(trails[string].pitch())
-}
-
-fn Restring.is_near_note(self, trails: [Trail; 6], string: StringIndex) -> Bool {
-  @setup.is_near_note(string, trails[string].pitch())
 }

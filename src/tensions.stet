@@ -8,6 +8,11 @@ pub fn Tensions.of(pounds: fn(StringIndex) -> F64) -> Tensions {
   Tensions { pounds: per_string(pounds) }
 }
 
+// The strings that aren't among these get 0.
+pub fn Tensions.of_some(these: [StringIndex], pounds: fn(StringIndex) -> F64) -> Tensions {
+  Tensions.of(string => if these.has(string) { pounds(string) } else { 0.0 })
+}
+
 pub const strings: [StringIndex; 6] = [0, 1, 2, 3, 4, 5]
 
 pub fn per_string<T: Owned>(f: fn(StringIndex) -> T) -> [T; 6] {
