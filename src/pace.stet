@@ -4,7 +4,7 @@ import ./tensions { Tensions, per_string, strings }
 
 // Chooses which gaps to close in this round, and gives the rest as 0. While a string is crowded, no
 // other is let down, since the neck's spring back would drag it nearer to its limit.
-pub fn choose_gaps(budget: Budget, gaps: Tensions, is_on_note: [Bool; 6]) -> Tensions {
+pub fn gaps_to_close(budget: Budget, gaps: Tensions, is_on_note: [Bool; 6]) -> Tensions {
   put_crowded_first(budget, gaps, needed_gaps(budget, gaps, is_on_note))
 }
 

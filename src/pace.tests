@@ -35,10 +35,10 @@ test "the others wait for a string that needs more than its motor's longest step
 test "strings on their notes only move to make room that the others need" {
   gaps = Tensions { pounds: [-0.25, 0.25, 0.0, 0.0, 0.0, 1.5] }
   is_on_note = [true, true, true, true, true, false]
-  expect choose_gaps(budget_between(0, 92), gaps, is_on_note).pounds[..2] == [0.0, 0.0]
-  expect choose_gaps(budget_between(0, 91), gaps, is_on_note).pounds[..2] == [-0.25, 0.0]
-  expect choose_gaps(budget_between(89, 200), -gaps, is_on_note).pounds[..2] == [0.25, 0.0]
-  expect choose_gaps(budget_between(0, 200), gaps * 4.0, is_on_note).pounds[..2] == [0.0, 0.0]
+  expect gaps_to_close(budget_between(0, 92), gaps, is_on_note).pounds[..2] == [0.0, 0.0]
+  expect gaps_to_close(budget_between(0, 91), gaps, is_on_note).pounds[..2] == [-0.25, 0.0]
+  expect gaps_to_close(budget_between(89, 200), -gaps, is_on_note).pounds[..2] == [0.25, 0.0]
+  expect gaps_to_close(budget_between(0, 200), gaps * 4.0, is_on_note).pounds[..2] == [0.0, 0.0]
 }
 
 // The top two strings have 0.5 and 0.25 lb of room.
@@ -61,13 +61,13 @@ test "a string's own room doesn't slow it on the way down" {
 test "the most crowded string comes down by itself, even from its note, while others may rise" {
   gaps = Tensions { pounds: [-2.0, 1.0, 0.0, 0.0, -1.0, -0.3] }
   is_on_note = [false, false, true, true, false, each(false, true)]
-  expect choose_gaps(near_limits(), gaps, is_on_note).pounds == [0.0, 1.0, 0.0, 0.0, 0.0, -0.3]
+  expect gaps_to_close(near_limits(), gaps, is_on_note).pounds == [0.0, 1.0, 0.0, 0.0, 0.0, -0.3]
 }
 
 test "a string isn't crowded if it's nearer to its note, or has a pound of room" {
   gaps = Tensions { pounds: [-2.0, 1.0, 0.0, 0.0, -0.4, -0.2] }
-  expect choose_gaps(near_limits(), gaps, [false; 6]) == gaps
-  expect choose_gaps(budget_between(0, 200, [16_500_000; 6]), gaps, [false; 6]) == gaps
+  expect gaps_to_close(near_limits(), gaps, [false; 6]) == gaps
+  expect gaps_to_close(budget_between(0, 200, [16_500_000; 6]), gaps, [false; 6]) == gaps
 }
 
 test "steps are shortened alike, and only if a backward motor could do harm with them" {

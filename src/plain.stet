@@ -36,7 +36,7 @@ pub PlainTuning is Plan {
     is_on_note = per_string(
       i => cents[i].abs() <= @setup.aim() and not trails[i].peg_mark().is_loosening_alone()
     )
-    gaps = pace.choose_gaps(budget, @pounds_to_go(trails), is_on_note)
+    gaps = pace.gaps_to_close(budget, @pounds_to_go(trails), is_on_note)
     Tensions.of(string => if is_stalled[string] { 0.0 } else { gaps.pounds[string] })
   }
 

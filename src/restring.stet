@@ -1,4 +1,6 @@
 // Leads new strings up to their peaks, down to their dips and up to their notes, a move at a time.
+part restring_gaps
+
 import ./budget { Budget, Load, Step, StringIndex }
 import ./pace
 import ./plan { Plan }
@@ -18,16 +20,6 @@ type Move = raise | hold | lower | settle | rest
 type Stage = due | rising | stretched | dipping | settling | stuck | done | left_alone
 
 const max_tries = 3
-
-// The farthest that a string goes flat to make room for another's peak.
-const lowest_cents = -100.0
-
-// About what a neck loses when every string sags in a round.
-const sag_pounds = 0.5
-
-// A step is no bigger than the neck's room, so with less than this, a peg that has to change
-// direction can spend whole passes on its backlash.
-const least_room_pounds = 0.1
 
 // Strings that dip again can drag others sharp in their turn, though by less each time.
 const max_extra_dips = 4
@@ -101,24 +93,18 @@ pub Restring is Plan {
   }
 
   fn pounds_to_go(self, trails: [Trail; 6]) -> Tensions {
-    @gaps(Standing { setup: @setup, trails })
+    @gaps_for_move(Standing { setup: @setup, trails }, is_stalled: [false; 6])
   }
 
   fn cents_to_go(self, trails: [Trail; 6]) -> [F64; 6] {
-    now = @setup.tensions_at(trail.pitches(trails))
-    goal = now + @pounds_to_go(trails)
-    per_string(string => 600.0 * (goal.pounds[string] / now.pounds[string]).log2())
+    heard = @setup.tensions_at(trail.pitches(trails))
+    goal = heard + @pounds_to_go(trails)
+    per_string(string => 600.0 * (goal.pounds[string] / heard.pounds[string]).log2())
   }
 
-  // Before any string is let down, one that the neck's spring back would crowd gives way, even out
-  // of its turn.
   fn gaps_for_round(self, budget: Budget, trails: [Trail; 6], is_stalled: [Bool; 6]) -> Tensions {
     now = Standing { setup: @setup, trails }
-    needed = worth_beginning(budget, trails, @gaps(now, is_stalled))
-    if needed.pounds.all(gap => gap >= 0.0) { return needed }
-    movable = strings.filter(i => not is_stalled[i] and @stages[i] is not :rising | :left_alone)
-    gaps = Tensions.of_some(movable, string => min(needed.pounds[string], now.gap_to(string, 0.0)))
-    pace.put_crowded_first(budget, gaps, needed)
+    @take_up_in_round(now, budget, @gaps_for_move(now, is_stalled), is_stalled)
   }
 
   fn stop_short(self, budget: Budget, trails: [Trail; 6], steps: [Step; 6]) -> [Step; 6] {
@@ -182,36 +168,6 @@ fn take_turns(waiting: [StringIndex], needs: Tensions, room: F64) -> List<String
   if chosen.is_empty() { [waiting[0]] } else { chosen }
 }
 
-// The tension that each string has yet to gain in this move.
-fn Restring.gaps(self, now: Standing, is_stalled: [Bool; 6] = [false; 6]) -> Tensions {
-  own = Tensions.of(string => match @stages[string] {
-    _ if is_stalled[string] => 0.0
-    :rising => now.gap_to_peak(string)
-    :dipping => now.gap_to_dip(string)
-    :settling | :stuck if @move is :settle => now.gap_to_note(string)
-    else => 0.0
-  })
-
-  waiting =
-    strings.filter(i => not is_stalled[i] and @stages[i] is not :rising | :dipping | :left_alone)
-  gaps = own + @make_room(now, own.total(), waiting)
-
-  // While any string is still coming up, the others leave room above the minimum for sag.
-  losses = Tensions.of(string => max(-gaps.pounds[string], 0.0))
-  gains = gaps + losses
-  if gains.total() == 0.0 { return gaps }
-  gains - share_out(now.room_below() - sag_pounds, losses)
-}
-
-// No peg begins to loosen for the last of the neck's room, unless that would close its gap.
-fn worth_beginning(budget: Budget, trails: [Trail; 6], gaps: Tensions) -> Tensions {
-  room = pace.pounds(budget.room_to_loosen())
-  Tensions.of(string => {
-    is_too_little = room < min(least_room_pounds, -gaps.pounds[string])
-    if is_too_little and not trails[string].has_play { 0.0 } else { gaps.pounds[string] }
-  })
-}
-
 // The most that its peg may add to each string: up to its peak in its turn, or else up to its note.
 pub fn Restring.headroom(self, trails: [Trail; 6]) -> [Load; 6] {
   now = Standing { setup: @setup, trails }
@@ -219,36 +175,4 @@ pub fn Restring.headroom(self, trails: [Trail; 6]) -> [Load; 6] {
     cents = if @stages[string] is :rising { stretch.peak(@setup, string) } else { 0 }
     round_down(max(now.gap_to(string, F64(cents)), 0.0))
   })
-}
-
-// How the waiting strings should move, while the others change the neck's load by this much. Those
-// that are due use any room that's left to come up to their notes, so the neck is loaded evenly.
-// The others only come up if the neck could otherwise sag under its minimum in the hold.
-fn Restring.make_room(self, now: Standing, change: F64, waiting: [StringIndex]) -> Tensions {
-  spare = now.room_above() - change
-  gaps = if @move is :raise and spare >= 0.0 {
-    due = waiting.filter(string => @stages[string] is :due)
-    others = waiting.filter(string => @stages[string] is not :due)
-    rises = share_out(spare, now.to_notes(due))
-    for_hold = max_sag * now.load() + stretch.spare_pounds - now.room_below() - change
-    rises + share_out(min(for_hold, spare) - rises.total(), now.to_notes(others))
-  } else if @move is :raise and change > 0.0 {
-    -share_out(
-      -spare,
-      Tensions.of_some(waiting, string => max(-now.gap_to(string, lowest_cents), 0.0)),
-    )
-  } else if @move is :lower and change < 0.0 {
-    share_out(stretch.spare_pounds - now.room_below() - change, now.to_notes(waiting))
-  } else {
-    Tensions.of(_ => 0.0)
-  }
-
-  // Less than half a cent isn't worth a step.
-  least = @setup.target() * (reading_error / 2.0)
-  Tensions.of(i => if gaps.pounds[i].abs() < least.pounds[i] { 0.0 } else { gaps.pounds[i] })
-}
-
-// Shares out this many pounds in proportion to the limits, as far as they go.
-fn share_out(pounds: F64, limits: Tensions) -> Tensions {
-  limits * pace.total_fraction_within(limits, max(pounds, 0.0))
 }
