@@ -55,8 +55,6 @@ pub Restring is Plan {
       }
       :settle => {
         astray = (@at(:settling) + @at(:done)).filter(string => now.is_astray(string))
-
-        // If this move has dragged a finished string off its note, another one brings it back.
         if not astray.is_empty() and @extra_dips < max_extra_dips {
           for string in astray { @stages[string] = :stretched }
           @extra_dips += 1
@@ -66,13 +64,7 @@ pub Restring is Plan {
         }
       }
       :rest => {
-        for string in 0..6 {
-          if @stages[string] is :left_alone { continue }
-          is_due = not now.is_near_note(string) and @tries[string] < max_tries
-          @stages[string] = if is_due { :due } else { :done }
-          if is_due { @tries[string] += 1 }
-        }
-
+        @give_next_tries(trails)
         if not @stages.has(:due) { return false }
         @extra_dips = 0
       }
@@ -122,6 +114,17 @@ pub Restring is Plan {
 
 fn Restring.at(self, stage: Stage) -> List<StringIndex> { strings.filter(i => @stages[i] == stage) }
 
+// After a rest, a string that's off its note is due again, if it has a try left.
+fn Restring.give_next_tries(edit self, trails: [Trail; 6]) {
+  now = Standing { setup: @setup, trails }
+  for string in 0..6 {
+    if @stages[string] is :left_alone { continue }
+    is_due = not now.is_near_note(string) and @tries[string] < max_tries
+    @stages[string] = if is_due { :due } else { :done }
+    if is_due { @tries[string] += 1 }
+  }
+}
+
 // Strings wait at their dips until every one has had its turn. That leaves the most room for the
 // others' peaks, and strings that come up together only drag each other down.
 fn Restring.begin_move(edit self, trails: [Trail; 6]) {
@@ -134,6 +137,8 @@ fn Restring.begin_move(edit self, trails: [Trail; 6]) {
     for string in @next_to_rise(now) { @stages[string] = :rising }
   } else {
     @move = :settle
+
+    // If the others have dragged a finished string off its note, this move brings it back.
     for string in @at(:done) {
       if not now.is_near_note(string) { @stages[string] = :settling }
     }
