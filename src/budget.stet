@@ -1,5 +1,6 @@
 // Decides how far each motor may turn in one round. This is where the neck and the strings are kept
 // safe, so it counts in whole numbers, and always supposes the worst.
+import ./allowances { flex_divisor }
 
 pub type StringIndex = Int where 0 <= it < 6  // 0 is the lowest string.
 
@@ -14,9 +15,8 @@ pub type Step = Int where -max_step <= it <= max_step
 // The most that one round may add to the neck's load, and also the most that it may take off.
 pub const max_swing = 5_000_000
 
-// A neck flexes, so one string's change moves each other string the opposite way, by a tenth of it
-// at most. This is what a string can gain in a round in which the others are loosened.
-pub const max_spring_back = max_swing / 10
+// What the neck's flex can add to a string, in a round in which the others are loosened.
+pub const max_spring_back = max_swing / flex_divisor
 
 // Any step of a motor that may be on backward could go toward either end of the range. So that a
 // snug range can still be tuned, a round may risk this much toward an end that's nearer than this.
@@ -105,10 +105,11 @@ pub fn Budget.room_on(self, string: StringIndex) -> Load {
   @limits.breaking[string] - max_spring_back - @reading.high[string] - @rises[string]
 }
 
-// How far a string may end from breaking at worst. It's times ten, to keep the spring back whole.
-fn Budget.tenfold_margin(self, string: StringIndex) -> Int {
+// How far a string may end from breaking at worst. It's times `flex_divisor`, to keep the spring
+// back whole.
+fn Budget.scaled_margin(self, string: StringIndex) -> Int {
   margin = @limits.breaking[string] - @reading.high[string] - @worst_rises[string]
-  10 * margin - (@worst_falls.sum() - @worst_falls[string])
+  flex_divisor * margin - (@worst_falls.sum() - @worst_falls[string])
 }
 
 // These three are the room that's left if the motors that aren't trusted do their worst.
@@ -121,7 +122,9 @@ pub fn Budget.worst_room_down(self) -> Load {
 }
 
 // This includes the string's last half pound, or one that's near its limit couldn't be let down.
-pub fn Budget.worst_room_on(self, string: StringIndex) -> Load { @tenfold_margin(string) / 10 }
+pub fn Budget.worst_room_on(self, string: StringIndex) -> Load {
+  @scaled_margin(string) / flex_divisor
+}
 
 // The most that a step may move this string, if it could go up, and if it could go down.
 fn Budget.safe_rise(self, string: StringIndex) -> Load {
@@ -135,7 +138,7 @@ fn Budget.safe_fall(self, string: StringIndex) -> Load {
 
   var room = @worst_room_down()
   for other in 0..6 {
-    if other != string { room = min(room, @tenfold_margin(other)) }
+    if other != string { room = min(room, @scaled_margin(other)) }
   }
 
   room

@@ -1,10 +1,8 @@
 // Works out from a round's pitches which way each motor turns. Gears may have backlash, so a string
 // that moves hasn't always been moved by its own peg: the neck's flex can do it too.
+import ./allowances { creep_divisor, flex_divisor }
 import ./budget { Budget, Reading, StringIndex, loosening_beside }
 import ./tensions { per_string, strings }
-
-// A new string may creep by three cents in a round, which is just under this part of its tension.
-const tension_per_creep = 275
 
 // The motors to trust after this round, which ended at the reading `after`.
 pub fn trusted_after(spent: Budget, after: Reading) -> [Bool; 6] {
@@ -39,7 +37,7 @@ fn direction(spent: Budget, after: Reading, string: StringIndex) -> Direction {
 fn most_heard(spent: Budget, one: Reading, other: Reading) -> [Int; 6] {
   per_string(string => {
     own = spent.reading.high[string]
-    creep = max(own, (spent.reading.high.sum() - own) / 10) / tension_per_creep
+    creep = max(own, (spent.reading.high.sum() - own) / flex_divisor) / creep_divisor
     was_turned = spent.rises[string] + spent.falls[string] > 0
     if was_turned { one.high[string] - other.low[string] + creep } else { 0 }
   })
@@ -49,7 +47,7 @@ fn most_heard(spent: Budget, one: Reading, other: Reading) -> [Int; 6] {
 // The flex moves it by a tenth of what the other pegs do. But it also hides up to four tenths of
 // that on their strings, so it's a sixth of what's heard from them.
 fn peg_went_other_way(most: [Int; 6], string: StringIndex) -> Bool {
-  -6 * most[string] > most.sum(change => max(change, 0))
+  (flex_divisor - 4) * -most[string] > most.sum(change => max(change, 0))
 }
 
 // Whether the strings could have gone from `start` to `end`, if each peg changed its own by

@@ -1,4 +1,5 @@
 // Proposes each round's steps, so that the strings arrive together. The budget has the last word.
+import ./allowances { flex_divisor }
 import ./budget { Budget, Load, Step, StringIndex, max_spring_back, max_step, max_swing }
 import ./tensions { Tensions, per_string, strings }
 
@@ -92,7 +93,7 @@ pub fn stop_short(budget: Budget, steps: [Step; 6], headroom: [Load; 6]) -> [Ste
 
   per_tick = budget.limits.per_tick
   falls: [Int; 6] = per_string(string => max(-steps[string], 0) * per_tick[string])
-  spring_back = falls.sum().ceil_div(10)
+  spring_back = falls.sum().ceil_div(flex_divisor)
   per_string(
     string => min(steps[string], max(headroom[string] - spring_back, 0) / per_tick[string])
   )

@@ -1,15 +1,16 @@
 // Leads new strings up to their peaks, down to their dips and up to their notes, a move at a time.
 part restring_gaps
 
+import ./allowances { max_sag, reading_error }
 import ./budget { Budget, Load, Step, StringIndex }
 import ./pace
 import ./plan { Plan }
-import ./setup { Setup, reading_error, round_down }
+import ./setup { Setup, round_down }
 import ./standing { Standing }
 import ./stretch
 import ./tensions { Tensions, per_string, strings }
 import ./trail { Trail }
-import ./watch { Progress, max_sag }
+import ./watch { Progress }
 
 // Every motor is still for a hold and for a rest.
 type Move = raise | hold | lower | settle | rest

@@ -1,4 +1,5 @@
 // What the technician says about a guitar, and what follows from it for the budget.
+import ./allowances { reading_error }
 import ./budget { Budget, Danger, Limits, Load, Reading, StringIndex }
 import ./note { Hertz, Note }
 import ./stretch
@@ -167,9 +168,6 @@ pub fn Setup.limits(self, is_coming_up: Bool) -> Limits {
     per_tick: per_string(string => round_up(@wire(string).max_tension_per_degree() / 100.0)),
   }
 }
-
-// A pickup may be wrong by a cent, which is just under this fraction of the tension.
-pub const reading_error = 0.0012
 
 // Whether these loads hold the wire's tension at every pitch within a cent of the one heard. A cent
 // is a ratio of just under 1.000578.

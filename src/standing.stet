@@ -1,7 +1,8 @@
 // Where a restring stood when the strings were last heard: how far each is from its peak, its dip
 // and its note, and how much room the neck has. A gap is the tension that a string has to gain.
+import ./allowances { reading_error }
 import ./budget { StringIndex }
-import ./setup { Setup, reading_error }
+import ./setup { Setup }
 import ./stretch
 import ./tensions { Tensions }
 import ./trail { Trail }

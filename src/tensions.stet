@@ -1,4 +1,5 @@
 // The tension of each of the six strings, or a change in it, in pounds and from the lowest string.
+import ./allowances { flex_divisor }
 import ./budget { StringIndex }
 
 pub data Tensions { pounds: [F64; 6] }
@@ -25,4 +26,6 @@ pub fn string_number(string: StringIndex) -> Int { 6 - string }
 pub fn Tensions.total(self) -> F64 { @pounds.sum() }
 
 // The most that the neck's flex can move each string, when the others change by this much.
-pub fn Tensions.flex_from_others(self) -> Tensions { (Tensions.of(_ => @total()) - self) / 10.0 }
+pub fn Tensions.flex_from_others(self) -> Tensions {
+  (Tensions.of(_ => @total()) - self) / F64(flex_divisor)
+}

@@ -1,6 +1,6 @@
 // Notices a string that doesn't follow its peg as it should.
+import ./allowances { max_creep, max_sag, reading_error }
 import ./budget { Budget, Step, StringIndex, max_step }
-import ./setup { reading_error }
 import ./tensions { Tensions, strings }
 
 // A peg is rested after this many steps, or one longest step's worth of turning, that brought its
@@ -34,7 +34,6 @@ pub fn Progress.is_left_behind(self, cents_off: F64) -> Bool {
 }
 
 // Two readings may each be a cent out, and a new string may creep by a few more.
-const max_creep = 3.0 * reading_error
 const max_drift = 2.0 * reading_error + max_creep
 
 // The most that each string can be heard to gain with no peg's help: by its own drift, or as the
@@ -54,9 +53,6 @@ pub fn find_surprise(spent: Budget, before: Tensions, after: Tensions) -> String
   lowest = before - falls - rises.flex_from_others() - before * max_drift
   strings.find_where(i => not (lowest.pounds[i] <= after.pounds[i] <= highest.pounds[i]))
 }
-
-// A new string may sag by 30 cents more in a second's wait.
-pub const max_sag = 30.0 * reading_error
 
 // Finds a string that changed by more than sag can explain, while every motor was still.
 pub fn find_surprise_in_wait(before: Tensions, after: Tensions) -> StringIndex? {
