@@ -1,11 +1,10 @@
 // Decides how far each motor may turn in one round. This is where the neck and the strings are kept
 // safe, so it counts in whole numbers, and always supposes the worst.
 import ./allowances { flex_divisor }
+import ./load { Load }
 
 pub type StringIndex = Int where 0 <= it < 6  // 0 is the lowest string.
 
-// A tension in millionths of a pound.
-pub type Load = Int where 0 <= it <= 1_000_000_000_000_000_000
 pub type LoadPerTick = Load where it > 0
 
 // A turn of a tuning key, in hundredths of a degree. A positive one tightens the string.

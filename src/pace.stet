@@ -1,6 +1,7 @@
 // Proposes each round's steps, so that the strings arrive together. The budget has the last word.
 import ./allowances { flex_divisor }
-import ./budget { Budget, Load, Step, StringIndex, max_spring_back, max_step, max_swing }
+import ./budget { Budget, Step, StringIndex, max_spring_back, max_step, max_swing }
+import ./load { Load, pounds }
 import ./tensions { Tensions, per_string, strings }
 
 // Chooses which gaps to close in this round, and gives the rest as 0. While a string is crowded, no
@@ -110,8 +111,6 @@ pub spec fn stops_within(
   falls = strings.sum(i => max(-steps[i], 0) * per_tick[i])
   steps[string] <= 0 or 10 * steps[string] * per_tick[string] + falls <= 10 * headroom
 }
-
-pub fn pounds(load: Load) -> F64 { F64(load) / 1e6 }
 
 // Shrinks the gaps alike, until their total fits the room and each is within its motor's reach.
 fn scale_to_fit(gaps: Tensions, room: F64, reach: Tensions) -> Tensions {

@@ -2,10 +2,11 @@
 part restring_gaps
 
 import ./allowances { max_sag, reading_error }
-import ./budget { Budget, Load, Step, StringIndex }
+import ./budget { Budget, Step, StringIndex }
+import ./load { Load, pounds, round_down }
 import ./pace
 import ./plan { Plan }
-import ./setup { Setup, round_down }
+import ./setup { Setup }
 import ./standing { Standing }
 import ./stretch
 import ./tensions { Tensions, per_string, strings }

@@ -83,8 +83,8 @@ fn leave_room_for_sag(now: Standing, gaps: Tensions) -> Tensions {
 }
 
 // Shares out this many pounds in proportion to the limits, as far as they go.
-fn share_out(pounds: F64, limits: Tensions) -> Tensions {
-  limits * pace.total_fraction_within(limits, max(pounds, 0.0))
+fn share_out(total: F64, limits: Tensions) -> Tensions {
+  limits * pace.total_fraction_within(limits, max(total, 0.0))
 }
 
 // Any string may rise at once, but a loosening may have to wait: for the neck to have room, or for
@@ -109,5 +109,5 @@ fn Restring.take_up_in_round(
 
 // No peg begins to loosen for the last of the neck's room, unless that would close its gap.
 fn must_wait_for_room(budget: Budget, trail: Trail, gap: F64) -> Bool {
-  not trail.has_play and pace.pounds(budget.room_to_loosen()) < min(least_room_pounds, -gap)
+  not trail.has_play and pounds(budget.room_to_loosen()) < min(least_room_pounds, -gap)
 }

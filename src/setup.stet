@@ -1,6 +1,7 @@
 // What the technician says about a guitar, and what follows from it for the budget.
 import ./allowances { reading_error }
-import ./budget { Budget, Danger, Limits, Load, Reading, StringIndex }
+import ./budget { Budget, Danger, Limits, Reading, StringIndex }
+import ./load { Load, is_just_over, is_just_under, round_down, round_up }
 import ./note { Hertz, Note }
 import ./stretch
 import ./tensions { Tensions, per_string, string_number, strings }
@@ -116,33 +117,6 @@ pub fn Setup.find_too_flat(self, heard: [Hertz; 6]) -> StringIndex? {
     is_listed = @slack?.is_listed[string] else false
     not is_listed and @tuning.notes[string].cents_off(heard[string]) < -max_flat_cents
   })
-}
-
-fn to_load(millionths: F64) -> Load {
-  Load.of(millionths.to_int() else panic("a tension is finite")) else panic("a tension fits a Load")
-}
-
-// Whether a load is this many pounds, rounded down or up by two millionths at most.
-spec fn is_just_under(load: Load, pounds: F64) -> Bool {
-  pounds * 1e6 - 2.0 <= F64(load) <= pounds * 1e6
-}
-
-spec fn is_just_over(load: Load, pounds: F64) -> Bool {
-  pounds * 1e6 <= F64(load) <= pounds * 1e6 + 2.0
-}
-
-pub fn round_down(pounds: F64) -> Load {
-  require 0.0 <= pounds <= 2e8
-  claim is_just_under(result, pounds)
-
-  to_load((pounds * 1e6).floor())
-}
-
-fn round_up(pounds: F64) -> Load {
-  require 0.0 <= pounds <= 2e8
-  claim is_just_over(result, pounds)
-
-  to_load((pounds * 1e6).ceil())
 }
 
 // Whether these are the range that was entered and these strings' own limits, each rounded toward

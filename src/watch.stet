@@ -1,6 +1,7 @@
 // Notices a string that doesn't follow its peg as it should.
 import ./allowances { max_creep, max_sag, reading_error }
 import ./budget { Budget, Step, StringIndex, max_step }
+import ./load { pounds }
 import ./tensions { Tensions, strings }
 
 // A peg is rested after this many steps, or one longest step's worth of turning, that brought its
@@ -46,8 +47,8 @@ fn most_unturned_gains(before: Tensions, after: Tensions, sags: Tensions) -> Ten
 // Finds a string whose change the round's steps can't explain. Its motor may be on backward, or its
 // gauge may be wrong, and then the budget's idea of the worst case doesn't hold.
 pub fn find_surprise(spent: Budget, before: Tensions, after: Tensions) -> StringIndex? {
-  rises = Tensions.of(string => F64(spent.rises[string]) / 1e6)
-  falls = Tensions.of(string => F64(spent.falls[string]) / 1e6)
+  rises = Tensions.of(string => pounds(spent.rises[string]))
+  falls = Tensions.of(string => pounds(spent.falls[string]))
   gains = most_unturned_gains(before, after, before * max_creep)
   highest = before + rises + falls.flex_from_others() + gains
   lowest = before - falls - rises.flex_from_others() - before * max_drift
