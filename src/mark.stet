@@ -1,6 +1,7 @@
 // Limits how far a peg turns while its string isn't heard to move. The peg may be slipping, but the
 // pickup may have frozen, and then every degree is load that the budget doesn't know of.
 import ./budget { Budget, Step, StringIndex }
+import ./cents { cents_between_pitches }
 import ./note { Hertz }
 import ./pace
 import ./tensions { Tensions, per_string }
@@ -22,7 +23,7 @@ const max_still_cents = 5.0
 pub data Mark { pitch: Hertz, offset: Offset = 0 }
 
 pub fn Mark.after(self, step: Step, heard: Hertz) -> Mark {
-  has_moved = (1200.0 * (heard / @pitch).log2()).abs() > max_still_cents
+  has_moved = cents_between_pitches(@pitch, heard).abs() > max_still_cents
   if has_moved { Mark { pitch: heard } } else { Mark { ..self, offset: @offset + step } }
 }
 

@@ -1,4 +1,5 @@
 // Notes and pitches, in equal temperament with A4 at 440 Hz.
+import ./cents { cents_between_pitches }
 
 // A pitch that a pickup could hear.
 pub type Hertz = F64 where 1.0 <= it <= 20_000.0
@@ -40,4 +41,4 @@ pub fn Note.text(self) -> Text { @name }
 pub fn Note.pitch(self) -> Hertz { 440.0 * F64(2.0).pow(F64(@semitones - a4) / 12.0) }
 
 // How sharp a pitch is of this note. It's negative if the pitch is flat.
-pub fn Note.cents_off(self, pitch: Hertz) -> F64 { 1200.0 * (pitch / @pitch()).log2() }
+pub fn Note.cents_off(self, pitch: Hertz) -> F64 { cents_between_pitches(@pitch(), pitch) }

@@ -3,6 +3,7 @@ part restring_gaps
 
 import ./allowances { max_sag, reading_error }
 import ./budget { Budget, Step, StringIndex }
+import ./cents { cents_between_tensions }
 import ./load { Load, pounds, round_down }
 import ./pace
 import ./plan { Plan }
@@ -93,7 +94,7 @@ pub Restring is Plan {
   fn cents_to_go(self, trails: [Trail; 6]) -> [F64; 6] {
     heard = @setup.tensions_at(trail.pitches(trails))
     goal = heard + @pounds_to_go(trails)
-    per_string(string => 600.0 * (goal.pounds[string] / heard.pounds[string]).log2())
+    per_string(string => cents_between_tensions(heard.pounds[string], goal.pounds[string]))
   }
 
   fn gaps_for_round(self, budget: Budget, trails: [Trail; 6], is_stalled: [Bool; 6]) -> Tensions {

@@ -1,5 +1,6 @@
 // Plans how far each new string is taken above its note, and then below it.
 import ./budget { StringIndex }
+import ./cents { tension_ratio }
 import ./note { Hertz }
 import ./setup { Setup, Stretch }
 import ./tensions { string_number }
@@ -16,7 +17,7 @@ pub const spare_pounds = 1.0
 
 // A string's tension when it's this many cents above its note.
 pub fn tension_at(setup: Setup, string: StringIndex, cents: F64) -> F64 {
-  setup.target().pounds[string] * F64(2.0).pow(cents / 600.0)
+  setup.target().pounds[string] * tension_ratio(cents)
 }
 
 // The neck's load then, with the other five strings on their notes.
