@@ -18,7 +18,7 @@ pub fn put_crowded_first(budget: Budget, gaps: Tensions, needed: Tensions) -> Te
   })
 }
 
-// A string that's on its note is left alone, unless it's taking up room that the others need.
+// A string that's on its note isn't turned, unless it's taking up room that the others need.
 fn needed_gaps(budget: Budget, gaps: Tensions, is_on_note: [Bool; 6]) -> Tensions {
   net_gain = strings.sum(string => if is_on_note[string] { 0.0 } else { gaps.pounds[string] })
   sharp_must_yield = is_past_range(net_gain, budget.room_to_tighten())

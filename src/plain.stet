@@ -2,10 +2,10 @@
 import ./budget { Budget, Step }
 import ./pace
 import ./plan { Plan }
+import ./progress { Progress }
 import ./setup { Setup }
 import ./tensions { Tensions, per_string }
 import ./trail { Trail }
-import ./watch { Progress }
 
 pub data PlainTuning { setup: Setup }
 

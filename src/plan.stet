@@ -1,9 +1,9 @@
 // What the tuner asks of a kind of run, which is a plain tuning or a restring. A plan is a series
 // of moves, and only says where each string should go. The budget still has the last word.
 import ./budget { Budget, Step }
+import ./progress { Progress }
 import ./tensions { Tensions }
 import ./trail { Trail }
-import ./watch { Progress }
 
 pub trait Plan {
   // Whether this move is a wait, in which every motor is still.

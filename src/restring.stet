@@ -7,12 +7,12 @@ import ./cents { cents_between_tensions }
 import ./load { Load, pounds, round_down }
 import ./pace
 import ./plan { Plan }
+import ./progress { Progress }
 import ./setup { Setup }
 import ./standing { Standing }
 import ./stretch
 import ./tensions { Tensions, per_string, strings }
 import ./trail { Trail }
-import ./watch { Progress }
 
 // Every motor is still for a hold and for a rest.
 type Move = raise | hold | lower | settle | rest

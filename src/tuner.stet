@@ -10,12 +10,13 @@ import ./pace
 import ./pegs { Pegs }
 import ./plain { PlainTuning }
 import ./plan { Plan }
+import ./progress { Progress }
 import ./restring { Restring }
 import ./round { Round }
 import ./setup { Setup }
+import ./surprise
 import ./tensions { Tensions, per_string }
 import ./trail { Event, Trail }
-import ./watch { Progress }
 
 // The other strings can drag one back as fast as its peg brings it on, so that it seems stalled. So
 // there are more passes, until this many in a row have brought the guitar no nearer.
@@ -164,7 +165,10 @@ fn Tuner.wait(edit self) {
   was_whole = round.wait()
   @pitches = tasks.uncanceled(forever, round.listen_to_all)
   if not was_whole { fail Halt.interrupted }
-  if watch.find_surprise_in_wait(before, @tensions()) is some(string) { fail Halt.surprise(string) }
+  if surprise.find_surprise_in_wait(before, @tensions()) is some(string) {
+    fail Halt.surprise(string)
+  }
+
   @trails = trail.extend(@setup, @trails, [:waited; 6], @heard())
   _ = @open_budget()  // The neck may have sagged out of its range.
 }
@@ -259,7 +263,7 @@ fn Tuner.run_round(edit self, budget: Budget, wanted: [Step; 6]) -> Round {
 
 fn Tuner.check_round(self, turned: Round, before: Tensions) {
   if turned.unconfirmed is some(string) { fail Halt.unconfirmed(string) }
-  if watch.find_surprise(turned.budget, before, @tensions()) is some(string) {
+  if surprise.find_surprise(turned.budget, before, @tensions()) is some(string) {
     fail Halt.surprise(string)
   }
 }

@@ -39,8 +39,8 @@ spec fn has_all_gone_well() -> Bool {
     every i in 0..6 { pitches[i] is not none }
   })
     and (every round.turn_pegs(_, _) returned turned { turned.unconfirmed is none })
-    and (after round.turn_pegs(_, _) returned _ { watch.find_surprise returned none })
-    and (every watch.find_surprise(_, _, _) returned string { string is none })
+    and (after round.turn_pegs(_, _) returned _ { surprise.find_surprise returned none })
+    and (every surprise.find_surprise(_, _, _) returned string { string is none })
     and (after round.turn_pegs(_, _) returned _ { direction.find_backward returned none })
 }
 
@@ -48,7 +48,7 @@ spec fn has_all_gone_well() -> Bool {
 // surprise.
 spec fn have_waits_gone_well() -> Bool {
   (every round.wait() returned was_whole { was_whole })
-    and (after round.wait() returned _ { watch.find_surprise_in_wait returned none })
+    and (after round.wait() returned _ { surprise.find_surprise_in_wait returned none })
 }
 
 spec fn Tuner.has_kept_track_since(self, start: Tuner) -> Bool {
