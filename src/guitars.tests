@@ -1,8 +1,9 @@
 // Guitars and rigs that the tests share.
 import tasks
 import ./budget { Step, StringIndex }
+import ./lists { Gauges, StringSet, Tuning }
 import ./pegs { Pegs }
-import ./setup { Gauges, Pounds, Setup, Stretch, StringSet, Tuning }
+import ./setup { Pounds, Setup, Stretch }
 import ./tensions { per_string }
 
 pub const standard = "E2,A2,D3,G3,B3,E4"

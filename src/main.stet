@@ -4,11 +4,12 @@ import io
 import settings
 import sockets
 import system
+import ./lists { Gauges, StringSet, Tuning }
 import ./pegs { Pegs }
 import ./report
 import ./rig { Rig }
 import ./round
-import ./setup { Gauges, Pounds, Setup, StringSet, Stretch, Tolerance, Tuning }
+import ./setup { Pounds, Setup, Stretch, Tolerance }
 import ./simulator { Guitar, Motors, Simulated }
 import ./tuner { Outcome }
 import ./wire { Scale }

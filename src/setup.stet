@@ -1,69 +1,16 @@
 // What the technician says about a guitar, and what follows from it for the budget.
 import ./allowances { reading_error }
 import ./budget { Budget, Danger, Limits, Reading, StringIndex }
+import ./lists { Gauges, StringSet, Tuning }
 import ./load { Load, is_just_over, is_just_under, round_down, round_up }
-import ./note { Hertz, Note }
+import ./note { Hertz }
 import ./stretch
 import ./tensions { Tensions, per_string, string_number, strings }
-import ./wire { Gauge, Scale, Wire }
+import ./wire { Scale, Wire }
 
 pub type Pounds = F64 where 0.0 <= it <= 1e6, "must be from 0 to 1,000,000 pounds"
 pub type Tolerance = F64 where 1.0 <= it <= 50.0, "must be from 1 to 50 cents"
 pub type Stretch = Int where 10 <= it <= 100, "must be a whole number of cents from 10 to 100"
-
-pub data Gauges { each: [Gauge; 6] }
-pub data Tuning { notes: [Note; 6] }
-
-fn parse_six<T: Copy + Owned>(text: Str, parse: fn(Str) -> T?) -> [T; 6]? {
-  [a, b, c, d, e, f] = text.split(',').map(word => parse(word.trim())) else return none
-  [try a, try b, try c, try d, try e, try f]
-}
-
-pub Gauges is FromText {
-  misfit =
-    "must be six gauges from the lowest string, with w or b if wound, such as 46w,36w,26w,17,13,10"
-
-  fn read(text: Str) -> Gauges? { Gauges { each: try parse_six(text, Gauge.parse) } }
-}
-
-pub Gauges is Shown {
-  fn text(self) -> Text { @each.map(gauge => gauge.text()).join(",") }
-}
-
-pub Tuning is FromText {
-  misfit = "must be six notes from the lowest string, such as E2,A2,D3,G3,B3,E4"
-  fn read(text: Str) -> Tuning? { Tuning { notes: try parse_six(text, Note.parse) } }
-}
-
-pub Tuning is Shown {
-  fn text(self) -> Text { @notes.map(note => note.text()).join(",") }
-}
-
-pub fn Tuning.pitches(self) -> [Hertz; 6] { per_string(string => @notes[string].pitch()) }
-
-// Some of the six strings, which the technician lists by their numbers.
-pub data StringSet { is_listed: [Bool; 6] }
-
-pub StringSet is FromText {
-  misfit = "must be different string numbers from 1 to 6, such as 6,1"
-
-  fn read(text: Str) -> StringSet? {
-    var is_listed = [false; 6]
-    for word in text.split(',') {
-      string = try strings.first_where(string => word.trim() == "{string_number(string)}")
-      if is_listed[string] { return none }
-      is_listed[string] = true
-    }
-
-    StringSet { is_listed }
-  }
-}
-
-pub StringSet is Shown {
-  fn text(self) -> Text {
-    strings.filter(string => @is_listed[string]).map(string => "{string_number(string)}").join(",")
-  }
-}
 
 pub data Setup {
   scale: Scale,

@@ -1,9 +1,10 @@
 // A guitar with motors on its pegs, for trying the tuner without hardware.
 import tasks
 import ./budget { Step, StringIndex }
+import ./lists { Tuning }
 import ./note { Hertz }
 import ./pegs { Pegs }
-import ./setup { Setup, Tuning }
+import ./setup { Setup }
 import ./steel { Steel }
 import ./tensions { Tensions }
 

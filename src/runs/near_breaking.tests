@@ -8,8 +8,9 @@ import ../bench/simulated {
 }
 import ../budget { StringIndex }
 import ../guitars { all_slack, electric, restring_setup, standard, tuning, with_only }
+import ../lists { Gauges }
 import ../pegs { Pegs }
-import ../setup { Gauges, Setup, Tolerance }
+import ../setup { Setup, Tolerance }
 import ../simulator { Guitar, Peg, Simulated }
 import ../steel { Steel }
 import ../tensions { per_string, strings }

@@ -3,8 +3,9 @@ import ../bench/faults { OctaveLowPickups }
 import ../bench/generated { OddGuitar, snug_setup }
 import ../bench/simulated { guitar_at, motors, out_of_tune, true_cents_off, tune_safely }
 import ../guitars { electric, fresh, standard, with_only }
+import ../lists { StringSet }
 import ../pegs { Pegs }
-import ../setup { Setup, StringSet }
+import ../setup { Setup }
 import ../simulator { Guitar, Simulated }
 import ../steel { Steel }
 import ../tensions { per_string }

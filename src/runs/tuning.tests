@@ -7,8 +7,9 @@ import ../bench/simulated {
 }
 import ../budget { Step, StringIndex }
 import ../guitars { all_slack, electric, fresh, seesaw, standard }
+import ../lists { Gauges, Tuning }
 import ../pegs { Pegs }
-import ../setup { Gauges, Setup, Tuning }
+import ../setup { Setup }
 import ../simulator { Guitar, Peg, Simulated }
 import ../tensions { strings }
 import ../tuner { tune }
