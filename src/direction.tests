@@ -1,13 +1,14 @@
 import ./guitars { electric }
 import ./note { Hertz }
+import ./opening { open_budget }
 
 // Takes these steps on a guitar in standard tuning, whose strings then move by this many cents.
 fn round_of(steps: [budget.Step; 6], cents: [F64; 6]) -> (Budget, Reading) {
   pitches = electric().tuning.pitches()
-  var spent = electric().open_budget(pitches)
+  var spent = open_budget(electric(), pitches)
   for string, step in steps { _ = spent.take_share(string, step) }
   heard: [Hertz; 6] = per_string(i => pitches[i] * F64(2.0).pow(cents[i] / 1200.0))
-  (spent, electric().reading(heard))
+  (spent, opening.reading(electric(), heard))
 }
 
 fn lowest_after(steps: [budget.Step; 6], cents: [F64; 6]) -> Direction {

@@ -6,6 +6,7 @@ import sockets
 import system
 import ./lists { Gauges, StringSet, Tuning }
 import ./pegs { Pegs }
+import ./refusal
 import ./report
 import ./rig { Rig }
 import ./round
@@ -113,12 +114,12 @@ const time_to_stop = 15s
 fn main() -> u8 {
   // It tunes once, by just what was entered, unless an option is wrong or the tuning is refused.
   claim tuner.tune.calls.size <= 1
-  claim before tuner.tune(setup) { Setup.refusal(setup) returned none }
+  claim before tuner.tune(setup) { refusal.find(setup) returned none }
   claim before tuner.tune(setup) {
     any cli.read<Options>(_, _, _, _, _) returned options { options.entered(setup) }
   }
 
-  claim tuner.tune called or cli.read<Options> failed _ or Setup.refusal returned some(_)
+  claim tuner.tune called or cli.read<Options> failed _ or refusal.find returned some(_)
 
   // That tuning's outcome is reported, and gives the exit code.
   claim before print_report(setup, outcome) {
@@ -130,7 +131,7 @@ fn main() -> u8 {
 
   options = cli.read<Options>("tuner", reject_repeats: true) catch e { return cli.report(e) }
   setup = options.setup()
-  if setup.refusal() is some(reason) { return complain(2, reason) }
+  if refusal.find(setup) is some(reason) { return complain(2, reason) }
 
   (outcome, received) = sockets.until_signal([:int, :term, :hup], time_to_stop, () => tune(options))
   code = print_report(setup, outcome)

@@ -2,6 +2,7 @@
 import unix { SignalKind }
 import server/scenarios { CommandResult, run_command, start_command, wait }
 import ./guitars { SlowRig }
+import ./opening { open_budget }
 
 const electric = "--scale 25.5 --gauges 46w,36w,26w,17,13,10"
 const to_standard = "{electric} --tuning E2,A2,D3,G3,B3,E4"
@@ -270,7 +271,7 @@ test "a signal leaves time for a round in which every command times out"
     with Pegs = (SlowRig { delay: 1h }) {
   setup = guitars.electric()
   began = Clock.monotonic()
-  expect round.turn_pegs(setup.open_budget(setup.tuning.pitches()), [100; 6]).unconfirmed == 0
+  expect round.turn_pegs(open_budget(setup, setup.tuning.pitches()), [100; 6]).unconfirmed == 0
   expect round.listen_to_all().all(pitch => pitch is none)
   expect Clock.monotonic() - began < time_to_stop
 }

@@ -2,6 +2,7 @@
 import unicode
 import ./budget { StringIndex }
 import ./mark { max_unheard }
+import ./refusal
 import ./setup { Setup, max_flat_cents }
 import ./stretch
 import ./tensions { per_string, string_number, strings }
@@ -154,7 +155,7 @@ fn explain_holding_back(string: StringIndex) -> Text {
 
 fn explain(setup: Setup, halt: Halt) -> Text {
   match halt {
-    :unsafe(danger, tensions) => "the guitar has {setup.describe(danger, tensions)}"
+    :unsafe(danger, tensions) => "the guitar has {refusal.describe(setup, danger, tensions)}"
     :unheard(string) => "string {string_number(string)} can't be heard"
     :too_flat(string) => "string {string_number(string)} is over {max_flat_cents} cents flat; check its pickup, or give --slack if it really is that flat"
     :unconfirmed(string) => "motor {string_number(string)} didn't confirm its step"

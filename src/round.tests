@@ -1,5 +1,6 @@
 import sim
 import ./guitars { SlowRig, electric, flat, tuning }
+import ./opening { open_budget }
 import ./simulator { Guitar, Motors, Simulated }
 import ./tensions { strings }
 
@@ -7,7 +8,7 @@ with Simulated = Guitar.new(electric(), tuning(flat))
 with Pegs = Motors {}
 
 fn budget_up_to(max_total: F64) -> Budget {
-  electric(max_total: max_total).open_budget(tuning(flat).pitches())
+  open_budget(electric(max_total: max_total), tuning(flat).pitches())
 }
 
 test "six motors take no longer than one" {

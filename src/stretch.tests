@@ -1,4 +1,5 @@
 import ./guitars { electric, stretched, with_only }
+import ./refusal
 import ./steel { Steel }
 import ./tensions { strings }
 
@@ -38,7 +39,7 @@ test "a peak is the last whole cent that leaves a pound" (asked: Stretch, room: 
     Setup { ..guitar, max_total: guitar.target().total() + 1.3 + F64(room) / 50.0 },
     asked,
   )
-  expect setup.refusal() is none
+  expect refusal.find(setup) is none
   for string, cents in peaks(setup) {
     steel = Steel.new(setup.wire(string))
     pitch = setup.tuning.notes[string].pitch()

@@ -1,10 +1,11 @@
 import ./guitars { electric }
+import ./opening { open_budget }
 import ./tensions { per_string }
 
 // The lowest string is turned by a step that could add this many pounds.
 fn surprise_after(changes: [F64; 6], step_pounds: Int = 2) -> StringIndex? {
   before = electric().target()
-  var budget = electric().open_budget(electric().tuning.pitches())
+  var budget = open_budget(electric(), electric().tuning.pitches())
   _ = budget.take_share(0, step_pounds * 1_000_000 / budget.limits.per_tick[0])
   find_surprise(budget, before, before + Tensions { pounds: changes })
 }
@@ -85,7 +86,7 @@ test "no sag that README.md allows in a wait is a surprise, on any neck" (each: 
 
 test "no creep that README.md allows in a round is a surprise, on any neck" (each: [Sagging; 6]) {
   (before, after) = heard_sagging(each, 3.0)
-  expect find_surprise(electric().open_budget(electric().tuning.pitches()), before, after) is none
+  expect find_surprise(open_budget(electric(), electric().tuning.pitches()), before, after) is none
 }
 
 // The top string is slack, and each pickup errs so as to hide the others' sag and add to its rise.
@@ -101,6 +102,6 @@ test "nor is the most spring back that a slack string can be heard to get" {
   expect find_surprise_in_wait(before, after_wait) is none
 
   (_, after_round) = heard_sagging(strings_at_worst, 3.0)
-  budget = electric().open_budget(electric().tuning.pitches())
+  budget = open_budget(electric(), electric().tuning.pitches())
   expect find_surprise(budget, before, after_round) is none
 }

@@ -6,6 +6,7 @@ import ./budget { Budget, Danger, Step, StringIndex }
 import ./choice { Choice, choose_steps }
 import ./direction
 import ./note { Hertz }
+import ./opening
 import ./pace
 import ./pegs { Pegs }
 import ./plain { PlainTuning }
@@ -76,7 +77,7 @@ pub fn tune(setup: Setup) -> Outcome {
       and has_listened_since_last_round()
       and last round.listen_to_all() returned pitches
       and every i in 0..6 {
-        pitches[i] is some(pitch) and setup.is_reading_for(after, i, pitch)
+        pitches[i] is some(pitch) and opening.is_reading_for(setup, after, i, pitch)
       }
   }
 
@@ -236,7 +237,7 @@ fn Tuner.open_budget(edit self) -> Budget {
   }
 
   if not @setup.is_under_minimum(@heard()) { @is_coming_up = false }
-  budget = @setup.open_budget(@heard(), @is_trusted, @is_coming_up) catch Danger(danger) {
+  budget = opening.open_budget(@setup, @heard(), @is_trusted, @is_coming_up) catch Danger(danger) {
     fail Halt.unsafe(danger, @tensions())
   }
 
@@ -270,7 +271,7 @@ fn Tuner.check_round(self, turned: Round, before: Tensions) {
 
 // Stops for a motor that was heard to be on backward, and trusts those that were heard not to be.
 fn Tuner.judge_motors(edit self, spent: Budget) {
-  reading = @setup.reading(@heard())
+  reading = opening.reading(@setup, @heard())
   if direction.find_backward(spent, reading) is some(string) { fail Halt.surprise(string) }
   @is_trusted = direction.trusted_after(spent, reading)
 }

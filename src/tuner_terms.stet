@@ -28,7 +28,7 @@ spec fn ends_with_last_pitches(outcome: Outcome) -> Bool {
 
 spec fn is_budget_for(setup: Setup, budget: Budget, pitches: [Hertz?; 6]) -> Bool {
   every i in 0..6 {
-    pitches[i] is some(pitch) and setup.is_budget_for(budget, i, pitch)
+    pitches[i] is some(pitch) and opening.is_budget_for(setup, budget, i, pitch)
   }
 }
 

@@ -10,6 +10,7 @@ import ../budget { StringIndex }
 import ../guitars { all_slack, electric, restring_setup, standard, tuning, with_only }
 import ../lists { Gauges }
 import ../pegs { Pegs }
+import ../refusal
 import ../setup { Setup, Tolerance }
 import ../simulator { Guitar, Peg, Simulated }
 import ../steel { Steel }
@@ -81,7 +82,7 @@ test "any strings near their limits end in tune, however far the others come dow
     tolerance: max(tolerance, 3.0),
   }
 
-  expect setup.refusal() is none
+  expect refusal.find(setup) is none
 
   var guitar = odd.guitar(weakest_sound_grip, setup)
   for i in 0..3 { guitar.tensions.pounds[i] += F64(excess) / 10.0 }

@@ -9,6 +9,7 @@ import ../guitars {
   Chosen, electric, flat, fresh, restring_setup, seesaw, standard, tuning, with_only,
 }
 import ../pegs { Pegs }
+import ../refusal
 import ../setup { Setup }
 import ../simulator { Guitar, Simulated }
 import ../stretch
@@ -90,7 +91,7 @@ test "a string that's left alone needs no peak, and isn't waited for near its li
     tuning: tuning(each(standard, "E2,A2,D3,G3,B3,G4")),
   }
 
-  expect setup.refusal() is none
+  expect refusal.find(setup) is none
   with Simulated = Guitar.new(setup, tuning("E2,A2,D3,G3,B3,G4")), Pegs = motors {
     expect watch(setup).verdicts == left_alone_but(0, "in tune")
   }
@@ -111,7 +112,7 @@ test "a string that's left alone off its note isn't given a try after the rest" 
     tuning: tuning("E2,A2,D3,G3,B3,G4"),
   }
 
-  expect setup.refusal() is none
+  expect refusal.find(setup) is none
   with Simulated = Guitar.new(setup, tuning(standard)), Pegs = motors {
     expect watch(setup)
       == Ending { halt: none, verdicts: left_alone_but(0, "in tune"), holds: [1, 0, 0, 0, 0, 0] }
@@ -179,7 +180,7 @@ test "any listed strings whose pegs work are restrung, if the neck has room" (
     only: chosen.set(),
   }
 
-  expect setup.refusal() is none
+  expect refusal.find(setup) is none
   expected: List<Text> = strings.map(i => if chosen.has(i) { "in tune" } else { "left alone" })
   with Simulated = take guitar, Pegs = motors { expect watch(setup).verdicts == expected }
 }

@@ -5,6 +5,7 @@ import ../bench/onlooker { Ending, all_in_tune, watch }
 import ../bench/simulated { guitar_at, guitar_off_by, motors, tune_safely }
 import ../guitars { flat, fresh, restring_setup, standard, stretched }
 import ../pegs { Pegs }
+import ../refusal
 import ../setup { Setup, Stretch }
 import ../simulator { Guitar, Peg, Simulated }
 
@@ -32,7 +33,7 @@ test "strings rise together where the neck has room for all six peaks"
 test "strings take turns at their peaks and dips in the narrowest range that's accepted"
     with Simulated = guitar_at(each(fresh, standard, "F#2,A#2,D#3,F3,A3,D4")), Pegs = motors {
   setup = restring_setup(102.35, 104.87)
-  expect setup.refusal() is none
+  expect refusal.find(setup) is none
   expect watch(setup) == Ending { halt: none, verdicts: all_in_tune, holds: List.filled(6, 1) }
 }
 
@@ -78,7 +79,7 @@ test "strings that drag each other sharp in a snug range get as many dips as the
 
 test "any new strings whose pegs work end in tune" (odd: OddRestring) {
   set_time_limit(120s)
-  expect odd.setup().refusal() is none
+  expect refusal.find(odd.setup()) is none
   with Simulated = odd.guitar(weakest_sound_grip), Pegs = motors {
     expect watch(odd.setup()).verdicts == all_in_tune
   }
