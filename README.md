@@ -110,7 +110,7 @@ string goes as far as is safe, and is `WON'T SETTLE`.
 
 ## Real motors
 Give `--rig HOST:PORT` in place of `--simulate`. For each command, the tuner opens a TCP connection,
-sends one line and reads one line. Six may be open at once. test/rig.py has a small controller.
+sends one line and reads one line. Six may be open at once. test/controller.py has a small controller.
 
 | Command | Meaning | Answer |
 |-|-|-|
@@ -241,7 +241,7 @@ neck's spring back from the others'.
 ## What's only tested
 - The formulas for tension, breaking tension, a step's greatest effect, notes and cents. They're
   compared with published and hand-worked values, and the first three with the separate physics of
-  the simulator and of test/rig.py. The constants in all of these were written down from memory, so
+  the simulator and of test/controller.py. The constants in all of these were written down from memory, so
   check them against your string maker's.
 - That six motors at once draw on the same budget. Each draw is proved, but the proofs don't follow
   what tasks share.

@@ -1,10 +1,10 @@
 #!/usr/bin/env python3
-"""Restrings rig.py's guitar with a faulty peg or pickup, in real time and beside rig.py's tests."""
+"""Runs the built program, $PROGRAM, on restrings with a faulty peg or pickup, in real time."""
 import sys
 import time
 
 sys.dont_write_bytecode = True
-from rig import STRINGS, Guitar, run_tests, tune
+from controller import STRINGS, Guitar, run_tests, tune
 
 
 def test_a_frozen_pickup_gets_its_peg_held_back():
