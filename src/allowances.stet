@@ -1,5 +1,5 @@
-// The most that the tuner allows for a guitar and its pickups to do by themselves. The spec
-// functions and the tests spell these out again, so that a slip here doesn't change what checks it.
+// The most that the tuner allows for a guitar and its pickups to do by themselves. The proofs
+// of safety and the tests spell these out again, so that a slip here doesn't change them too.
 
 // A neck flexes, so one string's change moves each other string the opposite way, by that change
 // divided by this at most.

@@ -1,5 +1,5 @@
-// Cents, which are hundredths of a semitone. The simulator and the tests work them out for
-// themselves, so that a slip here doesn't change them too.
+// Cents, which are hundredths of a semitone. The simulator and the tests' onlookers work them out
+// for themselves, so that a slip here doesn't change them too.
 
 const per_octave = 1200.0
 

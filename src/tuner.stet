@@ -19,8 +19,9 @@ import ./surprise
 import ./tensions { Tensions, per_string }
 import ./trail { Event, Trail }
 
-// The other strings can drag one back as fast as its peg brings it on, so that it seems stalled. So
-// there are more passes, until this many in a row have brought the guitar no nearer.
+// A pass is a series of rounds in which a peg that stalls is rested. The other strings can drag one
+// back as fast as its peg brings it on, so that it only seems stalled. So there are more passes,
+// until this many in a row have brought the guitar no nearer.
 const max_wasted_passes = 2
 const min_gain_pounds = 0.1
 
