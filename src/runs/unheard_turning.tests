@@ -2,8 +2,9 @@
 import ../bench/faults { Freezes, Freezing, FreezingPickups, frozen_from_the_start }
 import ../bench/generated { OddGuitar, Percent, weakest_sound_grip }
 import ../bench/protractor { Measured, MeasuredPegs, Protractor }
-import ../bench/simulated { guitar_at, motors, out_of_tune, tune_safely }
+import ../bench/simulated { guitar_at, guitar_off_by, motors, out_of_tune, tune_safely }
 import ../guitars { electric, flat, stretched }
+import ../lists { Gauges }
 import ../pegs { Pegs }
 import ../report
 import ../setup { Setup, Stretch }
@@ -77,6 +78,25 @@ test "a weak peg that the others drag back doesn't use up its 90 degrees" {
 
   with Simulated = take guitar, Pegs = motors {
     expect tune_safely(electric()).halt is none and out_of_tune(electric()) == []
+  }
+}
+
+// This is one of README.md's limits. A long search of "any strings near their limits end in tune"
+// finds it too, since that test only excuses a peg that's held back on its way down.
+test "a weak peg that's dragged back for all of its 90 degrees is held back, until a second run" {
+  setup = Setup {
+    ..electric("E2,A2,D3,G4,G4,G4", max_total: 300.0),
+    scale: 26.13,
+    gauges: Gauges.read("46w,36w,26w,9,9.5,10") else panic("not gauges"),
+  }
+
+  pegs = per_string(i => Peg { grip: if i == 5 { 0.568 } else { 0.2 }, backlash: 0.0 })
+  guitar = Guitar { ..guitar_off_by([0.0, 2.0, 3.0, 3.0, 0.0, -457.0], setup), pegs, flex: 0.1 }
+  with Simulated = take guitar, Pegs = motors {
+    outcome = tune_safely(setup)
+    expect outcome.halt is none and outcome.was_held_back == per_string(string => string == 4)
+    expect out_of_tune(setup) == [4]
+    expect tune_safely(setup).halt is none and out_of_tune(setup) == []
   }
 }
 
